@@ -1,7 +1,7 @@
 // What the nodes say to each other. Any message may be lost, repeated or overtaken, so each one
 // states how things stand and not what has changed, and what matters is said again at heartbeats.
 import ./frame_set { Frame, FrameSet }
-import ./picture { Count, PanelId, Picture }
+import ./picture { Count, PanelId, Picture, Piece }
 
 // Assemblers are numbered from 0.
 pub type AssemblerId = Size
@@ -23,9 +23,45 @@ pub Node is Shown {
 // What every node knows before the run starts.
 pub data Layout { frames: Size, group_size: Count, panels: Count, assemblers: Count }
 
+// A run of neighboring frames. Since all nodes share the layout, they agree on the frame numbers at
+// which a destination can change.
+pub type Group = distinct Int
+
+pub fn Layout.group_of(self, frame: Frame) -> Group { Group(frame / @group_size) }
+pub fn Layout.start_of(self, group: Group) -> Frame { Int(group) * @group_size }
+
+// The frame after the group's last. The run's last group may be short.
+pub fn Layout.end_of(self, group: Group) -> Frame { min(@start_of(group) + @group_size, @frames) }
+
+// Orders what one node says, so that a late message can't undo a newer one. A node that restarts
+// counts from 0 again, but has a later `started`. Different nodes' stamps are never compared.
+pub data Stamp { started: Duration = 0s, count: Int = 0 }
+
+pub Stamp is Ordered
+
+pub fn Stamp.next(edit self) -> Stamp {
+  @count += 1
+  self
+}
+
+// Names one request for space. A group can be taken from an assembler and later offered to it
+// again, and the old grant mustn't pass for an answer to the new request.
+pub type Ticket = Stamp
+
+// All the groups that the manager wants one assembler to have space for.
+pub data Requests { stamp: Stamp, groups: Map<Group, Ticket>, exposed: Size }
+
+// An assembler's buffer size in frames, and the groups that it's reserved for.
+pub data Advert { stamp: Stamp, space: Size, reserved: Map<Group, Ticket> }
+
 pub type Message =
-  | write(AssemblerId, Picture)  // from an assembler to storage
-  | stored(Frozen<FrameSet>)     // from storage: every frame that it has
+  | reserve(Requests)                 // from the manager to an assembler
+  | advert(AssemblerId, Advert)       // from an assembler to the manager
+  | piece(Piece)                      // from a panel to an assembler
+  | no_piece(PanelId, Frame)          // the same, for a piece that will never come
+  | resend(AssemblerId, List<Frame>)  // from an assembler to a panel
+  | write(AssemblerId, Picture)       // from an assembler to storage
+  | stored(Frozen<FrameSet>)          // from storage: every frame that it has
 
 pub data Envelope { to: Node, message: Message }
 

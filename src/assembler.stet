@@ -1,0 +1,126 @@
+// The rules of an assembler. It reserves space for groups, collects their pieces, assembles one
+// picture at a time and writes it to storage. A crash loses all of this state.
+import ./frame_set { Frame, FrameSet }
+import ./picture { PanelId, Picture, Piece }
+import ./protocol { Advert, AssemblerId, Group, Layout, Message, Outbox, Requests, Stamp, Ticket }
+
+pub type Assembler {
+  id: AssemblerId,
+  layout: Layout,
+  space: Size,
+  stamp: Stamp,
+  latest_requests: Stamp = Stamp {},
+  exposed: Size = 0,
+  stored: Frozen<FrameSet> = Frozen.of(FrameSet()),
+  pub readonly reserved: Map<Group, Ticket> = Map(),
+  pub readonly pictures: Map<Frame, Picture> = Map(),
+  settled: Deque<Frame> = Deque(),  // waiting to be assembled
+  written: Set<Frame> = Set(),      // waiting for storage to confirm them
+}
+  // It never promises more space than it has, and holds pieces only in space that it has reserved.
+  claim @reserved.size * @layout.group_size <= @space
+  claim every frame, _ in @pictures { @reserved.has(@layout.group_of(frame)) }
+  // Each picture is filed under its own frame, and has a place for every panel.
+  claim every frame, held in @pictures { held.frame == frame and held.tiles.size == @layout.panels }
+
+pub fn Assembler.new(id: AssemblerId, layout: Layout, space: Size, now: Duration) -> Assembler {
+  Assembler { id, layout, space, stamp: Stamp { started: now } }
+}
+
+pub fn Assembler.receive(edit self, message: Message, edit out: Outbox) {
+  match message {
+    :reserve(requests) => @follow(requests, edit out)
+    :piece(piece) => @collect(piece.frame, piece.panel, piece)
+    :no_piece(panel, frame) => @collect(frame, panel, none)
+    :stored(stored) => @release(stored)
+    else => panic("an assembler was sent another node's message")
+  }
+}
+
+fn Assembler.follow(edit self, requests: Requests, edit out: Outbox) {
+  if requests.stamp <= @latest_requests { return }
+  @latest_requests = requests.stamp
+  @exposed = requests.exposed
+  if requests.groups == @reserved { return }
+  @reserve(requests.groups)
+  @advertise(edit out)
+}
+
+// Gives up the groups that are no longer wanted, and then reserves as many new ones as fit.
+fn Assembler.reserve(edit self, wanted: Map<Group, Ticket>) {
+  @pictures.retain((frame, _) => wanted.has(@layout.group_of(frame)))
+  @reserved.retain((group, _) => wanted.has(group))
+  @settled.retain(frame => @pictures.has(frame))
+  @written.retain(frame => @pictures.has(frame))
+  for group, ticket in wanted {
+    if @reserved.has(group) or @reserved.size < @space / @layout.group_size {
+      @reserved[group] = ticket
+    }
+  }
+}
+
+// Takes a panel's answer for a frame, which is none if it has no piece.
+fn Assembler.collect(edit self, frame: Frame, panel: PanelId, answer: Piece?) {
+  if not @reserved.has(@layout.group_of(frame)) or @stored.has(frame) { return }
+  edit held = @pictures.get_or_insert(frame, Picture(frame, @layout.panels))
+  if not held.awaits(panel) { return }
+  match answer {
+    some(piece) => held.add(piece)
+    none => held.mark_missing(panel)
+  }
+
+  if held.is_settled() { @settled.push_back(frame) }
+}
+
+fn Assembler.release(edit self, stored: Frozen<FrameSet>) {
+  confirmed = stored.without(@stored)
+  if confirmed.is_empty() { return }
+  @stored = stored
+  for frame in confirmed {
+    @pictures.swap_remove(frame)
+    @written.swap_remove(frame)
+  }
+}
+
+// Assembles the next picture that every panel has answered for, if there is one.
+pub fn Assembler.assemble(edit self, edit out: Outbox) {
+  while @settled.pop_front() is some(frame) {
+    // It's gone if the group's previous assembler got it stored in the meantime.
+    held = @pictures.get(frame) else continue
+    out.send(:storage, :write(@id, held))
+    @written.add(frame)
+    return
+  }
+}
+
+pub fn Assembler.heartbeat(edit self, edit out: Outbox) {
+  @advertise(edit out)
+  for frame in @written { out.send(:storage, :write(@id, @pictures[frame])) }
+  due = @due_frames()
+  for panel in 0..@layout.panels {
+    awaited = due.filter(frame => @pictures.get(frame)?.awaits(panel) else true)
+    if not awaited.is_empty() { out.send(:panel(panel), :resend(@id, awaited)) }
+  }
+}
+
+// The frames of its groups that have been exposed, and aren't stored yet.
+fn Assembler.due_frames(self) -> List<Frame> {
+  var due = List<Frame>()
+  for group, _ in @reserved {
+    var frame = @stored.first_absent(@layout.start_of(group))
+    while frame < min(@layout.end_of(group), @exposed) {
+      due.push(frame)
+      frame = @stored.first_absent(frame + 1)
+    }
+  }
+
+  due
+}
+
+fn Assembler.advertise(edit self, edit out: Outbox) {
+  out.send(:manager, :advert(@id, Advert {
+    stamp: @stamp.next(),
+    space: @space,
+    reserved: @reserved,
+  }))
+}

@@ -1,0 +1,66 @@
+import ./helpers { confirmation, piece_of, sent_to, small_layout, whole_picture }
+
+fn request(count: Int, groups: [Size], exposed: Size = 0) -> Message {
+  stamp = Stamp { count }
+  :reserve(Requests { stamp, groups: Map.of(groups, group => (Group(group), stamp)), exposed })
+}
+
+// An assembler with room for two groups of four frames, which has received these messages.
+fn after(messages: [Message]) -> Assembler {
+  var assembler = Assembler(0, small_layout, 11, 0s), out = Outbox {}
+  for message in messages { assembler.receive(message, edit out) }
+  assembler
+}
+
+test "it advertises only the groups that fit" {
+  var assembler = after([]), out = Outbox {}
+  assembler.receive(request(1, [0, 1, 2]), edit out)
+  expect sent_to(out, :manager) is [:advert(0, advert)]
+    and advert.reserved.keys() == [Group(0), Group(1)]
+}
+
+test "a piece is refused where no space is reserved" {
+  expect after([request(1, [0]), :piece(piece_of(4, 0))]).pictures.is_empty()
+}
+
+test "a group that's taken back frees its space, and a late request doesn't undo that" {
+  var out = Outbox {}
+  var assembler = after([
+    request(1, [0, 1]),
+    :piece(piece_of(0, 0)),
+    :piece(piece_of(0, 1)),
+    request(3, [1, 2]),
+    request(2, [0, 1]),
+  ])
+  assembler.assemble(edit out)
+  expect assembler.reserved.keys() == [Group(1), Group(2)]
+  expect out.envelopes.is_empty()
+}
+
+test "it asks again for the pieces of exposed frames that it lacks" {
+  var out = Outbox {}
+  var assembler = after([request(1, [0], exposed: 3), confirmation([0]), :piece(piece_of(1, 0))])
+  assembler.heartbeat(edit out)
+  expect sent_to(out, :panel(0)) == [:resend(0, [2])]
+  expect sent_to(out, :panel(1)) == [:resend(0, [1, 2])]
+}
+
+test "a picture is written again until storage confirms it" {
+  var out = Outbox {}
+  var assembler = after([request(1, [0]), :piece(piece_of(2, 0)), :piece(piece_of(2, 1))])
+  assembler.assemble(edit out)
+  assembler.heartbeat(edit out)
+  assembler.receive(confirmation([2]), edit out)
+  assembler.heartbeat(edit out)
+  expect sent_to(out, :storage) == [:write(0, whole_picture(2)), :write(0, whole_picture(2))]
+}
+
+test "a picture waits for a piece until its panel says that there's none" {
+  var out = Outbox {}
+  var assembler = after([request(1, [0]), :piece(piece_of(2, 0)), :piece(piece_of(2, 0))])
+  assembler.assemble(edit out)
+  expect out.envelopes.is_empty()
+  assembler.receive(:no_piece(1, 2), edit out)
+  assembler.assemble(edit out)
+  expect sent_to(out, :storage) is [:write(0, written)] and written.missing_panels() == [1]
+}
