@@ -54,9 +54,19 @@ pub data Requests { stamp: Stamp, groups: Map<Group, Ticket>, exposed: Size }
 // An assembler's buffer size in frames, and the groups that it's reserved for.
 pub data Advert { stamp: Stamp, space: Size, reserved: Map<Group, Ticket> }
 
+pub data Placement { assembler: AssemblerId, ticket: Ticket }
+
+// Where the panels are to send each group. It has only the groups whose space has been granted.
+pub data Routes { stamp: Stamp = Stamp {}, groups: Map<Group, Placement> = Map() }
+
+// How many exposures a panel has seen, and how many pieces its buffer holds.
+pub data Status { stamp: Stamp, exposed: Size, held: Size }
+
 pub type Message =
   | reserve(Requests)                 // from the manager to an assembler
   | advert(AssemblerId, Advert)       // from an assembler to the manager
+  | routes(Frozen<Routes>)            // from the manager to the panels
+  | status(PanelId, Status)           // from a panel to the manager
   | piece(Piece)                      // from a panel to an assembler
   | no_piece(PanelId, Frame)          // the same, for a piece that will never come
   | resend(AssemblerId, List<Frame>)  // from an assembler to a panel
@@ -65,8 +75,15 @@ pub type Message =
 
 pub data Envelope { to: Node, message: Message }
 
+// The ways that a panel can lose a piece.
+pub table Loss | reason: Str {
+  overflow     | "buffer overflow"
+  readout      | "failed readout"
+  crash        | "crash"
+}
+
 // Something for the run log.
-pub type Event = | stored(AssemblerId, Picture)
+pub type Event = lost(PanelId, Frame, Loss) | stored(AssemblerId, Picture)
 
 // All that a node does in one step, apart from changing its own state.
 pub data Outbox { envelopes: List<Envelope> = [], events: List<Event> = [] }
