@@ -107,11 +107,7 @@ pub fn Assembler.heartbeat(edit self, edit out: Outbox) {
 fn Assembler.due_frames(self) -> List<Frame> {
   var due = List<Frame>()
   for group, _ in @reserved {
-    var frame = @stored.first_absent(@layout.start_of(group))
-    while frame < min(@layout.end_of(group), @exposed) {
-      due.push(frame)
-      frame = @stored.first_absent(frame + 1)
-    }
+    due.append(@stored.absent_in(@layout.start_of(group), min(@layout.end_of(group), @exposed)))
   }
 
   due

@@ -68,19 +68,25 @@ pub fn FrameSet.first_absent(self, start: Frame) -> Frame {
   if @runs.get(@position(start)) is some(run) and run.first <= start { run.last + 1 } else { start }
 }
 
+// Lists the frames from `start` up to, but not including, `end` that aren't in the set.
+pub fn FrameSet.absent_in(self, start: Frame, end: Int) -> List<Frame> {
+  claim every frame in result { start <= frame < end }
+
+  var frames = List<Frame>(), frame = @first_absent(start)
+  while frame < end {
+    frames.push(frame)
+    frame = @first_absent(frame + 1)
+  }
+
+  frames
+}
+
 // Lists the frames that `other` lacks, in order, without visiting those that both have.
 pub fn FrameSet.without(self, other: FrameSet) -> List<Frame> {
   claim every frame in result { @includes(frame) }
 
   var frames = List<Frame>()
-  for run in @runs {
-    var frame = other.first_absent(run.first)
-    while frame <= run.last {
-      frames.push(frame)
-      frame = other.first_absent(frame + 1)
-    }
-  }
-
+  for run in @runs { frames.append(other.absent_in(run.first, run.last + 1)) }
   frames
 }
 

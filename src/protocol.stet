@@ -83,7 +83,10 @@ pub table Loss | reason: Str {
 }
 
 // Something for the run log.
-pub type Event = lost(PanelId, Frame, Loss) | stored(AssemblerId, Picture)
+pub type Event =
+  | routed(FrameSet, AssemblerId)  // the panels have been told where to send these frames
+  | lost(PanelId, Frame, Loss)     // a panel has lost its piece
+  | stored(AssemblerId, Picture)   // storage has this assembler's picture
 
 // All that a node does in one step, apart from changing its own state.
 pub data Outbox { envelopes: List<Envelope> = [], events: List<Event> = [] }

@@ -1,0 +1,166 @@
+// The rules of the manager. It asks assemblers to reserve space for groups, and routes a group once
+// its space is granted. It saves nothing, since the other nodes' heartbeats tell it all it needs.
+import ./frame_set { Frame, FrameSet }
+import ./picture { Count, PanelId }
+import ./protocol {
+  Advert, AssemblerId, Group, Layout, Message, Outbox, Placement, Requests, Routes, Stamp, Status,
+  Ticket,
+}
+
+pub data Policy {
+  lookahead: Size,  // how many groups to place beyond the one that's being exposed
+}
+
+// The latest that the manager has heard from a node.
+data AssemblerView { advert: Advert? = none }
+
+pub type Manager {
+  layout: Layout,
+  policy: Policy,
+  stamp: Stamp,
+  assemblers: List<AssemblerView>,
+  stored: Frozen<FrameSet> = Frozen.of(FrameSet()),
+  storage_heard_at: Duration? = none,
+  exposed: Size = 0,
+  placements: Map<Group, Placement> = Map(),  // the space that it has asked for
+  routes: Map<Group, Placement> = Map(),      // what it last told the panels
+}
+
+pub fn Manager.new(layout: Layout, policy: Policy, now: Duration) -> Manager {
+  Manager {
+    layout,
+    policy,
+    stamp: Stamp { started: now },
+    assemblers: List.filled(layout.assemblers, AssemblerView {}),
+  }
+}
+
+pub fn Manager.receive(edit self, message: Message, now: Duration, edit out: Outbox) {
+  match message {
+    :advert(id, advert) => @hear_assembler(id, advert, edit out)
+    :status(_, status) => @exposed = max(@exposed, status.exposed)
+    :stored(stored) => @hear_storage(stored, now)
+    else => panic("the manager was sent another node's message")
+  }
+
+  @place_groups(edit out)
+}
+
+pub fn Manager.heartbeat(edit self, edit out: Outbox) {
+  for id in 0..@assemblers.size { @send_requests(id, edit out) }
+  @send_routes(edit out)
+}
+
+fn Manager.hear_assembler(edit self, id: AssemblerId, advert: Advert, edit out: Outbox) {
+  edit view = @assemblers[id]
+  if view.advert is some(latest) and advert.stamp <= latest.stamp { return }
+  view.advert = advert
+  if @granted() != @routes { @send_routes(edit out) }
+}
+
+fn Manager.hear_storage(edit self, stored: Frozen<FrameSet>, now: Duration) {
+  @storage_heard_at = now
+  confirmed = stored.without(@stored)
+  if confirmed.is_empty() { return }
+  @stored = stored
+  for frame in confirmed {
+    group = @layout.group_of(frame)
+    if stored.first_absent(@layout.start_of(group)) >= @layout.end_of(group) {
+      @placements.swap_remove(group)
+    }
+  }
+}
+
+// Asks for space for as many waiting groups as fit, oldest first.
+fn Manager.place_groups(edit self, edit out: Outbox) {
+  // Otherwise the first assembler to speak would get every group, even those that are finished.
+  if @storage_heard_at is none or @assemblers.any(view => view.advert is none) { return }
+
+  var asked = Set<AssemblerId>(), from: Frame = 0
+  while @waiting_group(from) is some(group) {
+    offer = best_offer(@offers(), @layout.group_size) else break
+    @placements[group] = Placement { assembler: offer.assembler, ticket: @stamp.next() }
+    asked.add(offer.assembler)
+    from = @layout.end_of(group)
+  }
+
+  for id in asked { @send_requests(id, edit out) }
+}
+
+// The oldest group from this frame on that's unfinished, has no place and is within the lookahead.
+fn Manager.waiting_group(self, from: Frame) -> Group? {
+  horizon = Int(@layout.group_of(@exposed)) + @policy.lookahead
+  var frame = @stored.first_absent(from)
+  while frame < @layout.frames {
+    group = @layout.group_of(frame)
+    if Int(group) > horizon { break }
+    if not @placements.has(group) { return group }
+    frame = @stored.first_absent(@layout.end_of(group))
+  }
+
+  none
+}
+
+// An assembler's advertised space, and how much of it the manager has already asked for.
+data Offer { assembler: AssemblerId, space: Size, booked: Size }
+
+fn Manager.offers(self) -> List<Offer> {
+  var offers = List<Offer>()
+  for id, view in @assemblers {
+    advert = view.advert else continue
+    groups = @placements.count((_, placement) => placement.assembler == id)
+    offers.push(Offer { assembler: id, space: advert.space, booked: groups * @layout.group_size })
+  }
+
+  offers
+}
+
+// Of the assemblers that have room, picks the least busy, and then the largest. Going by free space
+// alone would queue everything at one large assembler while the small ones stood idle.
+fn best_offer(offers: [Offer], needed: Count) -> Offer? {
+  claim if result is some(best) { offers.has(best) and best.booked + needed <= best.space }
+  claim if result is none {
+    every offer in offers { offer.booked + needed > offer.space }
+  }
+
+  offers
+    .filter(offer => offer.space - offer.booked >= needed)
+    .min_by(offer => (offer.booked, -offer.space))
+}
+
+fn Manager.send_requests(edit self, id: AssemblerId, edit out: Outbox) {
+  var groups = Map<Group, Ticket>()
+  for group, placement in @placements {
+    if placement.assembler == id { groups[group] = placement.ticket }
+  }
+
+  out.send(:assembler(id), :reserve(Requests { stamp: @stamp.next(), groups, exposed: @exposed }))
+}
+
+// The placements that panels may use.
+fn Manager.granted(self) -> Map<Group, Placement> {
+  // A group is routed only if its assembler's latest advert has it reserved, for this very request.
+  claim every group, placement in result {
+    @assemblers.get(placement.assembler)?.advert is some(advert)
+      and advert.reserved.get(group) == placement.ticket
+  }
+
+  @placements.filter(
+    (group, placement) => @assemblers[placement.assembler].advert?.reserved.get(group)
+      == placement.ticket
+  )
+}
+
+fn Manager.send_routes(edit self, edit out: Outbox) {
+  previous = replace(edit @routes, @granted())
+  changed = @routes.filter((group, placement) => previous.get(group) != placement)
+  for group in changed.keys().sorted() {
+    out.log(:routed(@unfinished_frames(group), changed[group].assembler))
+  }
+
+  out.send_to_panels(@layout, :routes(Frozen.of(Routes { stamp: @stamp.next(), groups: @routes })))
+}
+
+fn Manager.unfinished_frames(self, group: Group) -> FrameSet {
+  FrameSet.of(@stored.absent_in(@layout.start_of(group), @layout.end_of(group)))
+}

@@ -1,0 +1,82 @@
+import ./helpers { confirmation, sent_to, small_layout }
+
+// A manager, and all that it has done. The tests play the other nodes.
+data Bench {
+  manager: Manager,
+  now: Duration = 0s,
+  stamp: Stamp = Stamp {},
+  out: Outbox = Outbox {},
+}
+
+// Starts with two assemblers of these sizes. A group is four frames.
+fn Bench.new(spaces: [Size; 2], stored: [Frame] = []) -> Bench {
+  var bench = Bench { manager: Manager(small_layout, Policy { lookahead: 3 }, 0s) }
+  for id, space in spaces {
+    bench.hear(:advert(id, Advert { stamp: bench.stamp.next(), space, reserved: Map() }))
+  }
+
+  bench.hear(confirmation(stored))
+  bench
+}
+
+fn Bench.hear(edit self, message: Message) { @manager.receive(message, @now, edit @out) }
+
+fn Bench.requests(self, id: AssemblerId) -> Map<Group, Ticket> {
+  if sent_to(@out, :assembler(id)).last() is some(:reserve(requests)) {
+    requests.groups
+  } else {
+    Map()
+  }
+}
+
+fn Bench.asked(self, id: AssemblerId) -> List<Int> {
+  @requests(id).map((group, _) => Int(group)).sorted()
+}
+
+// The assembler reserves all that it was last asked to.
+fn Bench.grant(edit self, id: AssemblerId, space: Size) {
+  @hear(:advert(id, Advert { stamp: @stamp.next(), space, reserved: @requests(id) }))
+}
+
+// Each group that the panels were last told of, with its assembler.
+fn Bench.routes(self) -> List<(Int, Int)> {
+  messages = sent_to(@out, :panel(0))
+  some(:routes(routes)) = messages.last() else return []
+  routes.groups.map((group, placement) => (Int(group), Int(placement.assembler))).sorted()
+}
+
+test "groups are shared out as far as the lookahead" {
+  bench = Bench([40, 40])
+  expect bench.asked(0) == [0, 2] and bench.asked(1) == [1, 3]
+}
+
+test "a full assembler gets no more until it has finished a group" {
+  var bench = Bench([7, 8])
+  expect bench.asked(0) == [1] and bench.asked(1) == [0, 2]
+  bench.hear(confirmation([4, 5, 6]))
+  expect bench.asked(0) == [1]
+  bench.hear(confirmation([4, 5, 6, 7]))
+  expect bench.asked(0) == [3]
+}
+
+test "a group is routed only once its space is granted" {
+  var bench = Bench([4, 4])
+  bench.manager.heartbeat(edit bench.out)
+  expect bench.routes().is_empty()
+  bench.grant(1, 4)
+  expect bench.routes() == [(1, 1)]
+  expect bench.out.events == [:routed(FrameSet.of([4, 5, 6, 7]), 1)]
+}
+
+test "a route is dropped if its assembler has lost the reservation" {
+  var bench = Bench([4, 4])
+  bench.grant(1, 4)
+  bench.hear(:advert(1, Advert { stamp: Stamp { started: 1s }, space: 4, reserved: Map() }))
+  bench.grant(1, 4)  // This was sent before the restart, and arrives late.
+  expect bench.routes().is_empty()
+}
+
+test "a manager that starts late skips the groups that are stored" {
+  bench = Bench([4, 4], stored: [0, 1, 2, 3, 4])
+  expect bench.asked(0) == [1] and bench.asked(1) == [2]
+}
