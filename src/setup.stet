@@ -1,0 +1,71 @@
+// Everything that describes a run. It's also the command line, and its comments are the help.
+import cli
+import ./manager { Policy }
+import ./network { Delay, Percent, Quality }
+import ./picture { Count }
+import ./protocol { Layout }
+
+// How often something happens in a second. The simulated clock counts microseconds.
+pub type Rate = F64 where 0.000001 <= it <= 1_000_000.0, "has to be from 0.000001 to 1000000"
+
+pub type Interval = Duration where it > 0s, "has to be longer than 0s"
+
+// Simulates a detector's panels, assemblers and manager, and prints the run log.
+pub data Setup {
+  frames: Size = 100,  // how many exposures to take
+  rate: Rate = 100.0,  // exposures a second
+  group: Count = 8,  // frames in a group
+  panels: Count = 4,  // how many panels the detector has
+  panel_buffer: Count = 32,  // pieces that each panel can hold
+  assemblers: Buffers = Buffers { sizes: [16, 16, 16] },  // frames that each assembler can hold
+  assembly_rate: Rate = 50.0,  // pictures that one assembler makes in a second
+  lookahead: Size = 2,  // groups to place beyond the one being exposed
+  heartbeat: Interval = 20ms,  // how often nodes report and retry
+  delay: Delay = 1ms,  // the least time that a message takes
+  jitter: Delay = 500us,  // the most that's added to the delay
+  loss: Percent = 0.0,  // the percentage of messages that are lost
+  duplicates: Percent = 0.0,  // the percentage of messages that are sent twice
+  seed: Int = 1,  // decides the network's luck
+  give_up: Interval = 30s,  // end a run that has been stuck for this long
+}
+  where assemblers.sizes.all(size => size >= group),
+    "each of --assemblers has to hold at least one --group"
+
+pub Setup is cli.Cli { assemblers as "--assemblers N,N,..." }
+
+// One buffer size for each assembler, written as "16,16,32".
+pub data Buffers { sizes: List<Size> } where sizes.size > 0
+
+pub Buffers is Shown {
+  fn text(self) -> Text { @sizes.map(size => "{size}").join(",") }
+}
+
+pub Buffers is FromText {
+  misfit = "has to be buffer sizes, as in 16,16,32"
+
+  fn read(text: Str) -> Buffers? {
+    var sizes = List<Size>()
+    for part in text.split(',') { sizes.push(try Size.of(try part.to_int())) }
+    Buffers { sizes }
+  }
+}
+
+pub fn Setup.layout(self) -> Layout {
+  Layout {
+    frames: @frames,
+    group_size: @group,
+    panels: @panels,
+    assemblers: @assemblers.sizes.size,
+  }
+}
+
+pub fn Setup.policy(self) -> Policy { Policy { lookahead: @lookahead } }
+
+pub fn Setup.quality(self) -> Quality {
+  Quality { delay: @delay, jitter: @jitter, loss: @loss, duplicates: @duplicates }
+}
+
+// How long it takes for something to happen `count` times.
+pub fn time_for(count: Int, rate: Rate) -> Duration {
+  Duration.from_float_seconds(F64(count) / rate) else panic("the run has outlasted the clock")
+}
