@@ -1,0 +1,51 @@
+import ./helpers { piece_of, whole_picture }
+
+fn without_panel_1(frame: Frame) -> Picture {
+  var partial = Picture(frame, 2)
+  partial.add(piece_of(frame, 0))
+  partial.mark_missing(1)
+  partial
+}
+
+fn summary_of(events: [Event], ending: Ending) -> Text {
+  var summary = Summary()
+  for event in events { summary.record(event) }
+  summary.lines(ending).join("\n")
+}
+
+test line {
+  1500us, :routed(FrameSet.of([4, 5]), 1) => "  0.001500s  frames 4-5 routed to assembler1"
+  2s, :lost(1, 4, :overflow)              => "  2.000000s  frame 4 lost by panel1: buffer overflow"
+  3s, :stored(0, whole_picture(5))        => "  3.000000s  frame 5 complete, stored by assembler0"
+  4s, :stored(0, without_panel_1(4))      => "  4.000000s  frame 4 incomplete, stored by assembler0 without panel1"
+}
+
+test "the summary accounts for every frame, even if the run was stuck" {
+  events: List<Event> = [
+    :stored(0, whole_picture(0)),
+    :lost(1, 1, :overflow),
+    :lost(1, 2, :overflow),
+    :stored(0, without_panel_1(1)),
+  ]
+  expect summary_of(events, Ending { at: 1s, planned: 5, exposed: 3, held: [[1, 2], []] }) == """
+    Run ended at 1.000000s.
+    Complete pictures: 1 (frame 0)
+    Incomplete pictures: 1 (frame 1)
+    Unfinished pictures: 1 (frame 2)
+      panel0 still holds frame 2
+    Exposures not taken: 2
+    Missing pieces: 2
+      panel1, buffer overflow: frames 1-2
+    """
+}
+
+test "a piece that's stored isn't missing, whether its panel crashed before or after" {
+  events: List<Event> = [
+    :stored(0, whole_picture(0)),
+    :lost(1, 0, :crash),
+    :lost(1, 1, :crash),
+    :stored(0, whole_picture(1)),
+  ]
+  ending = Ending { at: 1s, planned: 2, exposed: 2, held: [] }
+  expect summary_of(events, ending).contains("Missing pieces: 0")
+}
