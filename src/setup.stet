@@ -27,11 +27,12 @@ pub data Setup {
   duplicates: Percent = 0.0,  // the percentage of messages that are sent twice
   seed: Int = 1,  // decides the network's luck
   give_up: Interval = 30s,  // end a run that has been stuck for this long
+  quiet: Bool = false,  // print only the summary
 }
   where assemblers.sizes.all(size => size >= group),
     "each of --assemblers has to hold at least one --group"
 
-pub Setup is cli.Cli { assemblers as "--assemblers N,N,..." }
+pub Setup is cli.Cli { assemblers as "--assemblers N,N,...", quiet as "-q --quiet" }
 
 // One buffer size for each assembler, written as "16,16,32".
 pub data Buffers { sizes: List<Size> } where sizes.size > 0

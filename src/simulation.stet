@@ -8,6 +8,7 @@ import ./network { Network, Packet }
 import ./panel { Panel }
 import ./picture { PanelId }
 import ./protocol { Event, Node, Outbox }
+import ./run_log { Ending }
 import ./setup { Setup, time_for }
 import ./storage { Storage }
 
@@ -60,6 +61,11 @@ pub fn Simulation.is_over(self) -> Bool {
   usual_gap = time_for(1, @setup.rate) + time_for(1, @setup.assembly_rate)
   @storage.stored.first_absent(0) == @setup.frames
     or @now >= @progress_at + usual_gap + @setup.give_up
+}
+
+pub fn Simulation.ending(self) -> Ending {
+  held = @panels.map(slot => slot?.buffer.keys() else [])
+  Ending { at: @now, planned: @setup.frames, exposed: @instrument.exposed, held }
 }
 
 // Moves the clock to the next thing that happens, and returns what the nodes logged.
