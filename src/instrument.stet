@@ -1,14 +1,40 @@
 // The rules of the instrument. It triggers the panels by a timing cable and not by the network, so
 // they all see an exposure at the same moment and under the same number.
 import ./frame_set { Frame }
+import ./protocol { Message, Outbox, Stamp }
 
-pub type Instrument { frames: Size, pub readonly exposed: Size = 0 }
+pub type Instrument {
+  frames: Size,
+  lag: Duration,  // how long it goes on exposing after it's asked to pause
+  latest_command: Stamp = Stamp {},
+  stops_at: Duration? = none,
+  is_paused: Bool = false,
+  pub readonly exposed: Size = 0,
+}
 
-pub fn Instrument.new(frames: Size) -> Instrument { Instrument { frames } }
+pub fn Instrument.new(frames: Size, lag: Duration) -> Instrument { Instrument { frames, lag } }
+
+pub fn Instrument.receive(edit self, message: Message, now: Duration) {
+  :command(stamp, command) = message else panic("the instrument is only sent commands")
+  if stamp <= @latest_command { return }
+  @latest_command = stamp
+  match command {
+    :pause => if @stops_at is none { @stops_at = now + @lag }
+    :run => @stops_at = none
+  }
+}
 
 // Called at the frame rate. Returns the frame's number if it takes an exposure.
-pub fn Instrument.pulse(edit self) -> Frame? {
+pub fn Instrument.pulse(edit self, now: Duration, edit out: Outbox) -> Frame? {
   if @exposed == @frames { return none }
+  frame = @exposed
+  should_pause = @stops_at is some(time) and time <= now
+  if should_pause != @is_paused {
+    out.log(if should_pause { :paused(frame) } else { :resumed(frame) })
+  }
+
+  @is_paused = should_pause
+  if @is_paused { return none }
   @exposed += 1
-  @exposed - 1
+  frame
 }

@@ -10,7 +10,7 @@ fn main() -> u8 {
   var run = Simulation(options), summary = Summary()
   while not run.is_over() {
     for event in run.step() {
-      summary.record(event)
+      summary.record(run.now, event)
       if not options.quiet { Console.print(run_log.line(run.now, event)) }
     }
   }

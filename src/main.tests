@@ -16,6 +16,7 @@ test "the log shows each group's destination and each picture" with scenarios {
         Complete pictures: 3 (frames 0-2)
         Incomplete pictures: 0
         Missing pieces: 0
+        Pauses requested: 0
 
         """,
     }
@@ -47,6 +48,7 @@ test "a setup that makes no sense is refused" with scenarios {
   with_tool(() => {
     expect_refusal("--group 0", "--group")
     expect_refusal("--panels 0", "--panels")
+    expect_refusal("--pause-at 25", "below --pause-at")
     expect_refusal("--rate 0", "--rate")
     expect_refusal("--loss 101", "a percentage")
     expect_refusal("--heartbeat 0s", "longer than 0s")

@@ -3,21 +3,26 @@
 import ./frame_set { Frame, FrameSet }
 import ./picture { Count, PanelId }
 import ./protocol {
-  Advert, AssemblerId, Group, Layout, Message, Outbox, Placement, Requests, Routes, Stamp, Status,
-  Ticket,
+  Advert, AssemblerId, Command, Group, Layout, Message, Outbox, PauseReason, Placement, Requests,
+  Routes, Stamp, Status, Ticket,
 }
 
 pub data Policy {
   lookahead: Size,  // how many groups to place beyond the one that's being exposed
+  pause_at: Size,   // pause when any panel holds this many pieces
+  resume_at: Size,  // resume when no panel holds more than this
 }
 
 // The latest that the manager has heard from a node.
+data PanelView { status: Status? = none }
 data AssemblerView { advert: Advert? = none }
 
 pub type Manager {
   layout: Layout,
   policy: Policy,
   stamp: Stamp,
+  command: Command?,  // none after a restart, until it knows whether the instrument should run
+  panels: List<PanelView>,
   assemblers: List<AssemblerView>,
   stored: Frozen<FrameSet> = Frozen.of(FrameSet()),
   storage_heard_at: Duration? = none,
@@ -31,6 +36,8 @@ pub fn Manager.new(layout: Layout, policy: Policy, now: Duration) -> Manager {
     layout,
     policy,
     stamp: Stamp { started: now },
+    command: if now == 0s { :run } else { none },
+    panels: List.filled(layout.panels, PanelView {}),
     assemblers: List.filled(layout.assemblers, AssemblerView {}),
   }
 }
@@ -38,7 +45,7 @@ pub fn Manager.new(layout: Layout, policy: Policy, now: Duration) -> Manager {
 pub fn Manager.receive(edit self, message: Message, now: Duration, edit out: Outbox) {
   match message {
     :advert(id, advert) => @hear_assembler(id, advert, edit out)
-    :status(_, status) => @exposed = max(@exposed, status.exposed)
+    :status(id, status) => @hear_panel(id, status, edit out)
     :stored(stored) => @hear_storage(stored, now)
     else => panic("the manager was sent another node's message")
   }
@@ -49,6 +56,15 @@ pub fn Manager.receive(edit self, message: Message, now: Duration, edit out: Out
 pub fn Manager.heartbeat(edit self, edit out: Outbox) {
   for id in 0..@assemblers.size { @send_requests(id, edit out) }
   @send_routes(edit out)
+  @send_command(edit out)
+}
+
+fn Manager.hear_panel(edit self, id: PanelId, status: Status, edit out: Outbox) {
+  edit view = @panels[id]
+  if view.status is some(latest) and status.stamp <= latest.stamp { return }
+  view.status = status
+  @exposed = max(@exposed, status.exposed)
+  @pace_instrument(edit out)
 }
 
 fn Manager.hear_assembler(edit self, id: AssemblerId, advert: Advert, edit out: Outbox) {
@@ -163,4 +179,37 @@ fn Manager.send_routes(edit self, edit out: Outbox) {
 
 fn Manager.unfinished_frames(self, group: Group) -> FrameSet {
   FrameSet.of(@stored.absent_in(@layout.start_of(group), @layout.end_of(group)))
+}
+
+// Between the two levels the last command stands, so the instrument doesn't stop at every frame.
+fn Manager.pace_instrument(edit self, edit out: Outbox) {
+  if @pause_reason() is some(reason) {
+    if @command == :pause or @exposed == @layout.frames { return }
+    @command = :pause
+    out.log(:pause_requested(reason))
+  } else {
+    if @command == :run or not @have_panels_drained() { return }
+    @command = :run
+    out.log(:run_requested)
+  }
+
+  @send_command(edit out)
+}
+
+fn Manager.pause_reason(self) -> PauseReason? {
+  for id, view in @panels {
+    if view.status is some(status) and status.held >= @policy.pause_at {
+      return :filling(id, status.held)
+    }
+  }
+
+  none
+}
+
+fn Manager.have_panels_drained(self) -> Bool {
+  @panels.all(view => view.status is some(status) and status.held <= @policy.resume_at)
+}
+
+fn Manager.send_command(edit self, edit out: Outbox) {
+  if @command is some(command) { out.send(:instrument, :command(@stamp.next(), command)) }
 }

@@ -1,5 +1,7 @@
 import ./helpers { confirmation, sent_to, small_layout }
 
+const policy = Policy { lookahead: 3, pause_at: 6, resume_at: 2 }
+
 // A manager, and all that it has done. The tests play the other nodes.
 data Bench {
   manager: Manager,
@@ -10,7 +12,7 @@ data Bench {
 
 // Starts with two assemblers of these sizes. A group is four frames.
 fn Bench.new(spaces: [Size; 2], stored: [Frame] = []) -> Bench {
-  var bench = Bench { manager: Manager(small_layout, Policy { lookahead: 3 }, 0s) }
+  var bench = Bench { manager: Manager(small_layout, policy, 0s) }
   for id, space in spaces {
     bench.hear(:advert(id, Advert { stamp: bench.stamp.next(), space, reserved: Map() }))
   }
@@ -36,6 +38,10 @@ fn Bench.asked(self, id: AssemblerId) -> List<Int> {
 // The assembler reserves all that it was last asked to.
 fn Bench.grant(edit self, id: AssemblerId, space: Size) {
   @hear(:advert(id, Advert { stamp: @stamp.next(), space, reserved: @requests(id) }))
+}
+
+fn Bench.report(edit self, id: PanelId, held: Size) {
+  @hear(:status(id, Status { stamp: @stamp.next(), exposed: 8, held }))
 }
 
 // Each group that the panels were last told of, with its assembler.
@@ -79,4 +85,17 @@ test "a route is dropped if its assembler has lost the reservation" {
 test "a manager that starts late skips the groups that are stored" {
   bench = Bench([4, 4], stored: [0, 1, 2, 3, 4])
   expect bench.asked(0) == [1] and bench.asked(1) == [2]
+}
+
+test "one full panel pauses the instrument, until every panel has drained" {
+  var bench = Bench([4, 4])
+  bench.report(0, 5)
+  expect bench.out.events.is_empty()
+  bench.report(1, 6)
+  bench.report(1, 2)
+  bench.report(0, 3)
+  expect sent_to(bench.out, :instrument) is [:command(_, :pause)]
+  bench.report(0, 2)
+  expect sent_to(bench.out, :instrument) is [_, :command(_, :run)]
+  expect bench.out.events == [:pause_requested(:filling(1, 6)), :run_requested]
 }

@@ -62,7 +62,10 @@ pub data Routes { stamp: Stamp = Stamp {}, groups: Map<Group, Placement> = Map()
 // How many exposures a panel has seen, and how many pieces its buffer holds.
 pub data Status { stamp: Stamp, exposed: Size, held: Size }
 
+pub type Command = pause | run
+
 pub type Message =
+  | command(Stamp, Command)           // from the manager to the instrument
   | reserve(Requests)                 // from the manager to an assembler
   | advert(AssemblerId, Advert)       // from an assembler to the manager
   | routes(Frozen<Routes>)            // from the manager to the panels
@@ -82,11 +85,18 @@ pub table Loss | reason: Str {
   crash        | "crash"
 }
 
+// Why the manager asks for a pause.
+pub type PauseReason = filling(PanelId, held: Size)
+
 // Something for the run log.
 pub type Event =
   | routed(FrameSet, AssemblerId)  // the panels have been told where to send these frames
   | lost(PanelId, Frame, Loss)     // a panel has lost its piece
   | stored(AssemblerId, Picture)   // storage has this assembler's picture
+  | pause_requested(PauseReason)
+  | run_requested
+  | paused(Frame)   // the instrument has stopped before this frame
+  | resumed(Frame)  // it has started again with this one
 
 // All that a node does in one step, apart from changing its own state.
 pub data Outbox { envelopes: List<Envelope> = [], events: List<Event> = [] }

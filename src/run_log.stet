@@ -1,7 +1,7 @@
 // Words the run log: a line for each event, and a summary by frame number.
 import ./frame_set { Frame, FrameSet }
 import ./picture { PanelId, Picture }
-import ./protocol { Event, Loss, Node }
+import ./protocol { Event, Loss, Node, PauseReason }
 
 pub fn line(now: Duration, event: Event) -> Text { "{clock(now).pad_start(11)}  {describe(event)}" }
 
@@ -19,6 +19,16 @@ fn describe(event: Event) -> Text {
       panels = stored.missing_panels().map(panel => "{Node.panel(panel)}").join(", ")
       "frame {stored.frame} incomplete, stored by {Node.assembler(id)} without {panels}"
     }
+    :pause_requested(reason) => "manager asks the instrument to pause: {explain(reason)}"
+    :run_requested => "manager asks the instrument to run"
+    :paused(frame) => "instrument paused before frame {frame}"
+    :resumed(frame) => "instrument resumed at frame {frame}"
+  }
+}
+
+fn explain(reason: PauseReason) -> Text {
+  match reason {
+    :filling(id, held) => "{Node.panel(id)} holds {held.with_noun("piece", "pieces")}"
   }
 }
 
@@ -29,21 +39,29 @@ fn name_frames(frames: FrameSet) -> Text {
 // How things stand when a run ends. `held` has the frames in each panel's buffer.
 pub data Ending { at: Duration, planned: Size, exposed: Size, held: List<List<Frame>> }
 
+data Pause { from: Duration, until: Duration? = none, reason: PauseReason }
+
 pub type Summary {
   stored: FrameSet = FrameSet(),
   complete: FrameSet = FrameSet(),
   missing: Map<(PanelId, Frame), Loss> = Map(),
+  pauses: List<Pause> = [],
 }
 
 pub fn Summary.new() -> Summary { Summary {} }
 
-pub fn Summary.record(edit self, event: Event) {
+pub fn Summary.record(edit self, now: Duration, event: Event) {
   match event {
-    :routed(_, _) => {}
     :lost(panel, frame, loss) => if not @stored.has(frame) { @missing[(panel, frame)] = loss }
     :stored(_, stored) => @record_picture(stored)
+    // A manager that has restarted may repeat its last request.
+    :pause_requested(reason) => if not @is_pausing() { @pauses.push(Pause { from: now, reason }) }
+    :run_requested => if @is_pausing() { @pauses[@pauses.size - 1].until = now }
+    :routed(_, _) | :paused(_) | :resumed(_) => {}
   }
 }
+
+fn Summary.is_pausing(self) -> Bool { @pauses.last() is some(pause) and pause.until is none }
 
 fn Summary.record_picture(edit self, stored: Picture) {
   @stored.add(stored.frame)
@@ -62,7 +80,7 @@ pub fn Summary.lines(self, ending: Ending) -> List<Text> {
   lines.push(tally("Complete pictures", @complete))
   lines.push(tally("Incomplete pictures", FrameSet.of(@stored.without(@complete))))
   if @stored.count() < ending.planned { lines.append(@unfinished_lines(ending)) }
-  lines + @missing_lines()
+  lines + @missing_lines() + @pause_lines()
 }
 
 fn tally(title: Str, frames: FrameSet) -> Text {
@@ -92,6 +110,16 @@ fn Summary.missing_lines(self) -> List<Text> {
   for (panel, loss) in by_cause.keys().sorted_by(cause => (cause.0, Int(cause.1))) {
     frames = FrameSet.of(by_cause[(panel, loss)])
     lines.push("  {Node.panel(panel)}, {loss.reason}: {name_frames(frames)}")
+  }
+
+  lines
+}
+
+fn Summary.pause_lines(self) -> List<Text> {
+  var lines: List<Text> = ["Pauses requested: {@pauses.size}"]
+  for pause in @pauses {
+    until = pause.until.map(time => clock(time)) else "the end"
+    lines.push("  {clock(pause.from)} to {until}: {explain(pause.reason)}")
   }
 
   lines

@@ -9,7 +9,7 @@ fn without_panel_1(frame: Frame) -> Picture {
 
 fn summary_of(events: [Event], ending: Ending) -> Text {
   var summary = Summary()
-  for event in events { summary.record(event) }
+  for second, event in events { summary.record(second * 1s, event) }
   summary.lines(ending).join("\n")
 }
 
@@ -36,6 +36,7 @@ test "the summary accounts for every frame, even if the run was stuck" {
     Exposures not taken: 2
     Missing pieces: 2
       panel1, buffer overflow: frames 1-2
+    Pauses requested: 0
     """
 }
 
@@ -48,4 +49,14 @@ test "a piece that's stored isn't missing, whether its panel crashed before or a
   ]
   ending = Ending { at: 1s, planned: 2, exposed: 2, held: [] }
   expect summary_of(events, ending).contains("Missing pieces: 0")
+}
+
+test "a pause lasts from its first request until the instrument is asked to run" {
+  pause = Event.pause_requested(:filling(1, 24))
+  events: List<Event> = [:run_requested, pause, pause, :run_requested, :run_requested, pause]
+  expect summary_of(events, Ending { at: 9s, planned: 0, exposed: 0, held: [] }).ends_with("""
+    Pauses requested: 2
+      1.000000s to 3.000000s: panel1 holds 24 pieces
+      5.000000s to the end: panel1 holds 24 pieces
+    """)
 }

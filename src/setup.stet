@@ -8,6 +8,7 @@ import ./protocol { Layout }
 // How often something happens in a second. The simulated clock counts microseconds.
 pub type Rate = F64 where 0.000001 <= it <= 1_000_000.0, "has to be from 0.000001 to 1000000"
 
+pub type Level = Int where 0 <= it <= 100
 pub type Interval = Duration where it > 0s, "has to be longer than 0s"
 
 // Simulates a detector's panels, assemblers and manager, and prints the run log.
@@ -20,6 +21,9 @@ pub data Setup {
   assemblers: Buffers = Buffers { sizes: [16, 16, 16] },  // frames that each assembler can hold
   assembly_rate: Rate = 50.0,  // pictures that one assembler makes in a second
   lookahead: Size = 2,  // groups to place beyond the one being exposed
+  pause_at: Level = 75,  // ask for a pause when a panel's buffer is N percent full
+  resume_at: Level = 25,  // resume when none is more than N percent full
+  pause_lag: Delay = 20ms,  // how long the instrument takes to stop
   heartbeat: Interval = 20ms,  // how often nodes report and retry
   delay: Delay = 1ms,  // the least time that a message takes
   jitter: Delay = 500us,  // the most that's added to the delay
@@ -30,7 +34,8 @@ pub data Setup {
   quiet: Bool = false,  // print only the summary
 }
   where assemblers.sizes.all(size => size >= group),
-    "each of --assemblers has to hold at least one --group"
+    "each of --assemblers has to hold at least one --group",
+    resume_at < pause_at, "--resume-at has to be below --pause-at"
 
 pub Setup is cli.Cli { assemblers as "--assemblers N,N,...", quiet as "-q --quiet" }
 
@@ -60,7 +65,13 @@ pub fn Setup.layout(self) -> Layout {
   }
 }
 
-pub fn Setup.policy(self) -> Policy { Policy { lookahead: @lookahead } }
+pub fn Setup.policy(self) -> Policy {
+  Policy {
+    lookahead: @lookahead,
+    pause_at: (@panel_buffer * @pause_at).ceil_div(100),
+    resume_at: @panel_buffer * @resume_at / 100,
+  }
+}
 
 pub fn Setup.quality(self) -> Quality {
   Quality { delay: @delay, jitter: @jitter, loss: @loss, duplicates: @duplicates }

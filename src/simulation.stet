@@ -34,7 +34,7 @@ pub fn Simulation.new(setup: Setup) -> Simulation {
   var simulation = Simulation {
     setup,
     network: Network(setup.quality(), setup.seed),
-    instrument: Instrument(setup.frames),
+    instrument: Instrument(setup.frames, setup.pause_lag),
     storage: Storage(setup.layout()),
     panels: List.filled(setup.panels, none),
     assemblers: List.filled(setup.assemblers.sizes.size, none),
@@ -96,7 +96,7 @@ fn Simulation.fire(edit self, timer: Timer) {
   @ticks[Int(timer)] += 1
   match timer {
     :heartbeat => @heartbeat()
-    :pulse => if @instrument.pulse() is some(frame) { @expose(frame) }
+    :pulse => @pulse()
     :assembly => for id in 0..@assemblers.size {
       @dispatch(
         :assembler(id),
@@ -123,6 +123,13 @@ fn Simulation.heartbeat(edit self) {
   }
 }
 
+fn Simulation.pulse(edit self) {
+  var out = Outbox {}
+  exposure = @instrument.pulse(@now, edit out)
+  @dispatch(:instrument, out)
+  if exposure is some(frame) { @expose(frame) }
+}
+
 fn Simulation.expose(edit self, frame: Frame) {
   @progress_at = @now
   for id in 0..@panels.size {
@@ -143,7 +150,7 @@ fn Simulation.deliver(edit self, packet: Packet) {
   message = packet.message
   var out = Outbox {}
   match packet.to {
-    :instrument => panic("the instrument takes no messages")
+    :instrument => @instrument.receive(message, @now)
     :storage => @storage.receive(message, edit out)
     :manager => if edit @manager is some(node) { node.receive(message, @now, edit out) }
     :panel(id) => if edit @panels[id] is some(node) { node.receive(message, edit out) }

@@ -40,3 +40,9 @@ test "a bad network loses no piece" {
 test "a run ends even if no message arrives" {
   expect events_of(Setup { frames: 5, loss: 100.0, give_up: 1s }).is_empty()
 }
+
+test "pauses let slow assemblers keep up without losing a piece" {
+  events = events_of(Setup { assembly_rate: 10.0 })
+  expect events.any(event => event is :paused(_))
+  expect complete_frames(events) == "0-99"
+}
