@@ -49,6 +49,8 @@ test "a setup that makes no sense is refused" with scenarios {
     expect_refusal("--group 0", "--group")
     expect_refusal("--panels 0", "--panels")
     expect_refusal("--pause-at 25", "below --pause-at")
+    expect_refusal("--fault crash:assembler3@1s", "doesn't exist")
+    expect_refusal("--fault crash:storage@1s", "has to be like")
     expect_refusal("--rate 0", "--rate")
     expect_refusal("--loss 101", "a percentage")
     expect_refusal("--heartbeat 0s", "longer than 0s")

@@ -1,5 +1,6 @@
 // What the nodes say to each other. Any message may be lost, repeated or overtaken, so each one
 // states how things stand and not what has changed, and what matters is said again at heartbeats.
+import ./fault { Trouble }
 import ./frame_set { Frame, FrameSet }
 import ./picture { Count, PanelId, Picture, Piece }
 
@@ -97,6 +98,8 @@ pub type Event =
   | run_requested
   | paused(Frame)   // the instrument has stopped before this frame
   | resumed(Frame)  // it has started again with this one
+  | fault_began(Trouble)
+  | fault_ended(Trouble)
 
 // All that a node does in one step, apart from changing its own state.
 pub data Outbox { envelopes: List<Envelope> = [], events: List<Event> = [] }

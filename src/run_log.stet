@@ -23,6 +23,8 @@ fn describe(event: Event) -> Text {
     :run_requested => "manager asks the instrument to run"
     :paused(frame) => "instrument paused before frame {frame}"
     :resumed(frame) => "instrument resumed at frame {frame}"
+    :fault_began(trouble) => "fault {trouble} begins"
+    :fault_ended(trouble) => "fault {trouble} ends"
   }
 }
 
@@ -57,7 +59,7 @@ pub fn Summary.record(edit self, now: Duration, event: Event) {
     // A manager that has restarted may repeat its last request.
     :pause_requested(reason) => if not @is_pausing() { @pauses.push(Pause { from: now, reason }) }
     :run_requested => if @is_pausing() { @pauses[@pauses.size - 1].until = now }
-    :routed(_, _) | :paused(_) | :resumed(_) => {}
+    :routed(_, _) | :paused(_) | :resumed(_) | :fault_began(_) | :fault_ended(_) => {}
   }
 }
 

@@ -1,5 +1,6 @@
 // Everything that describes a run. It's also the command line, and its comments are the help.
 import cli
+import ./fault { Fault }
 import ./manager { Policy }
 import ./network { Delay, Percent, Quality }
 import ./picture { Count }
@@ -30,14 +31,19 @@ pub data Setup {
   loss: Percent = 0.0,  // the percentage of messages that are lost
   duplicates: Percent = 0.0,  // the percentage of messages that are sent twice
   seed: Int = 1,  // decides the network's luck
+  faults: List<Fault> = [],  // crash, cut, stall or blind, as in crash:assembler1@200ms..1s
   give_up: Interval = 30s,  // end a run that has been stuck for this long
   quiet: Bool = false,  // print only the summary
 }
   where assemblers.sizes.all(size => size >= group),
     "each of --assemblers has to hold at least one --group",
-    resume_at < pause_at, "--resume-at has to be below --pause-at"
+    resume_at < pause_at, "--resume-at has to be below --pause-at",
+    faults.all(fault => fault.fits(panels, assemblers.sizes.size)),
+    "a --fault names a node that doesn't exist (they're numbered from 0)"
 
-pub Setup is cli.Cli { assemblers as "--assemblers N,N,...", quiet as "-q --quiet" }
+pub Setup is cli.Cli {
+  assemblers as "--assemblers N,N,...", faults as "--fault FAULT", quiet as "-q --quiet"
+}
 
 // One buffer size for each assembler, written as "16,16,32".
 pub data Buffers { sizes: List<Size> } where sizes.size > 0

@@ -1,6 +1,7 @@
 // Runs the nodes on a simulated clock. They share nothing, and only see what's delivered to them.
 import splitmix
 import ./assembler { Assembler }
+import ./fault { Trouble }
 import ./frame_set { Frame }
 import ./instrument { Instrument }
 import ./manager { Manager }
@@ -18,8 +19,9 @@ type Timer = heartbeat | pulse | assembly
 pub type Simulation {
   setup: Setup,
   pub readonly now: Duration = 0s,
-  ticks: [Int; 3] = [0; 3],  // how many times each Timer has fired
-  progress_at: Duration = 0s,
+  ticks: [Int; 3] = [0; 3],      // how many times each Timer has fired
+  fault_times: Deque<Duration>,  // when faults have yet to begin or end, in order
+  progress_at: Duration = 0s,    // when a frame was last exposed or stored, or a fault last ended
   network: Network,
   instrument: Instrument,
   storage: Storage,
@@ -31,8 +33,14 @@ pub type Simulation {
 }
 
 pub fn Simulation.new(setup: Setup) -> Simulation {
+  var fault_times =
+    setup.faults.map(fault => fault.from) + setup.faults.filter_map(fault => fault.until)
+  fault_times.sort()
+  fault_times.dedup()
+
   var simulation = Simulation {
     setup,
+    fault_times: Deque.of(fault_times),
     network: Network(setup.quality(), setup.seed),
     instrument: Instrument(setup.frames, setup.pause_lag),
     storage: Storage(setup.layout()),
@@ -56,11 +64,46 @@ fn Simulation.start(edit self, node: Node) {
   }
 }
 
-// A run is over when every frame is stored, or when it has been stuck for too long.
+// A crashed panel can't say what it has lost, so the simulation logs that for it.
+fn Simulation.stop(edit self, node: Node) {
+  match node {
+    :manager => @manager = none
+    :panel(id) => if @panels[id].take() is some(crashed) {
+      for frame in crashed.buffer.keys().sorted() { @events.push(:lost(id, frame, :crash)) }
+    }
+    :assembler(id) => @assemblers[id] = none
+    :instrument | :storage => panic("the instrument and storage are always running")
+  }
+}
+
+fn Simulation.suffers(self, trouble: Trouble) -> Bool {
+  @setup.faults.any(fault => fault.trouble == trouble and fault.is_active(@now))
+}
+
+fn Simulation.is_cut(self, a: Node, b: Node) -> Bool {
+  @setup.faults.any(fault => fault.is_active(@now) and fault.separates(a, b))
+}
+
+fn Simulation.apply_faults(edit self) {
+  for fault in copy @setup.faults {
+    if fault.from == @now {
+      @events.push(:fault_began(fault.trouble))
+      if fault.trouble is :crash(node) { @stop(node) }
+    } else if fault.until == @now {
+      @events.push(:fault_ended(fault.trouble))
+      @progress_at = @now
+      if fault.trouble is :crash(node) and not @suffers(fault.trouble) { @start(node) }
+    }
+  }
+}
+
+// A run is over when every frame is stored, or when it has been stuck for too long and isn't just
+// waiting for a fault to end.
 pub fn Simulation.is_over(self) -> Bool {
+  if @storage.stored.first_absent(0) == @setup.frames { return true }
   usual_gap = time_for(1, @setup.rate) + time_for(1, @setup.assembly_rate)
-  @storage.stored.first_absent(0) == @setup.frames
-    or @now >= @progress_at + usual_gap + @setup.give_up
+  @now >= @progress_at + usual_gap + @setup.give_up
+    and not @setup.faults.any(fault => fault.is_active(@now) and fault.until is not none)
 }
 
 pub fn Simulation.ending(self) -> Ending {
@@ -71,11 +114,16 @@ pub fn Simulation.ending(self) -> Ending {
 // Moves the clock to the next thing that happens, and returns what the nodes logged.
 pub fn Simulation.step(edit self) -> List<Event> {
   timer = Timer.all.min_by(each => @due(each)) else panic("there are timers")
-  if @network.next_arrival() is some(arrival) and arrival <= @due(timer) {
-    @now = arrival
+  timer_due = @due(timer)
+  arrival = @network.next_arrival()
+  @now = min(timer_due, arrival else timer_due)
+  if @fault_times.first() is some(time) and time <= @now {
+    @now = time
+    @fault_times.pop_front()
+    @apply_faults()
+  } else if arrival == @now {
     @deliver(@network.take_next() else panic("a packet is due"))
   } else {
-    @now = @due(timer)
     @fire(timer)
   }
 
@@ -97,12 +145,17 @@ fn Simulation.fire(edit self, timer: Timer) {
   match timer {
     :heartbeat => @heartbeat()
     :pulse => @pulse()
-    :assembly => for id in 0..@assemblers.size {
-      @dispatch(
-        :assembler(id),
-        act(edit @assemblers[id], (node, edit out) => node.assemble(edit out)),
-      )
-    }
+    :assembly => @assemble()
+  }
+}
+
+fn Simulation.assemble(edit self) {
+  for id in 0..@assemblers.size {
+    if @suffers(:stall(id)) { continue }
+    @dispatch(
+      :assembler(id),
+      act(edit @assemblers[id], (node, edit out) => node.assemble(edit out)),
+    )
   }
 }
 
@@ -133,7 +186,8 @@ fn Simulation.pulse(edit self) {
 fn Simulation.expose(edit self, frame: Frame) {
   @progress_at = @now
   for id in 0..@panels.size {
-    pixels = diffraction(frame, id)
+    if @panels[id] is none { @events.push(:lost(id, frame, :crash)) }
+    pixels: u64? = if @suffers(:blind(id)) { none } else { diffraction(frame, id) }
     @dispatch(
       :panel(id),
       act(edit @panels[id], (node, edit out) => node.expose(frame, pixels, edit out)),
@@ -147,6 +201,7 @@ fn diffraction(frame: Frame, id: PanelId) -> u64 {
 }
 
 fn Simulation.deliver(edit self, packet: Packet) {
+  if @is_cut(packet.from, packet.to) { return }
   message = packet.message
   var out = Outbox {}
   match packet.to {
@@ -170,5 +225,7 @@ fn act<T>(edit slot: T?, action: fn(edit T, edit Outbox)) -> Outbox {
 fn Simulation.dispatch(edit self, from: Node, take out: Outbox) {
   Outbox { envelopes, events } = take out
   @events.append(events)
-  for envelope in take envelopes { @network.send(from, envelope, @now) }
+  for envelope in take envelopes {
+    if not @is_cut(from, envelope.to) { @network.send(from, envelope, @now) }
+  }
 }

@@ -1,3 +1,4 @@
+import ./fault { Fault }
 import ./frame_set { FrameSet }
 import ./setup { Buffers }
 
@@ -44,5 +45,41 @@ test "a run ends even if no message arrives" {
 test "pauses let slow assemblers keep up without losing a piece" {
   events = events_of(Setup { assembly_rate: 10.0 })
   expect events.any(event => event is :paused(_))
+  expect complete_frames(events) == "0-99"
+}
+
+fn with_faults(texts: [Str], base: Setup = Setup {}) -> Setup {
+  Setup { ..base, faults: texts.map(text => Fault.read(text) else panic("not a fault")) }
+}
+
+test "no piece is lost to an outage that ends" {
+  outage =
+    each("crash:assembler1", "crash:manager", "cut:storage", "stall:assembler0", "cut:panel2")
+  expect complete_frames(events_of(with_faults(["{outage}@100ms..300ms"]))) == "0-99"
+}
+
+test "nothing is stored by an assembler that's down, stalled or cut off from a panel" {
+  outage = each("crash:assembler0@0s", "stall:assembler0@0s", "cut:panel3/assembler0@0s")
+  setup = with_faults([outage], Setup { assemblers: Buffers { sizes: [16] }, give_up: 1s })
+  expect not events_of(setup).any(event => event is :stored(_, _))
+}
+
+test "a failed readout spoils only its own frame" {
+  expect complete_frames(events_of(with_faults(["blind:panel2@50ms..60ms"]))) == "0-3, 5-99"
+}
+
+test "a panel stays down until the last of two overlapping crashes ends" {
+  setup = with_faults(["crash:panel0@0s..35ms", "crash:panel0@20ms..55ms"])
+  expect complete_frames(events_of(setup)) == "5-99"
+}
+
+test "a run isn't given up during a fault that will end" {
+  setup = with_faults(["cut:storage@0s..2s"], Setup { give_up: 500ms })
+  expect complete_frames(events_of(setup)) == "0-99"
+}
+
+test "a restarted manager ends the pause that it had asked for" {
+  events = events_of(with_faults(["cut:storage@0s..1s", "crash:manager@500ms..600ms"]))
+  expect events.count(event => event is :resumed(_)) == 1
   expect complete_frames(events) == "0-99"
 }
