@@ -3,23 +3,25 @@
 import ./frame_set { Frame, FrameSet }
 import ./picture { Count, PanelId }
 import ./protocol {
-  Advert, AssemblerId, Command, Group, Layout, Message, Outbox, PauseReason, Placement, Requests,
-  Routes, Stamp, Status, Ticket,
+  Advert, AssemblerId, Command, Group, Layout, Message, Outbox, PauseReason, Placement, Recall,
+  Requests, Routes, Stamp, Status, Ticket,
 }
 
 pub data Policy {
-  lookahead: Size,  // how many groups to place beyond the one that's being exposed
-  pause_at: Size,   // pause when any panel holds this many pieces
-  resume_at: Size,  // resume when no panel holds more than this
+  lookahead: Size,    // how many groups to place beyond the one that's being exposed
+  pause_at: Size,     // pause when any panel holds this many pieces
+  resume_at: Size,    // resume when no panel holds more than this
+  timeout: Duration,  // how long a node may go unheard before it counts as silent
 }
 
 // The latest that the manager has heard from a node.
-data PanelView { status: Status? = none }
-data AssemblerView { advert: Advert? = none }
+data PanelView { heard_at: Duration, status: Status? = none }
+data AssemblerView { heard_at: Duration, advert: Advert? = none }
 
 pub type Manager {
   layout: Layout,
   policy: Policy,
+  now: Duration,
   stamp: Stamp,
   command: Command?,  // none after a restart, until it knows whether the instrument should run
   panels: List<PanelView>,
@@ -35,14 +37,16 @@ pub fn Manager.new(layout: Layout, policy: Policy, now: Duration) -> Manager {
   Manager {
     layout,
     policy,
+    now,
     stamp: Stamp { started: now },
     command: if now == 0s { :run } else { none },
-    panels: List.filled(layout.panels, PanelView {}),
-    assemblers: List.filled(layout.assemblers, AssemblerView {}),
+    panels: List.filled(layout.panels, PanelView { heard_at: now }),
+    assemblers: List.filled(layout.assemblers, AssemblerView { heard_at: now }),
   }
 }
 
 pub fn Manager.receive(edit self, message: Message, now: Duration, edit out: Outbox) {
+  @now = now
   match message {
     :advert(id, advert) => @hear_assembler(id, advert, edit out)
     :status(id, status) => @hear_panel(id, status, edit out)
@@ -53,7 +57,12 @@ pub fn Manager.receive(edit self, message: Message, now: Duration, edit out: Out
   @place_groups(edit out)
 }
 
-pub fn Manager.heartbeat(edit self, edit out: Outbox) {
+pub fn Manager.heartbeat(edit self, now: Duration, edit out: Outbox) {
+  @now = now
+  for id in 0..@assemblers.size { @watch_assembler(id, edit out) }
+  @place_groups(edit out)
+  @pace_instrument(edit out)
+
   for id in 0..@assemblers.size { @send_requests(id, edit out) }
   @send_routes(edit out)
   @send_command(edit out)
@@ -63,6 +72,7 @@ fn Manager.hear_panel(edit self, id: PanelId, status: Status, edit out: Outbox) 
   edit view = @panels[id]
   if view.status is some(latest) and status.stamp <= latest.stamp { return }
   view.status = status
+  view.heard_at = @now
   @exposed = max(@exposed, status.exposed)
   @pace_instrument(edit out)
 }
@@ -71,6 +81,7 @@ fn Manager.hear_assembler(edit self, id: AssemblerId, advert: Advert, edit out: 
   edit view = @assemblers[id]
   if view.advert is some(latest) and advert.stamp <= latest.stamp { return }
   view.advert = advert
+  view.heard_at = @now
   if @granted() != @routes { @send_routes(edit out) }
 }
 
@@ -87,14 +98,47 @@ fn Manager.hear_storage(edit self, stored: Frozen<FrameSet>, now: Duration) {
   }
 }
 
+fn Manager.is_silent(self, heard_at: Duration) -> Bool { @now - heard_at > @policy.timeout }
+
+fn Manager.is_alive(self, view: AssemblerView) -> Bool {
+  view.advert is not none and not @is_silent(view.heard_at)
+}
+
+// Takes back the groups of an assembler that has failed. If there's nowhere else for them to go,
+// they stay, since it may be the manager that's cut off.
+fn Manager.watch_assembler(edit self, id: AssemblerId, edit out: Outbox) {
+  alive = @assemblers.count(view => @is_alive(view))
+  if @is_silent(@assemblers[id].heard_at) and alive > 0 { @recall_all(id, :silent, edit out) }
+}
+
+fn Manager.recall_all(edit self, id: AssemblerId, recall: Recall, edit out: Outbox) {
+  groups = @placements.filter((_, placement) => placement.assembler == id).keys()
+  for group in groups.sorted() { @recall(group, recall, edit out) }
+}
+
+fn Manager.recall(edit self, group: Group, recall: Recall, edit out: Outbox) {
+  placement = @placements.swap_remove(group) else panic("only a placed group is recalled")
+  out.log(:recalled(@unfinished_frames(group), placement.assembler, recall))
+}
+
 // Asks for space for as many waiting groups as fit, oldest first.
 fn Manager.place_groups(edit self, edit out: Outbox) {
   // Otherwise the first assembler to speak would get every group, even those that are finished.
-  if @storage_heard_at is none or @assemblers.any(view => view.advert is none) { return }
+  if @storage_heard_at is none { return }
+  if @assemblers.any(view => view.advert is none and not @is_silent(view.heard_at)) { return }
 
   var asked = Set<AssemblerId>(), from: Frame = 0
   while @waiting_group(from) is some(group) {
-    offer = best_offer(@offers(), @layout.group_size) else break
+    offers = @offers()
+    offer = best_offer(offers, @layout.group_size) else {
+      // A redirected group mustn't wait for newer ones. Its pieces may be what has paused the
+      // instrument, and then those would never finish.
+      newest = @newest_group_at(offers) else break
+      if newest < group { break }
+      @recall(newest, :displaced, edit out)
+      continue
+    }
+
     @placements[group] = Placement { assembler: offer.assembler, ticket: @stamp.next() }
     asked.add(offer.assembler)
     from = @layout.end_of(group)
@@ -124,11 +168,18 @@ fn Manager.offers(self) -> List<Offer> {
   var offers = List<Offer>()
   for id, view in @assemblers {
     advert = view.advert else continue
+    if @is_silent(view.heard_at) { continue }
     groups = @placements.count((_, placement) => placement.assembler == id)
     offers.push(Offer { assembler: id, space: advert.space, booked: groups * @layout.group_size })
   }
 
   offers
+}
+
+fn Manager.newest_group_at(self, offers: [Offer]) -> Group? {
+  @placements.keys()
+    .filter(group => offers.any(offer => offer.assembler == @placements[group].assembler))
+    .max()
 }
 
 // Of the assemblers that have room, picks the least busy, and then the largest. Going by free space
@@ -198,6 +249,7 @@ fn Manager.pace_instrument(edit self, edit out: Outbox) {
 
 fn Manager.pause_reason(self) -> PauseReason? {
   for id, view in @panels {
+    if @is_silent(view.heard_at) { return :silent(id) }
     if view.status is some(status) and status.held >= @policy.pause_at {
       return :filling(id, status.held)
     }

@@ -1,6 +1,6 @@
 import ./helpers { confirmation, sent_to, small_layout }
 
-const policy = Policy { lookahead: 3, pause_at: 6, resume_at: 2 }
+const policy = Policy { lookahead: 3, pause_at: 6, resume_at: 2, timeout: 100ms }
 
 // A manager, and all that it has done. The tests play the other nodes.
 data Bench {
@@ -22,6 +22,8 @@ fn Bench.new(spaces: [Size; 2], stored: [Frame] = []) -> Bench {
 }
 
 fn Bench.hear(edit self, message: Message) { @manager.receive(message, @now, edit @out) }
+
+fn Bench.heartbeat(edit self) { @manager.heartbeat(@now, edit @out) }
 
 fn Bench.requests(self, id: AssemblerId) -> Map<Group, Ticket> {
   if sent_to(@out, :assembler(id)).last() is some(:reserve(requests)) {
@@ -67,7 +69,7 @@ test "a full assembler gets no more until it has finished a group" {
 
 test "a group is routed only once its space is granted" {
   var bench = Bench([4, 4])
-  bench.manager.heartbeat(edit bench.out)
+  bench.heartbeat()
   expect bench.routes().is_empty()
   bench.grant(1, 4)
   expect bench.routes() == [(1, 1)]
@@ -98,4 +100,37 @@ test "one full panel pauses the instrument, until every panel has drained" {
   bench.report(0, 2)
   expect sent_to(bench.out, :instrument) is [_, :command(_, :run)]
   expect bench.out.events == [:pause_requested(:filling(1, 6)), :run_requested]
+}
+
+test "a silent panel pauses the instrument" {
+  var bench = Bench([4, 4])
+  bench.report(0, 0)
+  bench.now = 100ms
+  bench.report(0, 0)
+  expect bench.out.events.is_empty()
+  bench.now = 101ms
+  bench.heartbeat()
+  expect bench.out.events == [:pause_requested(:silent(1))]
+}
+
+test "a silent assembler's unfinished frames displace a newer group" {
+  var bench = Bench([4, 4], stored: [0])
+  bench.now = 101ms
+  bench.grant(1, 4)
+  bench.heartbeat()
+  expect bench.out.events.has(:recalled(FrameSet.of([1, 2, 3]), 0, :silent))
+  expect bench.out.events.has(:recalled(FrameSet.of([4, 5, 6, 7]), 1, :displaced))
+  expect bench.asked(0).is_empty() and bench.asked(1) == [0]
+  expect bench.routes().is_empty()
+}
+
+test "a grant from before a recall doesn't answer a new request" {
+  var bench = Bench([4, 4])
+  first_requests = bench.requests(1)
+  bench.now = 101ms
+  bench.grant(0, 4)
+  bench.heartbeat()
+  bench.hear(:advert(1, Advert { stamp: bench.stamp.next(), space: 4, reserved: first_requests }))
+  bench.heartbeat()
+  expect bench.asked(1) == [1] and bench.routes() == [(0, 0)]
 }

@@ -87,13 +87,20 @@ pub table Loss | reason: Str {
 }
 
 // Why the manager asks for a pause.
-pub type PauseReason = filling(PanelId, held: Size)
+pub type PauseReason = filling(PanelId, held: Size) | silent(PanelId)
+
+// Why the manager takes a group back from an assembler.
+pub table Recall | reason: Str {
+  silent         | "it has gone silent"
+  displaced      | "an older group needs the space"
+}
 
 // Something for the run log.
 pub type Event =
   | routed(FrameSet, AssemblerId)  // the panels have been told where to send these frames
-  | lost(PanelId, Frame, Loss)     // a panel has lost its piece
-  | stored(AssemblerId, Picture)   // storage has this assembler's picture
+  | recalled(FrameSet, AssemblerId, Recall)
+  | lost(PanelId, Frame, Loss)    // a panel has lost its piece
+  | stored(AssemblerId, Picture)  // storage has this assembler's picture
   | pause_requested(PauseReason)
   | run_requested
   | paused(Frame)   // the instrument has stopped before this frame

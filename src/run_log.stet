@@ -12,6 +12,8 @@ fn clock(time: Duration) -> Text {
 fn describe(event: Event) -> Text {
   match event {
     :routed(frames, id) => "{name_frames(frames)} routed to {Node.assembler(id)}"
+    :recalled(frames, id, recall) =>
+      "{name_frames(frames)} taken back from {Node.assembler(id)}: {recall.reason}"
     :lost(id, frame, loss) => "frame {frame} lost by {Node.panel(id)}: {loss.reason}"
     :stored(id, stored) if stored.is_complete() =>
       "frame {stored.frame} complete, stored by {Node.assembler(id)}"
@@ -31,6 +33,7 @@ fn describe(event: Event) -> Text {
 fn explain(reason: PauseReason) -> Text {
   match reason {
     :filling(id, held) => "{Node.panel(id)} holds {held.with_noun("piece", "pieces")}"
+    :silent(id) => "{Node.panel(id)} has gone silent"
   }
 }
 
@@ -59,7 +62,8 @@ pub fn Summary.record(edit self, now: Duration, event: Event) {
     // A manager that has restarted may repeat its last request.
     :pause_requested(reason) => if not @is_pausing() { @pauses.push(Pause { from: now, reason }) }
     :run_requested => if @is_pausing() { @pauses[@pauses.size - 1].until = now }
-    :routed(_, _) | :paused(_) | :resumed(_) | :fault_began(_) | :fault_ended(_) => {}
+    :routed(_, _) | :recalled(_, _, _) | :paused(_) | :resumed(_) => {}
+    :fault_began(_) | :fault_ended(_) => {}
   }
 }
 

@@ -26,6 +26,7 @@ pub data Setup {
   resume_at: Level = 25,  // resume when none is more than N percent full
   pause_lag: Delay = 20ms,  // how long the instrument takes to stop
   heartbeat: Interval = 20ms,  // how often nodes report and retry
+  timeout: Interval = 100ms,  // how long the manager lets a node stay silent
   delay: Delay = 1ms,  // the least time that a message takes
   jitter: Delay = 500us,  // the most that's added to the delay
   loss: Percent = 0.0,  // the percentage of messages that are lost
@@ -38,6 +39,7 @@ pub data Setup {
   where assemblers.sizes.all(size => size >= group),
     "each of --assemblers has to hold at least one --group",
     resume_at < pause_at, "--resume-at has to be below --pause-at",
+    heartbeat < timeout, "--heartbeat has to be shorter than --timeout",
     faults.all(fault => fault.fits(panels, assemblers.sizes.size)),
     "a --fault names a node that doesn't exist (they're numbered from 0)"
 
@@ -76,6 +78,7 @@ pub fn Setup.policy(self) -> Policy {
     lookahead: @lookahead,
     pause_at: (@panel_buffer * @pause_at).ceil_div(100),
     resume_at: @panel_buffer * @resume_at / 100,
+    timeout: @timeout,
   }
 }
 

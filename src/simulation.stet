@@ -163,7 +163,7 @@ fn Simulation.heartbeat(edit self) {
   var from_storage = Outbox {}
   @storage.heartbeat(edit from_storage)
   @dispatch(:storage, from_storage)
-  @dispatch(:manager, act(edit @manager, (node, edit out) => node.heartbeat(edit out)))
+  @dispatch(:manager, act(edit @manager, (node, edit out) => node.heartbeat(@now, edit out)))
   for id in 0..@panels.size {
     @dispatch(:panel(id), act(edit @panels[id], (node, edit out) => node.heartbeat(edit out)))
   }

@@ -39,7 +39,7 @@ test "a bad network loses no piece" {
 }
 
 test "a run ends even if no message arrives" {
-  expect events_of(Setup { frames: 5, loss: 100.0, give_up: 1s }).is_empty()
+  expect events_of(Setup { frames: 5, loss: 100.0, give_up: 1s }) == [:pause_requested(:silent(0))]
 }
 
 test "pauses let slow assemblers keep up without losing a piece" {
@@ -82,4 +82,11 @@ test "a restarted manager ends the pause that it had asked for" {
   events = events_of(with_faults(["cut:storage@0s..1s", "crash:manager@500ms..600ms"]))
   expect events.count(event => event is :resumed(_)) == 1
   expect complete_frames(events) == "0-99"
+}
+
+test "no piece is lost when an assembler fails for good" {
+  outage = each("crash", "cut")
+  base = Setup { assemblers: Buffers { sizes: each([16, 16, 16], [8, 8]) } }
+  setup = with_faults(["{outage}:assembler1@{each(0ms, 130ms)}"], base)
+  expect complete_frames(events_of(setup)) == "0-99"
 }
