@@ -8,15 +8,22 @@ import ./protocol {
 }
 
 pub data Policy {
-  lookahead: Size,    // how many groups to place beyond the one that's being exposed
-  pause_at: Size,     // pause when any panel holds this many pieces
-  resume_at: Size,    // resume when no panel holds more than this
-  timeout: Duration,  // how long a node may go unheard before it counts as silent
+  lookahead: Size,     // how many groups to place beyond the one that's being exposed
+  pause_at: Size,      // pause when any panel holds this many pieces
+  resume_at: Size,     // resume when no panel holds more than this
+  timeout: Duration,   // how long a node may go unheard before it counts as silent
+  patience: Duration,  // how long an assembler may have work and store nothing
 }
 
 // The latest that the manager has heard from a node.
 data PanelView { heard_at: Duration, status: Status? = none }
-data AssemblerView { heard_at: Duration, advert: Advert? = none }
+
+data AssemblerView {
+  heard_at: Duration,
+  advert: Advert? = none,
+  healthy_at: Duration,        // when it last stored a frame, or had an excuse not to
+  rests_until: Duration = 0s,  // after it's been stuck, it gets no groups until then
+}
 
 pub type Manager {
   layout: Layout,
@@ -41,7 +48,7 @@ pub fn Manager.new(layout: Layout, policy: Policy, now: Duration) -> Manager {
     stamp: Stamp { started: now },
     command: if now == 0s { :run } else { none },
     panels: List.filled(layout.panels, PanelView { heard_at: now }),
-    assemblers: List.filled(layout.assemblers, AssemblerView { heard_at: now }),
+    assemblers: List.filled(layout.assemblers, AssemblerView { heard_at: now, healthy_at: now }),
   }
 }
 
@@ -60,6 +67,7 @@ pub fn Manager.receive(edit self, message: Message, now: Duration, edit out: Out
 pub fn Manager.heartbeat(edit self, now: Duration, edit out: Outbox) {
   @now = now
   for id in 0..@assemblers.size { @watch_assembler(id, edit out) }
+  @keep_one_working()
   @place_groups(edit out)
   @pace_instrument(edit out)
 
@@ -92,6 +100,8 @@ fn Manager.hear_storage(edit self, stored: Frozen<FrameSet>, now: Duration) {
   @stored = stored
   for frame in confirmed {
     group = @layout.group_of(frame)
+    placement = @placements.get(group) else continue
+    @assemblers[placement.assembler].healthy_at = @now
     if stored.first_absent(@layout.start_of(group)) >= @layout.end_of(group) {
       @placements.swap_remove(group)
     }
@@ -107,8 +117,33 @@ fn Manager.is_alive(self, view: AssemblerView) -> Bool {
 // Takes back the groups of an assembler that has failed. If there's nowhere else for them to go,
 // they stay, since it may be the manager that's cut off.
 fn Manager.watch_assembler(edit self, id: AssemblerId, edit out: Outbox) {
+  if not @owes_picture(id) { @assemblers[id].healthy_at = @now }
+
   alive = @assemblers.count(view => @is_alive(view))
-  if @is_silent(@assemblers[id].heard_at) and alive > 0 { @recall_all(id, :silent, edit out) }
+  if @is_silent(@assemblers[id].heard_at) {
+    if alive > 0 { @recall_all(id, :silent, edit out) }
+  } else if @now - @assemblers[id].healthy_at > @policy.patience and alive > 1 {
+    @recall_all(id, :stuck, edit out)
+
+    // That's long enough for each of the others to have a turn, even if most are stuck too.
+    @assemblers[id].rests_until = @now + @policy.patience * (4 * @assemblers.size)
+    @assemblers[id].healthy_at = @now
+  }
+}
+
+// Whether the assembler has an exposed frame to store, and nobody else is known to hold it up.
+fn Manager.owes_picture(self, id: AssemblerId) -> Bool {
+  if @panels.any(view => @is_silent(view.heard_at)) { return false }
+  if @storage_heard_at is some(time) and @is_silent(time) { return false }
+  @placements.any((group, placement) => {
+    placement.assembler == id and @stored.first_absent(@layout.start_of(group)) < @exposed
+  })
+}
+
+// If every assembler that's alive is resting, the one that has rested longest goes back to work.
+fn Manager.keep_one_working(edit self) {
+  next = @assemblers.find_min_by(view => (not @is_alive(view), view.rests_until))
+  if next is some(id) { @assemblers[id].rests_until = 0s }
 }
 
 fn Manager.recall_all(edit self, id: AssemblerId, recall: Recall, edit out: Outbox) {
@@ -168,7 +203,7 @@ fn Manager.offers(self) -> List<Offer> {
   var offers = List<Offer>()
   for id, view in @assemblers {
     advert = view.advert else continue
-    if @is_silent(view.heard_at) { continue }
+    if @is_silent(view.heard_at) or @now < view.rests_until { continue }
     groups = @placements.count((_, placement) => placement.assembler == id)
     offers.push(Offer { assembler: id, space: advert.space, booked: groups * @layout.group_size })
   }

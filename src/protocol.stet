@@ -92,6 +92,7 @@ pub type PauseReason = filling(PanelId, held: Size) | silent(PanelId)
 // Why the manager takes a group back from an assembler.
 pub table Recall | reason: Str {
   silent         | "it has gone silent"
+  stuck          | "it is storing nothing"
   displaced      | "an older group needs the space"
 }
 

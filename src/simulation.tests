@@ -85,8 +85,25 @@ test "a restarted manager ends the pause that it had asked for" {
 }
 
 test "no piece is lost when an assembler fails for good" {
-  outage = each("crash", "cut")
+  outage = each("crash:", "cut:", "stall:", "cut:panel0/", "cut:storage/", "cut:manager/")
   base = Setup { assemblers: Buffers { sizes: each([16, 16, 16], [8, 8]) } }
-  setup = with_faults(["{outage}:assembler1@{each(0ms, 130ms)}"], base)
+  setup = with_faults(["{outage}assembler1@{each(0ms, 130ms)}"], base)
+  expect complete_frames(events_of(setup)) == "0-99"
+}
+
+test "an assembler isn't blamed when it's a panel, storage or the manager that's cut off" {
+  events = events_of(with_faults(["cut:{each("panel0", "storage", "manager")}@130ms..1s"]))
+  expect not events.any(event => event is :recalled(_, _, _))
+}
+
+test "a group finds the one assembler that works among many that are stuck" {
+  stalls = List.filled_by(15, id => Fault { trouble: :stall(id), from: 0s })
+  setup = Setup { frames: 8, assemblers: Buffers { sizes: List.filled(16, 8) }, faults: stalls }
+  expect complete_frames(events_of(setup)) == "0-7"
+}
+
+test "an assembler that was stuck is used again as soon as it's the only one left" {
+  base = Setup { assemblers: Buffers { sizes: [16, 16] }, give_up: 500ms }
+  setup = with_faults(["stall:assembler0@0s..400ms", "crash:assembler1@500ms"], base)
   expect complete_frames(events_of(setup)) == "0-99"
 }
