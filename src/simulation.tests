@@ -1,5 +1,9 @@
+import random
 import ./fault { Fault }
 import ./frame_set { FrameSet }
+import ./picture { Picture, Piece }
+import ./protocol { Loss }
+import ./run_log { Summary }
 import ./setup { Buffers }
 
 fn events_of(setup: Setup) -> List<Event> {
@@ -106,4 +110,158 @@ test "an assembler that was stuck is used again as soon as it's the only one lef
   base = Setup { assemblers: Buffers { sizes: [16, 16] }, give_up: 500ms }
   setup = with_faults(["stall:assembler0@0s..400ms", "crash:assembler1@500ms"], base)
   expect complete_frames(events_of(setup)) == "0-99"
+}
+
+// Watches a whole run from outside, and checks the rules in NOTES.md after every step.
+data Audit {
+  packets_seen: Int = 0,
+  reservations: Set<(Node, Int)> = Set(),  // each assembler and group that space was ever held for
+  lost: Map<(Int, Int), Loss> = Map(),     // by panel and frame
+  pictures: Map<Int, Picture> = Map(),
+  summary: Summary = Summary(),
+}
+
+fn Audit.check_event(edit self, run: Simulation, event: Event) {
+  @summary.record(run.now, event)
+  match event {
+    :lost(id, frame, loss) => {
+      expect not @lost.has((id, frame))
+      @lost[(id, frame)] = loss
+      expect match loss {
+        :overflow => run.panels[id]?.buffer.size == run.setup.panel_buffer
+        :readout => run.suffers(:blind(id))
+        :crash => run.panels[id] is none
+      }
+    }
+    :stored(_, stored) => @check_picture(run, stored)
+    else => {}
+  }
+}
+
+fn Audit.check_picture(edit self, run: Simulation, stored: Picture) {
+  frame = stored.frame
+  expect frame < run.instrument.exposed and not @pictures.has(frame)
+  @pictures[frame] = stored
+  expect stored.tiles.size == run.setup.panels
+  expect stored.is_complete() == not stored.tiles.has(:missing)
+  for id, tile in stored.tiles {
+    expect tile == :filled(Piece { frame, panel: id, pixels: diffraction(frame, id) })
+      or (tile == :missing and @lost.has((id, frame)))
+  }
+}
+
+fn Audit.check_space(edit self, run: Simulation) {
+  for id, slot in run.assemblers {
+    node = slot else continue
+    expect node.pictures.size
+      <= node.reserved.size * run.setup.group
+      <= run.setup.assemblers.sizes[id]
+    for group, _ in node.reserved { @reservations.add((Node.assembler(id), Int(group))) }
+  }
+
+  if run.network.packet_count == @packets_seen { return }
+  for packet in run.network.in_flight() {
+    if packet.number >= @packets_seen and packet.message is :piece(piece) {
+      expect @reservations.has((packet.to, piece.frame / run.setup.group))
+    }
+  }
+
+  @packets_seen = run.network.packet_count
+}
+
+fn Audit.check_buffers(self, run: Simulation) {
+  for frame in 0..run.instrument.exposed {
+    if @pictures.has(frame) { continue }
+    for id, slot in run.panels {
+      expect (slot is some(node) and node.buffer.has(frame)) or @lost.has((id, frame))
+    }
+  }
+}
+
+// The summary lists exactly the pieces that storage lacks.
+fn Audit.check_summary(self, run: Simulation) {
+  var expected = List<Text>(), total = 0
+  for id in 0..run.setup.panels {
+    for loss in Loss.all {
+      var frames = FrameSet()
+      for frame, stored in @pictures {
+        if stored.tiles[id] == :missing and @lost[(id, frame)] == loss { frames.add(frame) }
+      }
+
+      total += frames.count()
+      noun = if frames.count() == 1 { "frame" } else { "frames" }
+      if not frames.is_empty() {
+        expected.push("  panel{id}, {loss.reason}: {noun} {frames}\n")
+      }
+    }
+  }
+
+  text = @summary.lines(run.ending()).join("\n")
+  expect text.contains("Missing pieces: {total}\n{expected.join("")}Pauses")
+  expect @summary.complete_count() == @pictures.count((_, stored) => not stored.tiles.has(:missing))
+}
+
+fn random_node(edit rng: random.Rng, panels: Int, assemblers: Int) -> Node {
+  match rng.below(8) {
+    0 => :instrument
+    1 => :storage
+    2 => :manager
+    3 | 4 => :panel(rng.below(panels))
+    else => :assembler(rng.below(assemblers))
+  }
+}
+
+// Every fault ends, except that assemblers other than the last one may fail for good.
+fn random_fault(edit rng: random.Rng, panels: Int, assemblers: Int) -> Fault {
+  node = random_node(edit rng, panels, assemblers)
+  peer = random_node(edit rng, panels, assemblers)
+  trouble: Trouble = match (rng.below(4), node) {
+    (0, :manager | :panel(_) | :assembler(_)) | (1, :manager) => :crash(node)
+    (1, :panel(id)) => :blind(id)
+    (1, :assembler(id)) => :stall(id)
+    (2, _) => :cut(node, peer)
+    else => :cut(node, none)
+  }
+
+  from = rng.below(80) * 5ms
+  is_permanent = node is :assembler(id) and id < assemblers - 1 and rng.chance(0.5)
+  Fault { trouble, from, until: if is_permanent { none } else { from + rng.between(1, 400) * 1ms } }
+}
+
+fn random_setup(seed: Int) -> Setup {
+  var rng = random.new(seed)
+  (panels, assemblers, group) = (rng.between(1, 4), rng.between(1, 4), rng.between(1, 6))
+  Setup {
+    seed,
+    panels,
+    group,
+    frames: rng.below(40),
+    rate: F64(rng.between(40, 300)),
+    panel_buffer: rng.between(1, 16),
+    assemblers: Buffers {
+      sizes: List.filled_by(assemblers, _ => Size(rng.between(group, group * 3))),
+    },
+    assembly_rate: F64(rng.between(20, 200)),
+    lookahead: rng.below(4),
+    pause_lag: rng.below(30) * 1ms,
+    delay: rng.below(5) * 1ms,
+    jitter: [0ms, 2ms, 30ms, 150ms][rng.below(4)],
+    loss: [0.0, 0.0, 10.0, 40.0][rng.below(4)],
+    duplicates: [0.0, 30.0][rng.below(2)],
+    faults: List.filled_by(rng.below(7), _ => random_fault(edit rng, panels, assemblers)),
+    give_up: 10s,
+  }
+}
+
+test "the rules hold at every step of a run with random faults" (seed: Int) {
+  set_time_limit(120s)
+  var run = Simulation(random_setup(seed)), audit = Audit {}
+  while not run.is_over() {
+    for event in run.step() { audit.check_event(run, event) }
+    audit.check_space(run)
+    audit.check_buffers(run)
+  }
+
+  expect audit.pictures.size == run.setup.frames
+  audit.check_summary(run)
 }
