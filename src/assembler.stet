@@ -14,8 +14,8 @@ pub type Assembler {
   stored: Frozen<FrameSet> = Frozen.of(FrameSet()),
   pub readonly reserved: Map<Group, Ticket> = Map(),
   pub readonly pictures: Map<Frame, Picture> = Map(),
-  settled: Deque<Frame> = Deque(),  // waiting to be assembled
-  written: Set<Frame> = Set(),      // waiting for storage to confirm them
+  settled: Heap<Frame> = Heap(),  // waiting to be assembled
+  written: Set<Frame> = Set(),    // waiting for storage to confirm them
 }
   // It never promises more space than it has, and holds pieces only in space that it has reserved.
   claim @reserved.size * @layout.group_size <= @space
@@ -50,7 +50,7 @@ fn Assembler.follow(edit self, requests: Requests, edit out: Outbox) {
 fn Assembler.reserve(edit self, wanted: Map<Group, Ticket>) {
   @pictures.retain((frame, _) => wanted.has(@layout.group_of(frame)))
   @reserved.retain((group, _) => wanted.has(group))
-  @settled.retain(frame => @pictures.has(frame))
+  @settled.retain(frame => @pictures.has(frame), is_older)
   @written.retain(frame => @pictures.has(frame))
   for group, ticket in wanted {
     if @reserved.has(group) or @reserved.size < @space / @layout.group_size {
@@ -69,7 +69,7 @@ fn Assembler.collect(edit self, frame: Frame, panel: PanelId, answer: Piece?) {
     none => held.mark_missing(panel)
   }
 
-  if held.is_settled() { @settled.push_back(frame) }
+  if held.is_settled() { @settled.push(frame, is_older) }
 }
 
 fn Assembler.release(edit self, stored: Frozen<FrameSet>) {
@@ -82,14 +82,17 @@ fn Assembler.release(edit self, stored: Frozen<FrameSet>) {
   }
 }
 
-// Assembles the next picture that every panel has answered for, if there is one.
+fn is_older(a: Frame, b: Frame) -> Bool { a < b }
+
+// Assembles the oldest picture that every panel has answered for, if there is one. A picture with
+// no pieces takes no work. Otherwise the frames that overflowed would hold up those that didn't.
 pub fn Assembler.assemble(edit self, edit out: Outbox) {
-  while @settled.pop_front() is some(frame) {
+  while @settled.pop(is_older) is some(frame) {
     // It's gone if the group's previous assembler got it stored in the meantime.
     held = @pictures.get(frame) else continue
     out.send(:storage, :write(@id, held))
     @written.add(frame)
-    return
+    if held.has_pieces() { return }
   }
 }
 

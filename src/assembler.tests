@@ -64,3 +64,14 @@ test "a picture waits for a piece until its panel says that there's none" {
   assembler.assemble(edit out)
   expect sent_to(out, :storage) is [:write(0, written)] and written.missing_panels() == [1]
 }
+
+test "the oldest picture is assembled first, and one with no pieces takes no work" {
+  var assembler = after([request(1, [0]), :no_piece(0, 0), :no_piece(1, 0)]), out = Outbox {}
+  for frame in reverse 1..3 {
+    for panel in 0..2 { assembler.receive(:piece(piece_of(frame, panel)), edit out) }
+  }
+
+  assembler.assemble(edit out)
+  expect sent_to(out, :storage) is [:write(0, first), :write(0, second)]
+    and (first.frame, second.frame) == (0, 1)
+}

@@ -39,6 +39,8 @@ pub fn Picture.mark_missing(edit self, panel: PanelId) {
 // Whether every panel has answered, with a piece or without one.
 pub fn Picture.is_settled(self) -> Bool { @tiles.all(tile => tile is not :awaited) }
 
+pub fn Picture.has_pieces(self) -> Bool { @tiles.any(tile => tile is :filled(_)) }
+
 pub fn Picture.is_complete(self) -> Bool {
   claim result == every panel, tile in @tiles {
     tile is :filled(piece) and piece.panel == panel and piece.frame == @frame
