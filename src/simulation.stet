@@ -101,7 +101,7 @@ fn Simulation.apply_faults(edit self) {
 // waiting for a fault to end.
 pub fn Simulation.is_over(self) -> Bool {
   if @storage.stored.first_absent(0) == @setup.frames { return true }
-  usual_gap = time_for(1, @setup.rate) + time_for(1, @setup.assembly_rate)
+  usual_gap = time_for(1, @setup.rate) + @setup.policy().patience
   @now >= @progress_at + usual_gap + @setup.give_up
     and not @setup.faults.any(fault => fault.is_active(@now) and fault.until is not none)
 }

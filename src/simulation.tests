@@ -82,6 +82,11 @@ test "a run isn't given up during a fault that will end" {
   expect complete_frames(events_of(setup)) == "0-99"
 }
 
+test "a run isn't given up before the manager has had time to act" {
+  setup = with_faults(["crash:assembler0@50ms"], Setup { timeout: 2s, give_up: 500ms })
+  expect complete_frames(events_of(setup)) == "0-99"
+}
+
 test "a restarted manager ends the pause that it had asked for" {
   events = events_of(with_faults(["cut:storage@0s..1s", "crash:manager@500ms..600ms"]))
   expect events.count(event => event is :resumed(_)) == 1
