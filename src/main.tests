@@ -38,6 +38,48 @@ test "an overflow is listed by frame number" with scenarios {
   })
 }
 
+test "the README's example logs a crash, a pause, an overflow and a redirect" with scenarios {
+  arguments = "--frames 8 --rate 50 --panels 2 --panel-buffer 4 --group 4 --assemblers 4,4"
+    + " --pause-lag 40ms --jitter 0s --fault crash:assembler0@50ms..250ms"
+  log = """
+      0.003000s  frames 0-3 routed to assembler0
+      0.003000s  frames 4-7 routed to assembler1
+      0.041000s  frame 0 complete, stored by assembler0
+      0.050000s  fault crash:assembler0 begins
+      0.081000s  manager asks the instrument to pause: panel0 holds 3 pieces
+      0.120000s  frame 5 lost by panel0: buffer overflow
+      0.120000s  frame 5 lost by panel1: buffer overflow
+      0.121000s  frame 4 complete, stored by assembler1
+      0.140000s  instrument paused before frame 6
+      0.141000s  frame 5 incomplete, stored by assembler1 without panel0, panel1
+      0.160000s  frames 1-3 taken back from assembler0: it has gone silent
+      0.160000s  frames 6-7 taken back from assembler1: an older group needs the space
+      0.162000s  frames 1-3 routed to assembler1
+      0.181000s  frame 1 complete, stored by assembler1
+      0.201000s  frame 2 complete, stored by assembler1
+      0.221000s  manager asks the instrument to run
+      0.221000s  frame 3 complete, stored by assembler1
+      0.224000s  frames 6-7 routed to assembler1
+      0.240000s  instrument resumed at frame 6
+      0.250000s  fault crash:assembler0 ends
+      0.261000s  frame 6 complete, stored by assembler1
+      0.281000s  frame 7 complete, stored by assembler1
+    Run ended at 0.281000s.
+    Complete pictures: 7 (frames 0-4, 6-7)
+    Incomplete pictures: 1 (frame 5)
+    Missing pieces: 2
+      panel0, buffer overflow: frame 5
+      panel1, buffer overflow: frame 5
+    Pauses requested: 1
+      0.081000s to 0.221000s: panel0 holds 3 pieces
+
+    """
+
+  with_tool(() => {
+    expect run_command(arguments) == CommandResult { exit_code: 1, stdout: log }
+  })
+}
+
 fn expect_refusal(arguments: Str, reason: Str) {
   result = run_command(arguments)
   expect result.exit_code == 2 and result.stdout == ""
@@ -54,6 +96,7 @@ test "a setup that makes no sense is refused" with scenarios {
     expect_refusal("--rate 0", "--rate")
     expect_refusal("--loss 101", "a percentage")
     expect_refusal("--heartbeat 0s", "longer than 0s")
+    expect_refusal("--heartbeat 100ms", "shorter than --timeout")
     expect_refusal("--assemblers 16,,16", "buffer sizes")
     expect_refusal("--assemblers 16,7", "at least one --group")
   })

@@ -9,3 +9,21 @@ grep -qxF 'Complete pictures: 20000 (frames 0-19999)' first
 # A run depends on its options and on nothing else.
 "$PROGRAM" --frames 20000 > second
 cmp first second
+
+# A large detector rides out a lossy network and three failures without losing a piece.
+"$PROGRAM" --frames 20000 --rate 2000 --panels 32 --panel-buffer 2048 --group 50 \
+  --assemblers 400,400,400,200,200 --assembly-rate 500 --loss 2 --duplicates 2 \
+  --fault crash:assembler1@2s --fault stall:assembler3@4s..6s --fault crash:manager@7s..7.1s > large
+grep -qxF 'Complete pictures: 20000 (frames 0-19999)' large
+grep -q 'taken back from assembler1: it has gone silent' large
+grep -q 'taken back from assembler3: it is storing nothing' large
+grep -q 'instrument paused' large
+
+# If the instrument won't stop, the incomplete pictures are exactly the frames that overflowed.
+code=0
+"$PROGRAM" --frames 20000 --rate 200 --pause-lag 1h > overrun || code=$?
+[ "$code" = 1 ]
+awk '/lost by .*: buffer overflow/ { print $3 }' overrun | sort -nu > overflowed
+awk '/ incomplete, stored by / { print $3 }' overrun | sort -n > incomplete
+[ -s overflowed ]
+cmp overflowed incomplete
