@@ -18,3 +18,21 @@
    its frame number.
 5. No frame is stored twice, however often its group is redirected.
 6. Once the faults are over, every frame is stored, as long as one assembler is left.
+
+## Other rules
+- Frames, panels and assemblers are numbered from 0. Groups begin at multiples of `--group`, and a
+  short or redirected group still reserves a whole group's space.
+- An assembler that's smaller than a group is refused.
+- A full panel loses its newest piece. A panel that crashes loses its buffer and the exposures that
+  it's down for, but a piece that still reaches storage isn't listed as missing in the summary.
+- A panel can't know at once that a reservation is gone. An assembler discards the pieces that
+  arrive after that, and the panel sends them again.
+- A redirected group takes the space of a newer one if there's no other room.
+- A failed assembler keeps its groups if no other is alive. One that was stuck gets no groups for a
+  while, unless all the others are out of action too.
+- A frame that every panel has lost is stored as an empty picture, which takes no assembly time.
+- The instrument stops only when it's asked to, so panels can overflow while the manager is down or
+  can't reach it. A pause skips no frame numbers.
+- A run is given up if it exposes and stores nothing for `--give-up`, on top of a frame's time and
+  the manager's own waiting, unless a current fault has an end. The summary then lists what's
+  unfinished, and what each panel still holds.
