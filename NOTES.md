@@ -30,6 +30,8 @@
 - A redirected group takes the space of a newer one if there's no other room.
 - A failed assembler keeps its groups if no other is alive. One that was stuck gets no groups for a
   while, unless all the others are out of action too.
+- The manager never uses a timeout below `--heartbeat` plus `--jitter`, since a healthy node can go
+  unheard for that long.
 - A frame that every panel has lost is stored as an empty picture, which takes no assembly time.
 - The instrument stops only when it's asked to, so panels can overflow while the manager is down or
   can't reach it. A pause skips no frame numbers.

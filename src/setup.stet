@@ -74,14 +74,16 @@ pub fn Setup.layout(self) -> Layout {
 }
 
 pub fn Setup.policy(self) -> Policy {
+  // Jitter alone can put this much time between two heartbeats of a healthy node.
+  timeout = max(@timeout, @heartbeat + @jitter)
   Policy {
     lookahead: @lookahead,
     pause_at: (@panel_buffer * @pause_at).ceil_div(100),
     resume_at: @panel_buffer * @resume_at / 100,
-    timeout: @timeout,
+    timeout,
     // Six messages lead from a request for space to a confirmed picture. The second timeout lets
     // the manager notice first if it's really a panel or storage that has gone.
-    patience: (@delay + @jitter) * 6 + time_for(1, @assembly_rate) + @timeout * 2,
+    patience: (@delay + @jitter) * 6 + time_for(1, @assembly_rate) + timeout * 2,
   }
 }
 

@@ -117,6 +117,13 @@ test "an assembler that was stuck is used again as soon as it's the only one lef
   expect complete_frames(events_of(setup)) == "0-99"
 }
 
+test "jitter that's longer than the timeout gets no assembler blamed" {
+  setup = Setup { frames: 8, heartbeat: 5ms, timeout: 15ms, delay: 200ms, jitter: 40ms }
+  events = events_of(setup)
+  expect not events.any(event => event is :recalled(_, _, _))
+  expect complete_frames(events) == "0-7"
+}
+
 // Watches a whole run from outside, and checks the rules in NOTES.md after every step.
 data Audit {
   packets_seen: Int = 0,
