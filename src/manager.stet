@@ -15,11 +15,23 @@ pub data Policy {
   patience: Duration,  // how long an assembler may have work and store nothing
 }
 
+// When a node was last heard, and how long it may go unheard.
+data Contact { heard_at: Duration, timeout: Duration }
+
+fn Contact.is_silent(self, now: Duration) -> Bool { now - @heard_at > @timeout }
+
+// A lossy network can make healthy nodes look silent so often that no group stays anywhere for long
+// enough, or the instrument never runs. So one that speaks again gets twice as long the next time.
+fn Contact.hear(edit self, now: Duration) {
+  if @is_silent(now) { @timeout = @timeout * 2 }
+  @heard_at = now
+}
+
 // The latest that the manager has heard from a node.
-data PanelView { heard_at: Duration, status: Status? = none }
+data PanelView { contact: Contact, status: Status? = none }
 
 data AssemblerView {
-  heard_at: Duration,
+  contact: Contact,
   advert: Advert? = none,
   healthy_at: Duration,        // when it last stored a frame, or had an excuse not to
   rests_until: Duration = 0s,  // after it's been stuck, it gets no groups until then
@@ -34,21 +46,22 @@ pub type Manager {
   panels: List<PanelView>,
   assemblers: List<AssemblerView>,
   stored: Frozen<FrameSet> = Frozen.of(FrameSet()),
-  storage_heard_at: Duration? = none,
+  storage: Contact? = none,
   exposed: Size = 0,
   placements: Map<Group, Placement> = Map(),  // the space that it has asked for
   routes: Map<Group, Placement> = Map(),      // what it last told the panels
 }
 
 pub fn Manager.new(layout: Layout, policy: Policy, now: Duration) -> Manager {
+  contact = Contact { heard_at: now, timeout: policy.timeout }
   Manager {
     layout,
     policy,
     now,
     stamp: Stamp { started: now },
     command: if now == 0s { :run } else { none },
-    panels: List.filled(layout.panels, PanelView { heard_at: now }),
-    assemblers: List.filled(layout.assemblers, AssemblerView { heard_at: now, healthy_at: now }),
+    panels: List.filled(layout.panels, PanelView { contact }),
+    assemblers: List.filled(layout.assemblers, AssemblerView { contact, healthy_at: now }),
   }
 }
 
@@ -80,7 +93,7 @@ fn Manager.hear_panel(edit self, id: PanelId, status: Status, edit out: Outbox) 
   edit view = @panels[id]
   if view.status is some(latest) and status.stamp <= latest.stamp { return }
   view.status = status
-  view.heard_at = @now
+  view.contact.hear(@now)
   @exposed = max(@exposed, status.exposed)
   @pace_instrument(edit out)
 }
@@ -89,15 +102,19 @@ fn Manager.hear_assembler(edit self, id: AssemblerId, advert: Advert, edit out: 
   edit view = @assemblers[id]
   if view.advert is some(latest) and advert.stamp <= latest.stamp { return }
   view.advert = advert
-  view.heard_at = @now
+  view.contact.hear(@now)
   if @granted() != @routes { @send_routes(edit out) }
 }
 
 fn Manager.hear_storage(edit self, stored: Frozen<FrameSet>, now: Duration) {
-  @storage_heard_at = now
+  var contact = @storage else Contact { heard_at: now, timeout: @policy.timeout }
+  contact.hear(now)
+  @storage = contact
+
   confirmed = stored.without(@stored)
   if confirmed.is_empty() { return }
   @stored = stored
+  @restore_timeouts()
   for frame in confirmed {
     group = @layout.group_of(frame)
     placement = @placements.get(group) else continue
@@ -108,10 +125,23 @@ fn Manager.hear_storage(edit self, stored: Frozen<FrameSet>, now: Duration) {
   }
 }
 
-fn Manager.is_silent(self, heard_at: Duration) -> Bool { @now - heard_at > @policy.timeout }
+// Timeouts only grow while nothing is being stored, so an old outage doesn't hide the next one.
+fn Manager.restore_timeouts(edit self) {
+  for edit view in @panels { view.contact.timeout = @policy.timeout }
+  for edit view in @assemblers { view.contact.timeout = @policy.timeout }
+  if edit @storage is some(contact) { contact.timeout = @policy.timeout }
+}
+
+// The policy's patience allows for two timeouts, so it grows with the longest of them.
+pub fn Manager.patience(self) -> Duration {
+  var longest = @storage?.timeout else @policy.timeout
+  for view in @panels { longest = max(longest, view.contact.timeout) }
+  for view in @assemblers { longest = max(longest, view.contact.timeout) }
+  @policy.patience + (longest - @policy.timeout) * 2
+}
 
 fn Manager.is_alive(self, view: AssemblerView) -> Bool {
-  view.advert is not none and not @is_silent(view.heard_at)
+  view.advert is not none and not view.contact.is_silent(@now)
 }
 
 // Takes back the groups of an assembler that has failed. If there's nowhere else for them to go,
@@ -120,21 +150,21 @@ fn Manager.watch_assembler(edit self, id: AssemblerId, edit out: Outbox) {
   if not @owes_picture(id) { @assemblers[id].healthy_at = @now }
 
   alive = @assemblers.count(view => @is_alive(view))
-  if @is_silent(@assemblers[id].heard_at) {
+  if @assemblers[id].contact.is_silent(@now) {
     if alive > 0 { @recall_all(id, :silent, edit out) }
-  } else if @now - @assemblers[id].healthy_at > @policy.patience and alive > 1 {
+  } else if @now - @assemblers[id].healthy_at > @patience() and alive > 1 {
     @recall_all(id, :stuck, edit out)
 
     // That's long enough for each of the others to have a turn, even if most are stuck too.
-    @assemblers[id].rests_until = @now + @policy.patience * (4 * @assemblers.size)
+    @assemblers[id].rests_until = @now + @patience() * (4 * @assemblers.size)
     @assemblers[id].healthy_at = @now
   }
 }
 
 // Whether the assembler has an exposed frame to store, and nobody else is known to hold it up.
 fn Manager.owes_picture(self, id: AssemblerId) -> Bool {
-  if @panels.any(view => @is_silent(view.heard_at)) { return false }
-  if @storage_heard_at is some(time) and @is_silent(time) { return false }
+  if @panels.any(view => view.contact.is_silent(@now)) { return false }
+  if @storage is some(contact) and contact.is_silent(@now) { return false }
   @placements.any((group, placement) => {
     placement.assembler == id and @stored.first_absent(@layout.start_of(group)) < @exposed
   })
@@ -159,8 +189,8 @@ fn Manager.recall(edit self, group: Group, recall: Recall, edit out: Outbox) {
 // Asks for space for as many waiting groups as fit, oldest first.
 fn Manager.place_groups(edit self, edit out: Outbox) {
   // Otherwise the first assembler to speak would get every group, even those that are finished.
-  if @storage_heard_at is none { return }
-  if @assemblers.any(view => view.advert is none and not @is_silent(view.heard_at)) { return }
+  if @storage is none { return }
+  if @assemblers.any(view => view.advert is none and not view.contact.is_silent(@now)) { return }
 
   var asked = Set<AssemblerId>(), from: Frame = 0
   while @waiting_group(from) is some(group) {
@@ -203,7 +233,7 @@ fn Manager.offers(self) -> List<Offer> {
   var offers = List<Offer>()
   for id, view in @assemblers {
     advert = view.advert else continue
-    if @is_silent(view.heard_at) or @now < view.rests_until { continue }
+    if view.contact.is_silent(@now) or @now < view.rests_until { continue }
     groups = @placements.count((_, placement) => placement.assembler == id)
     offers.push(Offer { assembler: id, space: advert.space, booked: groups * @layout.group_size })
   }
@@ -284,7 +314,7 @@ fn Manager.pace_instrument(edit self, edit out: Outbox) {
 
 fn Manager.pause_reason(self) -> PauseReason? {
   for id, view in @panels {
-    if @is_silent(view.heard_at) { return :silent(id) }
+    if view.contact.is_silent(@now) { return :silent(id) }
     if view.status is some(status) and status.held >= @policy.pause_at {
       return :filling(id, status.held)
     }

@@ -113,6 +113,20 @@ test "a silent panel pauses the instrument" {
   expect bench.out.events == [:pause_requested(:silent(1))]
 }
 
+test "a silent panel that returns gets twice as long, until a frame is stored" {
+  var bench = Bench([4, 4])
+  bench.now = 1s
+  for id in 0..2 { bench.report(id, 0) }
+  bench.out = Outbox {}
+  bench.now = 1200ms
+  bench.heartbeat()
+  expect bench.out.events.is_empty()
+
+  if each(true, false) { bench.hear(confirmation([0])) } else { bench.now = 1201ms }
+  bench.heartbeat()
+  expect bench.out.events == [:pause_requested(:silent(0))]
+}
+
 test "a silent assembler's unfinished frames displace a newer group" {
   var bench = Bench([4, 4], stored: [0])
   bench.now = 101ms

@@ -101,8 +101,10 @@ fn Simulation.apply_faults(edit self) {
 // waiting for a fault to end.
 pub fn Simulation.is_over(self) -> Bool {
   if @storage.stored.first_absent(0) == @setup.frames { return true }
-  usual_gap = time_for(1, @setup.rate) + @setup.policy().patience
-  @now >= @progress_at + usual_gap + @setup.give_up
+  overdue = @now - @progress_at - @setup.give_up
+  if overdue < 0s { return false }
+  patience = @manager?.patience() else @setup.policy().patience
+  overdue >= time_for(1, @setup.rate) + patience
     and not @setup.faults.any(fault => fault.is_active(@now) and fault.until is not none)
 }
 

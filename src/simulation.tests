@@ -124,6 +124,47 @@ test "jitter that's longer than the timeout gets no assembler blamed" {
   expect complete_frames(events) == "0-7"
 }
 
+// Here a single lost heartbeat looks like silence, and a grant takes 80 heartbeats to arrive.
+const hasty = Setup {
+  frames: 4,
+  heartbeat: 5ms,
+  timeout: 6ms,
+  delay: 200ms,
+  jitter: 0s,
+  loss: 30.0,
+}
+
+test "lost heartbeats don't keep a group moving for ever" {
+  expect complete_frames(events_of(Setup { ..hasty, panels: 1 })) == "0-3"
+}
+
+test "lost heartbeats don't keep the instrument paused for ever" {
+  assemblers = Buffers { sizes: [8] }
+  setup = Setup {
+    ..hasty,
+    rate: 10.0,
+    panels: 40,
+    assemblers,
+    delay: 1ms,
+    loss: 50.0,
+    pause_lag: 0s,
+    give_up: 1s,
+  }
+
+  expect complete_frames(events_of(setup)) == "0-3"
+}
+
+test "storage's lost heartbeats don't excuse a stalled assembler for ever" {
+  setup = with_faults(["stall:assembler0@0s"], Setup { ..hasty, panels: 1 })
+  expect complete_frames(events_of(setup)) == "0-3"
+}
+
+test "a run isn't given up while the manager waits out a timeout that it has doubled" {
+  faults: List<Str> = ["stall:assembler0@0s", "cut:panel0@0s..3s", "cut:panel0@3.1s..9s"]
+  setup = with_faults(faults, Setup { frames: 1, timeout: 2s, give_up: 100ms })
+  expect complete_frames(events_of(setup)) == "0"
+}
+
 // Watches a whole run from outside, and checks the rules in NOTES.md after every step.
 data Audit {
   packets_seen: Int = 0,
