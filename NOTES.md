@@ -31,8 +31,10 @@
 - A failed assembler keeps its groups if no other is alive. One that was stuck gets no groups for a
   while, unless all the others are out of action too.
 - The manager never uses a timeout below `--heartbeat` plus `--jitter`, since a healthy node can go
-  unheard for that long. When a silent node speaks again, its timeout doubles, until the next frame
-  is stored.
+  unheard for that long. A panel's first timeout counts from the manager's start, so a run whose
+  `--delay` is longer than that begins with a pause.
+- When a silent node speaks again, its timeout doubles. So does the time that an assembler gets to
+  store a frame, whenever it's found stuck. Both go back to normal when the next frame is stored.
 - A frame that every panel has lost is stored as an empty picture, which takes no assembly time.
 - The instrument stops only when it's asked to, so panels can overflow while the manager is down or
   can't reach it. A pause skips no frame numbers.

@@ -35,6 +35,7 @@ data AssemblerView {
   advert: Advert? = none,
   healthy_at: Duration,        // when it last stored a frame, or had an excuse not to
   rests_until: Duration = 0s,  // after it's been stuck, it gets no groups until then
+  extra_time: Duration = 0s,   // what it gets on top of the usual patience
 }
 
 pub type Manager {
@@ -128,16 +129,24 @@ fn Manager.hear_storage(edit self, stored: Frozen<FrameSet>, now: Duration) {
 // Timeouts only grow while nothing is being stored, so an old outage doesn't hide the next one.
 fn Manager.restore_timeouts(edit self) {
   for edit view in @panels { view.contact.timeout = @policy.timeout }
-  for edit view in @assemblers { view.contact.timeout = @policy.timeout }
   if edit @storage is some(contact) { contact.timeout = @policy.timeout }
+  for edit view in @assemblers {
+    view.contact.timeout = @policy.timeout
+    view.extra_time = 0s
+  }
 }
 
 // The policy's patience allows for two timeouts, so it grows with the longest of them.
-pub fn Manager.patience(self) -> Duration {
+fn Manager.patience(self) -> Duration {
   var longest = @storage?.timeout else @policy.timeout
   for view in @panels { longest = max(longest, view.contact.timeout) }
   for view in @assemblers { longest = max(longest, view.contact.timeout) }
   @policy.patience + (longest - @policy.timeout) * 2
+}
+
+// The longest that it would now wait for any assembler to store a frame.
+pub fn Manager.longest_wait(self) -> Duration {
+  @patience() + (@assemblers.map(view => view.extra_time).max() else 0s)
 }
 
 fn Manager.is_alive(self, view: AssemblerView) -> Bool {
@@ -150,14 +159,18 @@ fn Manager.watch_assembler(edit self, id: AssemblerId, edit out: Outbox) {
   if not @owes_picture(id) { @assemblers[id].healthy_at = @now }
 
   alive = @assemblers.count(view => @is_alive(view))
+  allowed = @patience() + @assemblers[id].extra_time
   if @assemblers[id].contact.is_silent(@now) {
     if alive > 0 { @recall_all(id, :silent, edit out) }
-  } else if @now - @assemblers[id].healthy_at > @patience() and alive > 1 {
+  } else if @now - @assemblers[id].healthy_at > allowed and alive > 1 {
     @recall_all(id, :stuck, edit out)
 
     // That's long enough for each of the others to have a turn, even if most are stuck too.
-    @assemblers[id].rests_until = @now + @patience() * (4 * @assemblers.size)
+    @assemblers[id].rests_until = @now + allowed * (4 * @assemblers.size)
     @assemblers[id].healthy_at = @now
+
+    // Lost messages may only have slowed it, and a recall throws away the pieces that it had.
+    @assemblers[id].extra_time += allowed
   }
 }
 

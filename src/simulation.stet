@@ -103,7 +103,7 @@ pub fn Simulation.is_over(self) -> Bool {
   if @storage.stored.first_absent(0) == @setup.frames { return true }
   overdue = @now - @progress_at - @setup.give_up
   if overdue < 0s { return false }
-  patience = @manager?.patience() else @setup.policy().patience
+  patience = @manager?.longest_wait() else @setup.policy().patience
   overdue >= time_for(1, @setup.rate) + patience
     and not @setup.faults.any(fault => fault.is_active(@now) and fault.until is not none)
 }

@@ -165,6 +165,12 @@ test "a run isn't given up while the manager waits out a timeout that it has dou
   expect complete_frames(events_of(setup)) == "0"
 }
 
+test "assemblers that lost messages have slowed are given time to finish a picture" {
+  assemblers = Buffers { sizes: [8, 8] }
+  setup = Setup { frames: 1, panels: 12, assemblers, loss: 95.0, give_up: 300s, seed: each(1..5) }
+  expect complete_frames(events_of(Setup { ..setup, timeout: 21ms })) == "0"
+}
+
 // Watches a whole run from outside, and checks the rules in NOTES.md after every step.
 data Audit {
   packets_seen: Int = 0,
