@@ -180,6 +180,8 @@ data Audit {
   summary: Summary = Summary(),
 }
 
+fn is_reliable(setup: Setup) -> Bool { setup.faults.is_empty() and setup.loss == 0.0 }
+
 fn Audit.check_event(edit self, run: Simulation, event: Event) {
   @summary.record(run.now, event)
   match event {
@@ -193,6 +195,7 @@ fn Audit.check_event(edit self, run: Simulation, event: Event) {
       }
     }
     :stored(_, stored) => @check_picture(run, stored)
+    :recalled(_, _, :silent | :stuck) => expect not is_reliable(run.setup)
     else => {}
   }
 }
@@ -290,6 +293,8 @@ fn random_fault(edit rng: random.Rng, panels: Int, assemblers: Int) -> Fault {
 fn random_setup(seed: Int) -> Setup {
   var rng = random.new(seed)
   (panels, assemblers, group) = (rng.between(1, 4), rng.between(1, 4), rng.between(1, 6))
+  heartbeat = [5ms, 20ms, 20ms, 100ms, 700ms][rng.below(5)]
+  pause_at = [1, 100, rng.between(1, 100), rng.between(1, 100)][rng.below(4)]
   Setup {
     seed,
     panels,
@@ -303,24 +308,40 @@ fn random_setup(seed: Int) -> Setup {
     assembly_rate: F64(rng.between(20, 200)),
     lookahead: rng.below(4),
     pause_lag: rng.below(30) * 1ms,
-    delay: rng.below(5) * 1ms,
+    pause_at,
+    resume_at: [0, pause_at - 1, rng.below(pause_at)][rng.below(3)],
+    heartbeat,
+    timeout: heartbeat + [1us, heartbeat, heartbeat * 4, 500ms][rng.below(4)],
+    delay: rng.below([5, 5, 50, 250][rng.below(4)]) * 1ms,
     jitter: [0ms, 2ms, 30ms, 150ms][rng.below(4)],
     loss: [0.0, 0.0, 10.0, 40.0][rng.below(4)],
     duplicates: [0.0, 30.0][rng.below(2)],
     faults: List.filled_by(rng.below(7), _ => random_fault(edit rng, panels, assemblers)),
-    give_up: 10s,
+    give_up: 10m,
   }
 }
 
-test "the rules hold at every step of a run with random faults" (seed: Int) {
-  set_time_limit(120s)
-  var run = Simulation(random_setup(seed)), audit = Audit {}
+// Checks a run at every step, and returns how many frames it stored.
+fn audit_run(setup: Setup) -> Int {
+  var run = Simulation(setup), audit = Audit {}
   while not run.is_over() {
     for event in run.step() { audit.check_event(run, event) }
     audit.check_space(run)
     audit.check_buffers(run)
   }
 
-  expect audit.pictures.size == run.setup.frames
   audit.check_summary(run)
+  audit.pictures.size
+}
+
+test "the rules hold at every step of a run with random faults" (seed: Int) {
+  set_time_limit(120s)
+  setup = random_setup(seed)
+  expect audit_run(setup) == setup.frames
+}
+
+test "the rules hold with no faults, and no assembler is blamed, whatever the timing" (seed: Int) {
+  set_time_limit(120s)
+  setup = Setup { ..random_setup(seed), faults: [], loss: 0.0 }
+  expect audit_run(setup) == setup.frames
 }
