@@ -38,6 +38,30 @@ test "an overflow is listed by frame number" with scenarios {
   })
 }
 
+// Nothing is stored and the instrument can't be paused, so each panel keeps ten pieces.
+test "a run that's given up lists what each panel holds and has lost" with scenarios {
+  with_tool(() => {
+    result = run_command(
+      "-q --frames 12 --panels 3 --panel-buffer 10 --give-up 1s"
+        + " --fault cut:storage@0s --fault cut:instrument@0s --fault blind:panel1@30ms..40ms"
+    )
+    expect result.exit_code == 1
+    expect result.stdout.contains("""
+      Unfinished pictures: 12 (frames 0-11)
+        panel0 still holds frames 0-9
+        panel1 still holds frames 0-1, 3-10
+        panel2 still holds frames 0-9
+      Exposures not taken: 0
+      Missing pieces: 6
+        panel0, buffer overflow: frames 10-11
+        panel1, buffer overflow: frame 11
+        panel1, failed readout: frame 2
+        panel2, buffer overflow: frames 10-11
+      Pauses requested: 1
+      """)
+  })
+}
+
 test "the README's example logs a crash, a pause, an overflow and a redirect" with scenarios {
   arguments = "--frames 8 --rate 50 --panels 2 --panel-buffer 4 --group 4 --assemblers 4,4"
     + " --pause-lag 40ms --jitter 0s --fault crash:assembler0@50ms..250ms"

@@ -240,27 +240,70 @@ fn Audit.check_buffers(self, run: Simulation) {
   }
 }
 
-// The summary lists exactly the pieces that storage lacks.
-fn Audit.check_summary(self, run: Simulation) {
-  var expected = List<Text>(), total = 0
-  for id in 0..run.setup.panels {
-    for loss in Loss.all {
-      var frames = FrameSet()
-      for frame, stored in @pictures {
-        if stored.tiles[id] == :missing and @lost[(id, frame)] == loss { frames.add(frame) }
-      }
-
-      total += frames.count()
-      noun = if frames.count() == 1 { "frame" } else { "frames" }
-      if not frames.is_empty() {
-        expected.push("  panel{id}, {loss.reason}: {noun} {frames}\n")
-      }
+// Words rising numbers as "frames 0-2, 5", without the program's help.
+fn worded(frames: [Int]) -> Text {
+  var text = if frames.size == 1 { "frame " } else { "frames " }
+  for at, frame in frames {
+    if at == 0 {
+      text.add("{frame}")
+    } else if frames[at - 1] != frame - 1 {
+      text.add(", {frame}")
+    } else if frames.get(at + 1) != frame + 1 {
+      text.add("-{frame}")
     }
   }
 
-  text = @summary.lines(run.ending()).join("\n")
-  expect text.contains("Missing pieces: {total}\n{expected.join("")}Pauses")
-  expect @summary.complete_count() == @pictures.count((_, stored) => not stored.tiles.has(:missing))
+  text
+}
+
+fn counted(frames: [Int]) -> Text {
+  if frames.is_empty() { "0" } else { "{frames.size} ({worded(frames)})" }
+}
+
+fn exposed_frames(run: Simulation) -> List<Int> {
+  List.filled_by(run.instrument.exposed, frame => frame)
+}
+
+fn Audit.picture_lines(self, run: Simulation) -> List<Text> {
+  frames = exposed_frames(run)
+  complete = frames.filter(frame => @pictures.get(frame)?.tiles.has(:missing) == false)
+  incomplete = frames.filter(frame => @pictures.get(frame)?.tiles.has(:missing) == true)
+  ["Complete pictures: {counted(complete)}", "Incomplete pictures: {counted(incomplete)}"]
+}
+
+fn Audit.unfinished_lines(self, run: Simulation) -> List<Text> {
+  if @pictures.size == run.setup.frames { return [] }
+  unfinished = exposed_frames(run).filter(frame => not @pictures.has(frame))
+  var lines: List<Text> = ["Unfinished pictures: {counted(unfinished)}"]
+  for id in 0..run.setup.panels {
+    // This doesn't look in the buffer. A piece that's neither stored nor lost has to be listed.
+    held = unfinished.filter(frame => not @lost.has((id, frame)))
+    if not held.is_empty() { lines.push("  panel{id} still holds {worded(held)}") }
+  }
+
+  lines + ["Exposures not taken: {run.setup.frames - run.instrument.exposed}"]
+}
+
+fn Audit.missing_lines(self, run: Simulation) -> List<Text> {
+  var lines = List<Text>(), total = 0
+  for id in 0..run.setup.panels {
+    lacking =
+      exposed_frames(run).filter(frame => @pictures.get(frame)?.tiles[id] is not some(:filled(_)))
+    for loss in Loss.all {
+      frames = lacking.filter(frame => @lost.get((id, frame)) == loss)
+      total += frames.size
+      if not frames.is_empty() { lines.push("  panel{id}, {loss.reason}: {worded(frames)}") }
+    }
+  }
+
+  ["Missing pieces: {total}"] + lines
+}
+
+// If the run ended now, its summary would account for every picture and every piece.
+fn Audit.check_summary(self, run: Simulation) {
+  expected = @picture_lines(run) + @unfinished_lines(run) + @missing_lines(run)
+  text = @summary.lines(run.ending())[1..].join("\n")
+  expect text.cut_text("\nPauses").0 == expected.join("\n")
 }
 
 fn random_node(edit rng: random.Rng, panels: Int, assemblers: Int) -> Node {
@@ -325,7 +368,9 @@ fn random_setup(seed: Int) -> Setup {
 fn audit_run(setup: Setup) -> Int {
   var run = Simulation(setup), audit = Audit {}
   while not run.is_over() {
-    for event in run.step() { audit.check_event(run, event) }
+    events = run.step()
+    for event in events { audit.check_event(run, event) }
+    if not events.is_empty() { audit.check_summary(run) }
     audit.check_space(run)
     audit.check_buffers(run)
   }
@@ -344,4 +389,21 @@ test "the rules hold with no faults, and no assembler is blamed, whatever the ti
   set_time_limit(120s)
   setup = Setup { ..random_setup(seed), faults: [], loss: 0.0 }
   expect audit_run(setup) == setup.frames
+}
+
+test "the rules hold at every step of a run whose faults never end" (seed: Int) {
+  set_time_limit(120s)
+  setup = random_setup(seed)
+  faults = setup.faults.map(fault => Fault { ..fault, until: none })
+  _ = audit_run(Setup { ..setup, faults, give_up: 200ms })
+}
+
+test "a run that's given up accounts for every panel's pieces" {
+  faults: List<Str> = [
+    "blind:panel1@150ms..180ms",
+    "crash:panel2@200ms..250ms",
+    "cut:instrument@0s",
+    each("cut:storage@100ms", "crash:manager@100ms", "crash:panel3@100ms", "cut:panel0@100ms"),
+  ]
+  expect 0 < audit_run(with_faults(faults, Setup { give_up: 200ms })) < 100
 }

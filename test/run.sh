@@ -27,3 +27,12 @@ awk '/lost by .*: buffer overflow/ { print $3 }' overrun | sort -nu > overflowed
 awk '/ incomplete, stored by / { print $3 }' overrun | sort -n > incomplete
 [ -s overflowed ]
 cmp overflowed incomplete
+
+# A long run that's given up lists every piece that a panel holds or has lost.
+code=0
+"$PROGRAM" -q --frames 20000 --panel-buffer 5000 --pause-lag 1h --fault cut:storage@0s > stuck || code=$?
+[ "$code" = 1 ]
+for panel in 0 1 2 3; do
+  grep -qxF "  panel$panel still holds frames 0-4999" stuck
+  grep -qxF "  panel$panel, buffer overflow: frames 5000-19999" stuck
+done
