@@ -102,6 +102,44 @@ test "one full panel pauses the instrument, until every panel has drained" {
   expect bench.out.events == [:pause_requested(:filling(1, 6)), :run_requested]
 }
 
+test "a late status neither starts a pause nor ends one" {
+  var bench = Bench([4, 4])
+  (late, newer) = each((0, 6), (6, 0))
+  overtaken = Status { stamp: bench.stamp.next(), exposed: 8, held: late }
+  bench.report(0, 0)
+  bench.report(1, newer)
+  bench.out = Outbox {}
+  bench.hear(:status(1, overtaken))
+  bench.heartbeat()
+  expect bench.out.events.is_empty()
+}
+
+// A status from one of two panels, before or after it has restarted.
+data Report { panel: Size, has_restarted: Bool, count: Size, held: Size }
+  where panel < 2, count < 8, held < 8
+
+test "pauses follow each panel's newest status, in any order of arrival" (reports: List<Report>) {
+  var bench = Bench([4, 4]), command = Command.run, changes = 0
+  for at, report in reports {
+    stamp = Stamp { started: if report.has_restarted { 1s } else { 0s }, count: report.count }
+    bench.hear(:status(report.panel, Status { stamp, exposed: 8, held: report.held }))
+
+    newest = [0, 1].filter_map(
+      panel => reports[..at + 1]
+        .filter(heard => heard.panel == panel)
+        .min_by(heard => (not heard.has_restarted, -heard.count))?.held
+    )
+    previous = command
+    if newest.any(held => held >= 6) { command = :pause }
+    if newest.count(held => held <= 2) == 2 { command = :run }
+    if command != previous { changes += 1 }
+
+    bench.heartbeat()
+    expect sent_to(bench.out, :instrument).last() is some(:command(_, sent)) and sent == command
+    expect bench.out.events.size == changes
+  }
+}
+
 test "a silent panel pauses the instrument" {
   var bench = Bench([4, 4])
   bench.report(0, 0)

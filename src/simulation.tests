@@ -178,12 +178,14 @@ data Audit {
   lost: Map<(Int, Int), Loss> = Map(),     // by panel and frame
   pictures: Map<Int, Picture> = Map(),
   summary: Summary = Summary(),
+  pauses: PauseAudit = PauseAudit {},
 }
 
 fn is_reliable(setup: Setup) -> Bool { setup.faults.is_empty() and setup.loss == 0.0 }
 
 fn Audit.check_event(edit self, run: Simulation, event: Event) {
   @summary.record(run.now, event)
+  @pauses.check_event(run, event)
   match event {
     :lost(id, frame, loss) => {
       expect not @lost.has((id, frame))
@@ -299,11 +301,76 @@ fn Audit.missing_lines(self, run: Simulation) -> List<Text> {
   ["Missing pieces: {total}"] + lines
 }
 
-// If the run ended now, its summary would account for every picture and every piece.
+// If the run ended now, its summary would account for every picture, piece and pause.
 fn Audit.check_summary(self, run: Simulation) {
   expected = @picture_lines(run) + @unfinished_lines(run) + @missing_lines(run)
-  text = @summary.lines(run.ending())[1..].join("\n")
-  expect text.cut_text("\nPauses").0 == expected.join("\n")
+  expect @summary.lines(run.ending())[1..] == expected + @pauses.lines()
+}
+
+// Checks the pauses in the log against what the panels really hold and the instrument really does.
+data PauseAudit {
+  finished: List<Text> = [],       // the summary's line for each request that has been withdrawn
+  open: (Duration, Text)? = none,  // when and why the current request was made
+  has_stopped: Bool = false,
+  exposed: Int = 0,
+  full_since: Map<Int, Duration> = Map(),  // has the panels that are at --pause-at or above
+}
+
+fn is_full(setup: Setup, held: Int) -> Bool { held * 100 >= setup.panel_buffer * setup.pause_at }
+
+fn seconds(time: Duration) -> Text { "{time.float_seconds().to_fixed(6)}s" }
+
+fn PauseAudit.check_event(edit self, run: Simulation, event: Event) {
+  match event {
+    :pause_requested(:filling(id, held)) => {
+      expect is_full(run.setup, held)
+      if @open is none {
+        @open = (run.now, "panel{id} holds {held.with_noun("piece", "pieces")}")
+      }
+    }
+    :pause_requested(:silent(id)) => {
+      // With nothing wrong, only a panel's first status can be overdue.
+      expect not is_reliable(run.setup) or run.now <= run.setup.delay + run.setup.jitter
+      if @open is none { @open = (run.now, "panel{id} has gone silent") }
+    }
+    :run_requested => if @open.take() is some((from, reason)) {
+      @finished.push("  {seconds(from)} to {seconds(run.now)}: {reason}")
+    }
+    :paused(frame) => {
+      expect @open is not none or not @finished.is_empty()
+      expect frame == @exposed and not @has_stopped
+      @has_stopped = true
+    }
+    :resumed(frame) => {
+      expect frame == @exposed and @has_stopped and not @finished.is_empty()
+      @has_stopped = false
+    }
+    else => {}
+  }
+}
+
+// Nothing is exposed during a pause, or once a full panel has had time to stop the instrument.
+fn PauseAudit.check_exposures(edit self, run: Simulation) {
+  if run.instrument.exposed != @exposed {
+    @exposed += 1
+    expect run.instrument.exposed == @exposed and not @has_stopped
+    reaction = (run.setup.delay + run.setup.jitter) * 2 + run.setup.pause_lag
+    expect not is_reliable(run.setup) or @full_since.all((_, since) => run.now < since + reaction)
+  }
+
+  for id, slot in run.panels {
+    if is_full(run.setup, slot?.buffer.size else 0) {
+      _ = @full_since.get_or_insert(id, run.now)
+    } else {
+      @full_since.swap_remove(id)
+    }
+  }
+}
+
+fn PauseAudit.lines(self) -> List<Text> {
+  var lines = copy @finished
+  if @open is some((from, reason)) { lines.push("  {seconds(from)} to the end: {reason}") }
+  ["Pauses requested: {lines.size}"] + lines
 }
 
 fn random_node(edit rng: random.Rng, panels: Int, assemblers: Int) -> Node {
@@ -373,6 +440,7 @@ fn audit_run(setup: Setup) -> Int {
     if not events.is_empty() { audit.check_summary(run) }
     audit.check_space(run)
     audit.check_buffers(run)
+    audit.pauses.check_exposures(run)
   }
 
   audit.check_summary(run)
