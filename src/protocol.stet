@@ -112,6 +112,11 @@ pub type Event =
 // All that a node does in one step, apart from changing its own state.
 pub data Outbox { envelopes: List<Envelope> = [], events: List<Event> = [] }
 
+// What has been sent since the outbox was `earlier`.
+pub spec fn Outbox.sent_since(self, earlier: Outbox) -> [Envelope] {
+  @envelopes[min(earlier.envelopes.size, @envelopes.size)..]
+}
+
 pub fn Outbox.send(edit self, to: Node, take message: Message) {
   @envelopes.push(Envelope { to, message })
 }

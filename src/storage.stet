@@ -6,9 +6,33 @@ import ./protocol { AssemblerId, Layout, Message, Outbox }
 
 pub type Storage { layout: Layout, pub readonly stored: FrameSet = FrameSet() }
 
-pub fn Storage.new(layout: Layout) -> Storage { Storage { layout } }
+pub fn Storage.new(layout: Layout) -> Storage {
+  claim every frame: Int { not result.stored.includes(frame) }
+
+  Storage { layout }
+}
+
+// Panels drop their pieces on its word, so it confirms exactly the frames that it has.
+spec fn Storage.is_true_confirmation(self, message: Message) -> Bool {
+  message is :stored(confirmed)
+    and every frame: Int { confirmed.includes(frame) == @stored.includes(frame) }
+}
 
 pub fn Storage.receive(edit self, message: Message, edit out: Outbox) {
+  // It gains just the frame that's written, and logs that picture only if it's the first.
+  claim message is :write(_, written) and every frame: Int {
+    @stored.includes(frame) == (frame == written.frame or (old @stored).includes(frame))
+  }
+
+  claim message is :write(sender, written)
+    and if (old @stored).includes(written.frame) {
+      out.events == old out.events
+    } else {
+      out.events == old out.events + [:stored(sender, written)]
+    }
+
+  claim every sent in out.sent_since(old out) { @is_true_confirmation(sent.message) }
+
   :write(writer, picture) = message else panic("storage is only sent pictures")
   @write(writer, picture, edit out)
   @confirm(edit out)
@@ -16,22 +40,17 @@ pub fn Storage.receive(edit self, message: Message, edit out: Outbox) {
 
 // A redirected frame can arrive from two assemblers. The first picture stands.
 fn Storage.write(edit self, writer: AssemblerId, picture: Picture, edit out: Outbox) {
-  claim every frame: Int {
-    @stored.includes(frame) == (frame == picture.frame or (old @stored).includes(frame))
-  }
-
-  claim if (old @stored).includes(picture.frame) {
-    out.events == old out.events
-  } else {
-    out.events == old out.events + [:stored(writer, picture)]
-  }
-
   if @stored.has(picture.frame) { return }
   @stored.add(picture.frame)
   out.log(:stored(writer, picture))
 }
 
-pub fn Storage.heartbeat(self, edit out: Outbox) { @confirm(edit out) }
+pub fn Storage.heartbeat(self, edit out: Outbox) {
+  claim every sent in out.sent_since(old out) { @is_true_confirmation(sent.message) }
+  claim out.events == old out.events
+
+  @confirm(edit out)
+}
 
 fn Storage.confirm(self, edit out: Outbox) {
   message = Message.stored(Frozen.of(@stored))
