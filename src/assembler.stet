@@ -11,7 +11,7 @@ pub type Assembler {
   stamp: Stamp,
   latest_requests: Stamp = Stamp {},
   exposed: Size = 0,
-  stored: Frozen<FrameSet> = Frozen.of(FrameSet()),
+  stored: FrameSet = FrameSet(),
   pub readonly reserved: Map<Group, Ticket> = Map(),
   pub readonly pictures: Map<Frame, Picture> = Map(),
   settled: Heap<Frame> = Heap(),  // waiting to be assembled
@@ -22,12 +22,47 @@ pub type Assembler {
   claim every frame, _ in @pictures { @reserved.has(@layout.group_of(frame)) }
   // Each picture is filed under its own frame, and has a place for every panel.
   claim every frame, held in @pictures { held.frame == frame and held.tiles.size == @layout.panels }
+  // Only settled pictures are queued or written. A queued one is gone only if it's been stored.
+  claim every frame in @settled.items() {
+    if @pictures.get(frame) is some(held) { held.is_settled() } else { @stored.includes(frame) }
+  }
+  claim every frame in @written { @pictures.get(frame) is some(held) and held.is_settled() }
+
+// It advertises just what it has reserved, and writes only a picture of its own that every panel
+// has answered for.
+spec fn Assembler.may_send(self, message: Message) -> Bool {
+  match message {
+    :advert(id, advert) =>
+      id == @id and advert.space == @space and identical(advert.reserved, @reserved)
+    :write(id, written) => id == @id
+      and @pictures.get(written.frame) == written
+      and every panel in 0..@layout.panels {
+        written.tiles.get(panel) is some(:filled(_) | :missing)
+      }
+    :resend(id, _) => id == @id
+    else => false
+  }
+}
 
 pub fn Assembler.new(id: AssemblerId, layout: Layout, space: Size, now: Duration) -> Assembler {
   Assembler { id, layout, space, stamp: Stamp { started: now } }
 }
 
 pub fn Assembler.receive(edit self, message: Message, edit out: Outbox) {
+  claim every sent in out.sent_since(old out) { @may_send(sent.message) }
+
+  // A panel's place in a picture has nothing but that panel's own answer for that frame.
+  claim every frame, held in @pictures {
+    every panel, tile in held.tiles {
+      ((old @pictures).get(frame) is some(earlier) and earlier.tiles.get(panel) == tile)
+        or match tile {
+          :awaited => true
+          :filled(piece) => message is :piece(given) and given == piece
+          :missing => message is :no_piece(sender, lost) and sender == panel and lost == frame
+        }
+    }
+  }
+
   match message {
     :reserve(requests) => @follow(requests, edit out)
     :piece(piece) => @collect(piece.frame, piece.panel, piece)
@@ -74,9 +109,8 @@ fn Assembler.collect(edit self, frame: Frame, panel: PanelId, answer: Piece?) {
 
 fn Assembler.release(edit self, stored: Frozen<FrameSet>) {
   confirmed = stored.without(@stored)
-  if confirmed.is_empty() { return }
-  @stored = stored
   for frame in confirmed {
+    @stored.add(frame)
     @pictures.swap_remove(frame)
     @written.swap_remove(frame)
   }
@@ -87,6 +121,8 @@ fn is_older(a: Frame, b: Frame) -> Bool { a < b }
 // Assembles the oldest picture that every panel has answered for, if there is one. A picture with
 // no pieces takes no work. Otherwise the frames that overflowed would hold up those that didn't.
 pub fn Assembler.assemble(edit self, edit out: Outbox) {
+  claim every sent in out.sent_since(old out) { @may_send(sent.message) }
+
   while @settled.pop(is_older) is some(frame) {
     // It's gone if the group's previous assembler got it stored in the meantime.
     held = @pictures.get(frame) else continue
@@ -97,6 +133,8 @@ pub fn Assembler.assemble(edit self, edit out: Outbox) {
 }
 
 pub fn Assembler.heartbeat(edit self, edit out: Outbox) {
+  claim every sent in out.sent_since(old out) { @may_send(sent.message) }
+
   @advertise(edit out)
   for frame in @written { out.send(:storage, :write(@id, @pictures[frame])) }
   due = @due_frames()

@@ -75,3 +75,17 @@ test "the oldest picture is assembled first, and one with no pieces takes no wor
   expect sent_to(out, :storage) is [:write(0, first), :write(0, second)]
     and (first.frame, second.frame) == (0, 1)
 }
+
+test "a queued picture that another assembler gets stored isn't started again or written" {
+  var out = Outbox {}
+  var assembler = after([
+    request(1, [0]),
+    :piece(piece_of(2, 0)),
+    :piece(piece_of(2, 1)),
+    confirmation([2]),
+    confirmation([3]),
+    :piece(piece_of(2, 0)),
+  ])
+  assembler.assemble(edit out)
+  expect assembler.pictures.is_empty() and out.envelopes.is_empty()
+}
