@@ -2,7 +2,9 @@
 // has routed its group, and keeps it until storage confirms the frame.
 import ./frame_set { Frame, FrameSet }
 import ./picture { PanelId, Piece }
-import ./protocol { AssemblerId, Layout, Loss, Message, Outbox, Routes, Stamp, Status }
+import ./protocol {
+  AssemblerId, Envelope, Layout, Loss, Message, Node, Outbox, Routes, Stamp, Status,
+}
 
 pub type Panel {
   id: PanelId,
@@ -19,6 +21,23 @@ pub type Panel {
     frame < @exposed and piece.frame == frame and piece.panel == @id
   }
 
+// It answers for a frame only along that group's route, and never calls a piece lost while it has
+// it or may yet read it out. Its status is true.
+spec fn Panel.may_send(self, sent: Envelope) -> Bool {
+  match sent.message {
+    :piece(piece) => @buffer.get(piece.frame) == piece and @is_routed(piece.frame, sent.to)
+    :no_piece(id, frame) =>
+      id == @id and frame < @exposed and not @buffer.has(frame) and @is_routed(frame, sent.to)
+    :status(id, status) => id == @id and status.exposed == @exposed and status.held == @buffer.size
+    else => false
+  }
+}
+
+spec fn Panel.is_routed(self, frame: Frame, to: Node) -> Bool {
+  @routes.groups.get(@layout.group_of(frame)) is some(placement)
+    and to == :assembler(placement.assembler)
+}
+
 // `exposed` is the instrument's frame counter. A panel that restarts needs it, to tell the pieces
 // that it has lost from those that are yet to come.
 pub fn Panel.new(
@@ -28,6 +47,8 @@ pub fn Panel.new(
   exposed: Size,
   now: Duration,
 ) -> Panel {
+  claim result.routes.groups.is_empty()
+
   Panel { id, layout, capacity, exposed, stamp: Stamp { started: now } }
 }
 
@@ -49,6 +70,10 @@ pub fn Panel.expose(edit self, frame: Frame, pixels: u64?, edit out: Outbox) {
     }
   }
 
+  claim if pixels is none { out.events == old out.events + [:lost(@id, frame, :readout)] }
+  claim identical(@routes, old @routes)
+  claim every sent in out.sent_since(old out) { @may_send(sent) }
+
   @exposed = frame + 1
   match pixels {
     none => out.log(:lost(@id, frame, :readout))
@@ -66,6 +91,15 @@ pub fn Panel.receive(edit self, message: Message, edit out: Outbox) {
     @buffer.get(frame) == piece or (message is :stored(stored) and stored.includes(frame))
   }
 
+  // Its routes are the newest that it has been sent.
+  claim if message is :routes(routes) and routes.stamp > old @routes.stamp {
+    identical(@routes, routes)
+  } else {
+    identical(@routes, old @routes)
+  }
+
+  claim every sent in out.sent_since(old out) { @may_send(sent) }
+
   match message {
     :routes(routes) => @follow(routes, edit out)
     :resend(asker, frames) => for frame in frames {
@@ -77,7 +111,8 @@ pub fn Panel.receive(edit self, message: Message, edit out: Outbox) {
 }
 
 pub fn Panel.heartbeat(edit self, edit out: Outbox) {
-  claim identical(@buffer, old @buffer)
+  claim identical(@buffer, old @buffer) and identical(@routes, old @routes)
+  claim every sent in out.sent_since(old out) { @may_send(sent) }
 
   status = Status { stamp: @stamp.next(), exposed: @exposed, held: @buffer.size }
   out.send(:manager, :status(@id, status))
@@ -106,16 +141,6 @@ fn Panel.destination(self, frame: Frame) -> AssemblerId? {
 
 // Sends an unfinished frame's piece to its group's assembler, or tells it that the piece is lost.
 fn Panel.answer(self, frame: Frame, edit out: Outbox) {
-  // It sends only along a route, and never calls a piece lost while it has it or may yet read it
-  // out.
-  claim every i in (old out.envelopes.size)..out.envelopes.size {
-    @routes.groups.get(@layout.group_of(frame)) is some(placement)
-      and out.envelopes[i].to == :assembler(placement.assembler)
-      and if out.envelopes[i].message is :no_piece(_, lost) {
-        lost < @exposed and not @buffer.has(lost)
-      }
-  }
-
   if frame >= @exposed or @stored.has(frame) { return }
   assembler = @destination(frame) else return
   message: Message = if @buffer.get(frame) is some(piece) {

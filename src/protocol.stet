@@ -28,7 +28,12 @@ pub data Layout { frames: Size, group_size: Count, panels: Count, assemblers: Co
 // which a destination can change.
 pub type Group = distinct Int
 
-pub fn Layout.group_of(self, frame: Frame) -> Group { Group(frame / @group_size) }
+pub fn Layout.group_of(self, frame: Frame) -> Group {
+  claim Int(result) * @group_size <= frame < (Int(result) + 1) * @group_size
+
+  Group(frame / @group_size)
+}
+
 pub fn Layout.start_of(self, group: Group) -> Frame { Int(group) * @group_size }
 
 // The frame after the group's last. The run's last group may be short.
