@@ -3,8 +3,8 @@
 import ./frame_set { Frame, FrameSet }
 import ./picture { Count, PanelId }
 import ./protocol {
-  Advert, AssemblerId, Command, Group, Layout, Message, Outbox, PauseReason, Placement, Recall,
-  Requests, Routes, Stamp, Status, Ticket,
+  Advert, AssemblerId, Command, Envelope, Group, Layout, Message, Outbox, PauseReason, Placement,
+  Recall, Requests, Routes, Stamp, Status, Ticket,
 }
 
 pub data Policy {
@@ -66,7 +66,45 @@ pub fn Manager.new(layout: Layout, policy: Policy, now: Duration) -> Manager {
   }
 }
 
+// The assembler's latest advert has the group reserved, for this very request.
+spec fn is_granted(assemblers: [AssemblerView], group: Group, placement: Placement) -> Bool {
+  assemblers.get(placement.assembler)?.advert is some(advert)
+    and advert.reserved.get(group) == placement.ticket
+}
+
+// It routes only groups whose space has been granted.
+spec fn Manager.may_send(self, message: Message) -> Bool {
+  match message {
+    :routes(routes) => every group, placement in routes.groups {
+      is_granted(@assemblers, group, placement)
+    }
+    :command(_, _) | :reserve(_) => true
+    else => false
+  }
+}
+
+spec fn Manager.tells_routes(self, sent: Envelope, panel: Int) -> Bool {
+  sent.to is :panel(id)
+    and id == panel
+    and sent.message is :routes(routes)
+    and identical(routes.groups, @routes)
+}
+
 pub fn Manager.receive(edit self, message: Message, now: Duration, edit out: Outbox) {
+  claim every sent in out.sent_since(old out) { @may_send(sent.message) }
+
+  // It goes by the newest advert that each assembler has sent.
+  claim @assemblers.size == old @assemblers.size
+  claim every id, earlier in old @assemblers {
+    if message is :advert(sender, advert)
+        and sender == id
+        and not (earlier.advert is some(latest) and advert.stamp <= latest.stamp) {
+      @assemblers[id].advert is some(kept) and identical(kept, advert)
+    } else {
+      identical(@assemblers[id].advert, earlier.advert)
+    }
+  }
+
   @now = now
   match message {
     :advert(id, advert) => @hear_assembler(id, advert, edit out)
@@ -79,6 +117,20 @@ pub fn Manager.receive(edit self, message: Message, now: Duration, edit out: Out
 }
 
 pub fn Manager.heartbeat(edit self, now: Duration, edit out: Outbox) {
+  claim every sent in out.sent_since(old out) { @may_send(sent.message) }
+  claim every id, earlier in old @assemblers {
+    identical(@assemblers.get(id)?.advert, earlier.advert)
+  }
+
+  // Every panel is told of all the groups that have been granted.
+  claim every id in 0..@layout.panels {
+    any sent in out.sent_since(old out) { @tells_routes(sent, id) }
+  }
+
+  claim every group, placement in @placements {
+    if is_granted(@assemblers, group, placement) { @routes.get(group) == placement }
+  }
+
   @now = now
   for id in 0..@assemblers.size { @watch_assembler(id, edit out) }
   @keep_one_working()
@@ -86,8 +138,13 @@ pub fn Manager.heartbeat(edit self, now: Duration, edit out: Outbox) {
   @pace_instrument(edit out)
 
   for id in 0..@assemblers.size { @send_requests(id, edit out) }
+  prove out.extends(old out)
+  prove every sent in out.sent_since(old out) { sent.message is :command(_, _) | :reserve(_) }
+  spec first = out.envelopes.size - old out.envelopes.size
   @send_routes(edit out)
+  prove every sent in out.sent_since(old out) { @may_send(sent.message) }
   @send_command(edit out)
+  prove every id in 0..@layout.panels { @tells_routes(out.sent_since(old out)[first + id], id) }
 }
 
 fn Manager.hear_panel(edit self, id: PanelId, status: Status, edit out: Outbox) {
@@ -156,6 +213,8 @@ fn Manager.is_alive(self, view: AssemblerView) -> Bool {
 // Takes back the groups of an assembler that has failed. If there's nowhere else for them to go,
 // they stay, since it may be the manager that's cut off.
 fn Manager.watch_assembler(edit self, id: AssemblerId, edit out: Outbox) {
+  claim identical(out.envelopes, old out.envelopes)
+
   if not @owes_picture(id) { @assemblers[id].healthy_at = @now }
 
   alive = @assemblers.count(view => @is_alive(view))
@@ -201,6 +260,9 @@ fn Manager.recall(edit self, group: Group, recall: Recall, edit out: Outbox) {
 
 // Asks for space for as many waiting groups as fit, oldest first.
 fn Manager.place_groups(edit self, edit out: Outbox) {
+  claim out.extends(old out)
+  claim every sent in out.sent_since(old out) { sent.message is :reserve(_) }
+
   // Otherwise the first assembler to speak would get every group, even those that are finished.
   if @storage is none { return }
   if @assemblers.any(view => view.advert is none and not view.contact.is_silent(@now)) { return }
@@ -284,10 +346,9 @@ fn Manager.send_requests(edit self, id: AssemblerId, edit out: Outbox) {
 
 // The placements that panels may use.
 fn Manager.granted(self) -> Map<Group, Placement> {
-  // A group is routed only if its assembler's latest advert has it reserved, for this very request.
-  claim every group, placement in result {
-    @assemblers.get(placement.assembler)?.advert is some(advert)
-      and advert.reserved.get(group) == placement.ticket
+  claim every group, placement in result { is_granted(@assemblers, group, placement) }
+  claim every group, placement in @placements {
+    if is_granted(@assemblers, group, placement) { result.get(group) == placement }
   }
 
   @placements.filter(
@@ -297,6 +358,11 @@ fn Manager.granted(self) -> Map<Group, Placement> {
 }
 
 fn Manager.send_routes(edit self, edit out: Outbox) {
+  claim out.extends(old out) and out.sent_since(old out).size == @layout.panels
+  claim every id, sent in out.sent_since(old out) {
+    @may_send(sent.message) and @tells_routes(sent, id)
+  }
+
   previous = replace(edit @routes, @granted())
   changed = @routes.filter((group, placement) => previous.get(group) != placement)
   for group in changed.keys().sorted() {

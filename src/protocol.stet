@@ -117,6 +117,12 @@ pub type Event =
 // All that a node does in one step, apart from changing its own state.
 pub data Outbox { envelopes: List<Envelope> = [], events: List<Event> = [] }
 
+// Nothing that was sent earlier has been changed or taken back.
+pub spec fn Outbox.extends(self, earlier: Outbox) -> Bool {
+  earlier.envelopes.size <= @envelopes.size
+    and every at, sent in earlier.envelopes { identical(@envelopes[at], sent) }
+}
+
 // What has been sent since the outbox was `earlier`.
 pub spec fn Outbox.sent_since(self, earlier: Outbox) -> [Envelope] {
   @envelopes[min(earlier.envelopes.size, @envelopes.size)..]
@@ -129,5 +135,10 @@ pub fn Outbox.send(edit self, to: Node, take message: Message) {
 pub fn Outbox.log(edit self, take event: Event) { @events.push(event) }
 
 pub fn Outbox.send_to_panels(edit self, layout: Layout, message: Message) {
+  claim @extends(old self) and @sent_since(old self).size == layout.panels
+  claim every id, sent in @sent_since(old self) {
+    sent.to is :panel(to) and to == id and identical(sent.message, message)
+  }
+
   for id in 0..layout.panels { @send(:panel(id), message) }
 }
