@@ -15,6 +15,17 @@ pub type Instrument {
 pub fn Instrument.new(frames: Size, lag: Duration) -> Instrument { Instrument { frames, lag } }
 
 pub fn Instrument.receive(edit self, message: Message, now: Duration) {
+  // It obeys the newest command, and a repeated request doesn't put the pause off.
+  claim message is :command(sent_at, asked)
+    and if sent_at <= old @latest_command {
+      self == old self
+    } else {
+      @latest_command == sent_at and match asked {
+        :pause => @stops_at == ((old @stops_at) else (now + @lag))
+        :run => @stops_at is none
+      }
+    }
+
   :command(stamp, command) = message else panic("the instrument is only sent commands")
   if stamp <= @latest_command { return }
   @latest_command = stamp
@@ -26,6 +37,14 @@ pub fn Instrument.receive(edit self, message: Message, now: Duration) {
 
 // Called at the frame rate. Returns the frame's number if it takes an exposure.
 pub fn Instrument.pulse(edit self, now: Duration, edit out: Outbox) -> Frame? {
+  // It takes an exposure unless it's finished or a pause is due, and skips no frame number.
+  claim (result is none) == (old @exposed == @frames or (@stops_at is some(due) and due <= now))
+  claim if result is some(taken) {
+    taken == old @exposed and @exposed == taken + 1
+  } else {
+    @exposed == old @exposed
+  }
+
   if @exposed == @frames { return none }
   frame = @exposed
   should_pause = @stops_at is some(time) and time <= now

@@ -72,13 +72,14 @@ spec fn is_granted(assemblers: [AssemblerView], group: Group, placement: Placeme
     and advert.reserved.get(group) == placement.ticket
 }
 
-// It routes only groups whose space has been granted.
+// It routes only groups whose space has been granted, and sends only the command that stands.
 spec fn Manager.may_send(self, message: Message) -> Bool {
   match message {
     :routes(routes) => every group, placement in routes.groups {
       is_granted(@assemblers, group, placement)
     }
-    :command(_, _) | :reserve(_) => true
+    :command(_, command) => @command == command
+    :reserve(_) => true
     else => false
   }
 }
@@ -88,6 +89,32 @@ spec fn Manager.tells_routes(self, sent: Envelope, panel: Int) -> Bool {
     and id == panel
     and sent.message is :routes(routes)
     and identical(routes.groups, @routes)
+}
+
+// A full or silent panel means a pause, unless all the frames have been exposed. Otherwise the
+// earlier command stands, until every panel has drained.
+spec fn Manager.is_paced(self, earlier: Command?) -> Bool {
+  is_needed = any view in @panels {
+    @now - view.contact.heard_at > view.contact.timeout
+      or (view.status is some(status) and status.held >= @policy.pause_at)
+  }
+
+  has_drained = every view in @panels {
+    view.status is some(status) and status.held <= @policy.resume_at
+  }
+
+  if is_needed {
+    if @exposed == @layout.frames { @command == earlier } else { @command == :pause }
+  } else {
+    if has_drained { @command == :run } else { @command == earlier }
+  }
+}
+
+// Whether the message is a status from this panel that's newer than any that it has heard.
+spec fn Manager.is_news_from(self, panel: Int, message: Message) -> Bool {
+  message is :status(sender, status)
+    and sender == panel
+    and not (@panels.get(panel)?.status is some(latest) and status.stamp <= latest.stamp)
 }
 
 pub fn Manager.receive(edit self, message: Message, now: Duration, edit out: Outbox) {
@@ -103,6 +130,26 @@ pub fn Manager.receive(edit self, message: Message, now: Duration, edit out: Out
     } else {
       identical(@assemblers[id].advert, earlier.advert)
     }
+  }
+
+  // A late status never replaces a newer one, makes a silent panel look alive or changes the
+  // command.
+  claim @panels.size == old @panels.size
+  claim every id, earlier in old @panels {
+    if (old self).is_news_from(id, message) {
+      message is :status(_, status)
+        and @panels[id].status == status
+        and @panels[id].contact.heard_at == now
+    } else {
+      @panels[id].status == earlier.status
+        and @panels[id].contact.heard_at == earlier.contact.heard_at
+    }
+  }
+
+  claim if message is :status(id, _) and (old self).is_news_from(id, message) {
+    @is_paced(old @command)
+  } else {
+    @command == old @command
   }
 
   @now = now
@@ -131,15 +178,27 @@ pub fn Manager.heartbeat(edit self, now: Duration, edit out: Outbox) {
     if is_granted(@assemblers, group, placement) { @routes.get(group) == placement }
   }
 
+  claim @panels == old @panels and @now == now and @is_paced(old @command)
+  claim if @command is some(command) {
+    out.sent_since(old out).last() is some(sent)
+      and sent.to == :instrument
+      and sent.message is :command(_, told)
+      and told == command
+  }
+
   @now = now
   for id in 0..@assemblers.size { @watch_assembler(id, edit out) }
   @keep_one_working()
   @place_groups(edit out)
+  prove every sent in out.sent_since(old out) { sent.message is :reserve(_) }
   @pace_instrument(edit out)
 
   for id in 0..@assemblers.size { @send_requests(id, edit out) }
   prove out.extends(old out)
-  prove every sent in out.sent_since(old out) { sent.message is :command(_, _) | :reserve(_) }
+  prove every sent in out.sent_since(old out) {
+    sent.message is :reserve(_) or (sent.message is :command(_, told) and @command == told)
+  }
+
   spec first = out.envelopes.size - old out.envelopes.size
   @send_routes(edit out)
   prove every sent in out.sent_since(old out) { @may_send(sent.message) }
@@ -378,6 +437,8 @@ fn Manager.unfinished_frames(self, group: Group) -> FrameSet {
 
 // Between the two levels the last command stands, so the instrument doesn't stop at every frame.
 fn Manager.pace_instrument(edit self, edit out: Outbox) {
+  claim @is_paced(old @command)
+
   if @pause_reason() is some(reason) {
     if @command == :pause or @exposed == @layout.frames { return }
     @command = :pause

@@ -74,6 +74,15 @@ pub fn Setup.layout(self) -> Layout {
 }
 
 pub fn Setup.policy(self) -> Policy {
+  // The levels are just the percentages that were asked for, in whole pieces.
+  claim every held: Size {
+    (held >= result.pause_at) == (held * 100 >= @panel_buffer * @pause_at)
+      and (held <= result.resume_at) == (held * 100 <= @panel_buffer * @resume_at)
+  }
+
+  // However they round, a full panel asks for a pause, and an empty one doesn't.
+  claim result.resume_at < result.pause_at <= @panel_buffer
+
   // Jitter alone can put this much time between two heartbeats of a healthy node.
   timeout = max(@timeout, @heartbeat + @jitter)
   Policy {
