@@ -15,6 +15,8 @@ pub type FrameSet { runs: List<Run> = [] }
 pub fn FrameSet.new() -> FrameSet { FrameSet {} }
 
 pub fn FrameSet.of(frames: [Frame]) -> FrameSet {
+  claim every frame: Frame { result.includes(frame) == frames.has(frame) }
+
   var set = FrameSet()
   for frame in frames.sorted() { set.add(frame) }
   set
@@ -24,7 +26,12 @@ pub spec fn FrameSet.includes(self, frame: Int) -> Bool {
   any run in @runs { run.first <= frame <= run.last }
 }
 
-pub fn FrameSet.is_empty(self) -> Bool { @runs.is_empty() }
+pub fn FrameSet.is_empty(self) -> Bool {
+  claim result == every frame: Frame { not @includes(frame) }
+
+  prove if @runs.first() is some(run) { @includes(run.first) }
+  @runs.is_empty()
+}
 
 pub fn FrameSet.count(self) -> Int { @runs.sum(run => run.last - run.first + 1) }
 
@@ -65,12 +72,18 @@ pub fn FrameSet.add(edit self, frame: Frame) {
 
 // The first frame, at `start` or later, that isn't in the set.
 pub fn FrameSet.first_absent(self, start: Frame) -> Frame {
+  claim start <= result and not @includes(result)
+  claim every frame in start..result { @includes(frame) }
+
   if @runs.get(@position(start)) is some(run) and run.first <= start { run.last + 1 } else { start }
 }
 
 // Lists the frames from `start` up to, but not including, `end` that aren't in the set.
 pub fn FrameSet.absent_in(self, start: Frame, end: Int) -> List<Frame> {
-  claim every frame in result { start <= frame < end }
+  claim every frame in result { start <= frame < end and not @includes(frame) }
+  claim every absent: Frame {
+    if start <= absent < end and not @includes(absent) { result.has(absent) }
+  }
 
   var frames = List<Frame>(), frame = @first_absent(start)
   while frame < end {
@@ -83,7 +96,10 @@ pub fn FrameSet.absent_in(self, start: Frame, end: Int) -> List<Frame> {
 
 // Lists the frames that `other` lacks, in order, without visiting those that both have.
 pub fn FrameSet.without(self, other: FrameSet) -> List<Frame> {
-  claim every frame in result { @includes(frame) }
+  claim every frame in result { @includes(frame) and not other.includes(frame) }
+  claim every frame: Frame {
+    if @includes(frame) and not other.includes(frame) { result.has(frame) }
+  }
 
   var frames = List<Frame>()
   for run in @runs { frames.append(other.absent_in(run.first, run.last + 1)) }

@@ -22,3 +22,13 @@ test "a set agrees with a plain list" (added: List<SmallFrame>, others: List<Sma
     expect set.first_absent(frame) == absent
   }
 }
+
+test "the printed set reads back as the frames that were put in it" (frames: List<u8>) {
+  var listed = List<Int>()
+  for part in "{FrameSet.of(frames.map(frame => Frame(frame)))}".replace(",", "").words() {
+    ends = part.split('-').map(number => number.to_int() else panic("not a frame number"))
+    for frame in ends[0]..=ends[ends.size - 1] { listed.push(frame) }
+  }
+
+  expect listed == Set.of(frames.map(frame => Int(frame))).keys().sorted()
+}
