@@ -56,6 +56,29 @@ pub type Summary {
 pub fn Summary.new() -> Summary { Summary {} }
 
 pub fn Summary.record(edit self, now: Duration, event: Event) {
+  // A piece is missing from when it's lost, unless its frame is stored already, and until a picture
+  // is stored that has it.
+  claim every key: (PanelId, Frame) {
+    match event {
+      :lost(panel, frame, loss) if key == (panel, frame) and not (old @stored).includes(frame) =>
+        @missing.get(key) == loss
+      :stored(_, stored) if stored.frame == key.1 and stored.tiles.get(key.0) is some(:filled(_)) =>
+        not @missing.has(key)
+      else => @missing.get(key) == (old @missing).get(key)
+    }
+  }
+
+  // Only a stored picture counts, and it's complete only if it has every piece.
+  claim every frame: Frame {
+    if event is :stored(_, stored) and stored.frame == frame {
+      @stored.includes(frame)
+        and @complete.includes(frame) == (stored.is_complete() or (old @complete).includes(frame))
+    } else {
+      @stored.includes(frame) == (old @stored).includes(frame)
+        and @complete.includes(frame) == (old @complete).includes(frame)
+    }
+  }
+
   match event {
     :lost(panel, frame, loss) => if not @stored.has(frame) { @missing[(panel, frame)] = loss }
     :stored(_, stored) => @record_picture(stored)
@@ -82,10 +105,28 @@ fn Summary.record_picture(edit self, stored: Picture) {
 pub fn Summary.complete_count(self) -> Int { @complete.count() }
 
 pub fn Summary.lines(self, ending: Ending) -> List<Text> {
+  claim result.has(tally("Complete pictures", @complete))
+
+  // Each missing piece's frame is on the line for its panel and cause.
+  claim every key, loss in @missing {
+    @missing_by_cause().get((key.0, loss)) is some(frames)
+      and frames.includes(key.1)
+      and result.has(missing_line(key.0, loss, frames))
+  }
+
+  // Each piece that a panel holds and storage lacks is on that panel's line.
+  claim every panel, buffer in ending.held {
+    every frame in buffer {
+      if frame < ending.planned and not @stored.includes(frame) {
+        @unstored(buffer).includes(frame) and result.has(held_line(panel, @unstored(buffer)))
+      }
+    }
+  }
+
   var lines: List<Text> = ["Run ended at {clock(ending.at)}."]
   lines.push(tally("Complete pictures", @complete))
   lines.push(tally("Incomplete pictures", FrameSet.of(@stored.without(@complete))))
-  if @stored.count() < ending.planned { lines.append(@unfinished_lines(ending)) }
+  if @stored.first_absent(0) < ending.planned { lines.append(@unfinished_lines(ending)) }
   lines + @missing_lines() + @pause_lines()
 }
 
@@ -94,31 +135,69 @@ fn tally(title: Str, frames: FrameSet) -> Text {
 }
 
 fn Summary.unfinished_lines(self, ending: Ending) -> List<Text> {
+  claim every panel, buffer in ending.held {
+    @unstored(buffer).is_empty() or result.has(held_line(panel, @unstored(buffer)))
+  }
+
   var lines: List<Text> = [
     tally("Unfinished pictures", FrameSet.of(@stored.absent_in(0, ending.exposed))),
   ]
   for panel, frames in ending.held {
-    held = FrameSet.of(frames.filter(frame => not @stored.has(frame)))
-    if not held.is_empty() {
-      lines.push("  {Node.panel(panel)} still holds {name_frames(held)}")
-    }
+    held = @unstored(frames)
+    if not held.is_empty() { lines.push(held_line(panel, held)) }
   }
 
   lines.push("Exposures not taken: {ending.planned - ending.exposed}")
   lines
 }
 
-fn Summary.missing_lines(self) -> List<Text> {
-  var by_cause = Map<(PanelId, Loss), List<Frame>>()
-  for (panel, frame), loss in @missing { by_cause.get_or_insert((panel, loss), []).push(frame) }
+fn Summary.unstored(self, frames: [Frame]) -> FrameSet {
+  claim every frame: Frame {
+    result.includes(frame) == (frames.has(frame) and not @stored.includes(frame))
+  }
 
+  FrameSet.of(frames.filter(frame => not @stored.has(frame)))
+}
+
+fn held_line(panel: PanelId, frames: FrameSet) -> Text {
+  "  {Node.panel(panel)} still holds {name_frames(frames)}"
+}
+
+fn Summary.missing_lines(self) -> List<Text> {
+  claim every cause, frames in @missing_by_cause() {
+    result.has(missing_line(cause.0, cause.1, frames))
+  }
+
+  by_cause = @missing_by_cause()
   var lines: List<Text> = ["Missing pieces: {@missing.size}"]
   for (panel, loss) in by_cause.keys().sorted_by(cause => (cause.0, Int(cause.1))) {
-    frames = FrameSet.of(by_cause[(panel, loss)])
-    lines.push("  {Node.panel(panel)}, {loss.reason}: {name_frames(frames)}")
+    lines.push(missing_line(panel, loss, by_cause[(panel, loss)]))
   }
 
   lines
+}
+
+fn Summary.missing_by_cause(self) -> Map<(PanelId, Loss), FrameSet> {
+  claim every key, loss in @missing {
+    result.get((key.0, loss)) is some(frames) and frames.includes(key.1)
+  }
+
+  claim every cause, frames in result {
+    every frame: Frame {
+      if frames.includes(frame) { @missing.get((cause.0, frame)) == cause.1 }
+    }
+  }
+
+  var by_cause = Map<(PanelId, Loss), FrameSet>()
+  for (panel, frame), loss in @missing {
+    by_cause.get_or_insert((panel, loss), FrameSet()).add(frame)
+  }
+
+  by_cause
+}
+
+fn missing_line(panel: PanelId, loss: Loss, frames: FrameSet) -> Text {
+  "  {Node.panel(panel)}, {loss.reason}: {name_frames(frames)}"
 }
 
 fn Summary.pause_lines(self) -> List<Text> {

@@ -66,6 +66,10 @@ fn Simulation.start(edit self, node: Node) {
 
 // A crashed panel can't say what it has lost, so the simulation logs that for it.
 fn Simulation.stop(edit self, node: Node) {
+  claim if node is :panel(id) and (old @panels)[id] is some(crashed) {
+    every frame, _ in crashed.buffer { @events.has(:lost(id, frame, :crash)) }
+  }
+
   match node {
     :manager => @manager = none
     :panel(id) => if @panels[id].take() is some(crashed) {
@@ -109,6 +113,14 @@ pub fn Simulation.is_over(self) -> Bool {
 }
 
 pub fn Simulation.ending(self) -> Ending {
+  // The summary is told of every piece that any panel holds.
+  claim result.planned == @setup.frames and result.held.size == @panels.size
+  claim every id, slot in @panels {
+    if slot is some(running) {
+      every frame, _ in running.buffer { result.held[id].has(frame) }
+    }
+  }
+
   held = @panels.map(slot => slot?.buffer.keys() else [])
   Ending { at: @now, planned: @setup.frames, exposed: @instrument.exposed, held }
 }
