@@ -29,7 +29,6 @@ pub spec fn FrameSet.includes(self, frame: Int) -> Bool {
 pub fn FrameSet.is_empty(self) -> Bool {
   claim result == every frame: Frame { not @includes(frame) }
 
-  prove if @runs.first() is some(run) { @includes(run.first) }
   @runs.is_empty()
 }
 

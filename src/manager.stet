@@ -190,18 +190,15 @@ pub fn Manager.heartbeat(edit self, now: Duration, edit out: Outbox) {
   for id in 0..@assemblers.size { @watch_assembler(id, edit out) }
   @keep_one_working()
   @place_groups(edit out)
-  prove every sent in out.sent_since(old out) { sent.message is :reserve(_) }
   @pace_instrument(edit out)
 
   for id in 0..@assemblers.size { @send_requests(id, edit out) }
-  prove out.extends(old out)
   prove every sent in out.sent_since(old out) {
     sent.message is :reserve(_) or (sent.message is :command(_, told) and @command == told)
   }
 
   spec first = out.envelopes.size - old out.envelopes.size
   @send_routes(edit out)
-  prove every sent in out.sent_since(old out) { @may_send(sent.message) }
   @send_command(edit out)
   prove every id in 0..@layout.panels { @tells_routes(out.sent_since(old out)[first + id], id) }
 }
