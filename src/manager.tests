@@ -165,6 +165,32 @@ test "a silent panel that returns gets twice as long, until a frame is stored" {
   expect bench.out.events == [:pause_requested(:silent(0))]
 }
 
+test "patience grows with any node's timeout, until a frame is stored" {
+  var bench = Bench([4, 4])
+  bench.now = 1s
+  if each(true, false) { bench.grant(0, 4) } else { bench.hear(confirmation([])) }
+  expect bench.manager.longest_wait() == 450ms
+  bench.hear(confirmation([0]))
+  expect bench.manager.longest_wait() == 250ms
+}
+
+test "a stuck assembler gets twice as long the next time, until a frame is stored" {
+  var bench = Bench([4, 4])
+  for beat in 0..=6 {
+    expect bench.manager.longest_wait() == 250ms
+    bench.now = beat * 50ms
+    bench.hear(confirmation([]))
+    for id in 0..2 { bench.report(id, 0) }
+    for id in 0..2 { bench.grant(id, 4) }
+    bench.heartbeat()
+  }
+
+  expect bench.out.events.has(:recalled(FrameSet.of([0, 1, 2, 3]), 0, :stuck))
+  expect bench.manager.longest_wait() == 500ms
+  bench.hear(confirmation([0]))
+  expect bench.manager.longest_wait() == 250ms
+}
+
 test "a silent assembler's unfinished frames displace a newer group" {
   var bench = Bench([4, 4], stored: [0])
   bench.now = 101ms
