@@ -75,23 +75,44 @@ src/simulation.stet runs them on a simulated clock and network.
 
 ## What's proved and what's tested
 
-These are proved of single nodes, whatever they're sent:
+The proofs are about one step of one node, whatever it has been sent before. They cover the steps
+that return, and a node panics if it's given another kind of node's message.
 
-- A picture that counts as complete has one piece in each panel's place, all with its own frame
-  number. An assembler's pictures have a place for every panel.
-- An assembler never reserves more space than it has, and holds pieces only of reserved groups.
-- The routes that the manager works out have only groups that their assembler's latest advert shows
-  as reserved, for that very request. A panel's answer for a frame goes only along its route for
-  that group. That the panels get those routes is only tested.
-- A running panel drops a piece only on a confirmation that includes its frame. It keeps a new piece
-  if there's room, and otherwise reports an overflow with the frame's number.
-- A write adds just its own frame to storage, and a second write of that frame stores nothing.
+- **Pictures.** A picture that counts as complete has one piece in each panel's place, all with its
+  own frame number.
+- **Assemblers** never reserve more space than they have, hold pieces only of reserved groups, and
+  advertise just what they've reserved. They write only pictures that every panel has answered for,
+  and a panel's place has only that panel's own answer for that frame.
+- **The manager** sends the panels only routes that the assembler's newest advert shows as reserved,
+  for that very request. At each heartbeat, it sends all such routes to every panel.
+- **Panels** follow the newest routes that they've been sent, and answer for a frame only along its
+  group's route. They never call a piece lost while they have it, and their status gives the true
+  number of pieces. A running panel drops a piece only on a confirmation that includes its frame. It
+  keeps a new piece if there's room. An overflow, a failed readout and each piece that's in the
+  buffer at a crash are logged by frame number.
+- **Storage** confirms exactly the frames that it has. A write adds just its own frame, and a second
+  write of that frame stores nothing.
+- **Pauses.** A panel's late status never replaces a newer one. At each new status and heartbeat,
+  the manager decides on a pause if a panel is silent or at `--pause-at`, unless it has heard that
+  every frame is exposed. It changes back only when no panel is silent or above `--resume-at`. It
+  sends its decision at each heartbeat. The instrument obeys the newest one, takes no exposure once
+  the lag is over, and skips no frame number.
+- **The summary** has each piece that was logged as lost on the line for its panel and cause, unless
+  its frame was stored already or a picture has since been stored with that piece. Each piece that a
+  panel still holds and storage lacks is on that panel's line. These proofs stop at the set of
+  frames that a line is worded from. Printing it as `0-7, 9` is only tested, and so are the counts
+  and the lists of incomplete pictures, unfinished pictures and pauses.
 
-The whole system is only tested. Runs with random sizes, networks and faults are checked against the
-rules in NOTES.md at every step. That covers the pixels in each stored picture, the summary's list
-of missing pieces, and that every frame is stored in the end. Pauses, the timing of redirects and
-the log's wording are tested by examples. Indexes and arithmetic that the compiler couldn't prove
-safe are checked at run time.
+The whole system is only tested. That includes carrying messages between the nodes, passing events
+to the summary, and that every frame is stored in the end. Runs with random sizes, networks, faults,
+heartbeats, timeouts and pause levels are checked against the rules in NOTES.md at every step, and
+some have faults that never end. After each event, the summary is compared with an independent
+account. These runs also check the pixels in each stored picture, and that with no faults or lost
+messages a full panel stops the instrument in time and no assembler is blamed. They lose up to 40%
+of messages. A network that loses nearly all of them may need a longer `--give-up`.
 
-A million frames with the default options take about 5 seconds. The manager's messages list every
+The timing of redirects, the growth of timeouts and the log's wording are tested by examples.
+Indexes and arithmetic that the compiler couldn't prove safe are checked at run time.
+
+A million frames with the default options take 5 to 10 seconds. The manager's messages list every
 group in flight, so a backlog of thousands of groups slows that to about a millisecond a frame.
