@@ -124,6 +124,15 @@ test "jitter that's longer than the timeout gets no assembler blamed" {
   expect complete_frames(events) == "0-7"
 }
 
+test "a delay that's longer than the timeout causes no pause, and leaves no assembler out" {
+  assemblers = Buffers { sizes: [64, 64, 64] }
+  events = events_of(Setup { frames: 24, panel_buffer: 1000, assemblers, delay: 150ms })
+  expect not events.any(event => event is :pause_requested(_))
+  for id in 0..3 {
+    expect events.count(event => event is :routed(_, to) and to == id) == 1
+  }
+}
+
 // Here a single lost heartbeat looks like silence, and a grant takes 80 heartbeats to arrive.
 const hasty = Setup {
   frames: 4,
