@@ -338,8 +338,7 @@ fn PauseAudit.check_event(edit self, run: Simulation, event: Event) {
       }
     }
     :pause_requested(:silent(id)) => {
-      // With nothing wrong, only a panel's first status can be overdue.
-      expect not is_reliable(run.setup) or run.now <= run.setup.delay + run.setup.jitter
+      expect not is_reliable(run.setup)
       if @open is none { @open = (run.now, "panel{id} has gone silent") }
     }
     :run_requested => if @open.take() is some((from, reason)) {
@@ -466,6 +465,12 @@ test "the rules hold with no faults, and no assembler is blamed, whatever the ti
   set_time_limit(120s)
   setup = Setup { ..random_setup(seed), faults: [], loss: 0.0 }
   expect audit_run(setup) == setup.frames
+}
+
+test "with nothing wrong, the timeout makes no difference to a run" (seed: Int) {
+  set_time_limit(120s)
+  setup = Setup { ..random_setup(seed), faults: [], loss: 0.0 }
+  expect events_of(setup) == events_of(Setup { ..setup, timeout: 1h })
 }
 
 test "the rules hold at every step of a run whose faults never end" (seed: Int) {
