@@ -31,8 +31,8 @@
 - A failed assembler keeps its groups if no other is alive. One that was stuck gets no groups for a
   while, unless all the others are out of action too.
 - The manager never uses a timeout below `--heartbeat` plus `--jitter`, since a healthy node can go
-  unheard for that long. A panel's first timeout counts from the manager's start, so a run whose
-  `--delay` is longer than that begins with a pause.
+  unheard for that long. A node's first timeout counts from the manager's start, or from `--delay`
+  into the run if that's later.
 - When a silent node speaks again, its timeout doubles. So does the time that an assembler gets to
   store a frame, whenever it's found stuck. Both go back to normal when the next frame is stored.
 - A frame that every panel has lost is stored as an empty picture, which takes no assembly time.

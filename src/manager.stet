@@ -11,6 +11,7 @@ pub data Policy {
   lookahead: Size,     // how many groups to place beyond the one that's being exposed
   pause_at: Size,      // pause when any panel holds this many pieces
   resume_at: Size,     // resume when no panel holds more than this
+  delay: Duration,     // the least time that a message takes
   timeout: Duration,   // how long a node may go unheard before it counts as silent
   patience: Duration,  // how long an assembler may have work and store nothing
 }
@@ -54,7 +55,8 @@ pub type Manager {
 }
 
 pub fn Manager.new(layout: Layout, policy: Policy, now: Duration) -> Manager {
-  contact = Contact { heard_at: now, timeout: policy.timeout }
+  // At the start of a run, a node's silence doesn't count until it could have been heard.
+  contact = Contact { heard_at: max(now, policy.delay), timeout: policy.timeout }
   Manager {
     layout,
     policy,

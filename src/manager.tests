@@ -1,6 +1,13 @@
 import ./helpers { confirmation, sent_to, small_layout }
 
-const policy = Policy { lookahead: 3, pause_at: 6, resume_at: 2, timeout: 100ms, patience: 250ms }
+const policy = Policy {
+  lookahead: 3,
+  pause_at: 6,
+  resume_at: 2,
+  delay: 0s,
+  timeout: 100ms,
+  patience: 250ms,
+}
 
 // A manager, and all that it has done. The tests play the other nodes.
 data Bench {
