@@ -117,6 +117,16 @@ test "an assembler that was stuck is used again as soon as it's the only one lef
   expect complete_frames(events_of(setup)) == "0-99"
 }
 
+test "assemblers that were all stuck for a long time keep up again once they work" {
+  stalls = List.filled_by(3, id => Fault { trouble: :stall(id), from: 0s, until: 30s })
+  var run = Simulation(Setup { frames: 1000, faults: stalls })
+  while not run.is_over() {
+    if run.step().any(event => event is :pause_requested(_)) { expect run.now < 35s }
+  }
+
+  expect run.storage.stored.count() == 1000
+}
+
 test "jitter that's longer than the timeout gets no assembler blamed" {
   setup = Setup { frames: 8, heartbeat: 5ms, timeout: 15ms, delay: 200ms, jitter: 40ms }
   events = events_of(setup)
