@@ -490,6 +490,35 @@ test "the rules hold at every step of a run whose faults never end" (seed: Int) 
   _ = audit_run(Setup { ..setup, faults, give_up: 200ms })
 }
 
+// Keeps an assembler from storing anything, while it still answers the manager.
+fn random_block(edit rng: random.Rng, id: Size, until: Duration?) -> Fault {
+  node = Node.assembler(id)
+  troubles: List<Trouble> = [:stall(id), :cut(:storage, node), :cut(:panel(0), node)]
+  Fault { trouble: troubles[rng.below(3)], from: rng.below(300) * 1ms, until }
+}
+
+test "however long an outage was, every assembler soon stores frames again" (seed: Int) {
+  set_time_limit(120s)
+  var rng = random.new(seed)
+  (count, end) = (rng.between(2, 4), rng.between(300, 40_000) * 1ms)
+  var run = Simulation(Setup {
+    seed,
+    frames: 10_000,
+    panels: 1,
+    assemblers: Buffers { sizes: List.filled(count, 8) },
+    faults: List.filled_by(count, id => random_block(edit rng, id, end)),
+  })
+
+  var working = Set<Size>()
+  while working.size < count {
+    for event in run.step() {
+      if event is :stored(id, _) and run.now > end { working.add(id) }
+    }
+
+    expect run.now < end + 5s  // Among four assemblers, the usual rest is nearly 4s.
+  }
+}
+
 test "a run that's given up accounts for every panel's pieces" {
   faults: List<Str> = [
     "blind:panel1@150ms..180ms",
