@@ -29,7 +29,8 @@
   arrive after that, and the panel sends them again.
 - A redirected group takes the space of a newer one if there's no other room.
 - A failed assembler keeps its groups if no other is alive. One that was stuck gets no groups for a
-  while, unless all the others are out of action too.
+  while, which is about 3s with the default options once frames are being stored. If all are out of
+  action, the one that has rested longest is tried next.
 - The manager never uses a timeout below `--heartbeat` plus `--jitter`, since a healthy node can go
   unheard for that long. A node's first timeout counts from the manager's start, or from `--delay`
   into the run if that's later.

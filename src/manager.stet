@@ -34,9 +34,9 @@ data PanelView { contact: Contact, status: Status? = none }
 data AssemblerView {
   contact: Contact,
   advert: Advert? = none,
-  healthy_at: Duration,        // when it last stored a frame, or had an excuse not to
-  rests_until: Duration = 0s,  // after it's been stuck, it gets no groups until then
-  extra_time: Duration = 0s,   // what it gets on top of the usual patience
+  healthy_at: Duration,             // when it last stored a frame, or had an excuse not to
+  resting_since: Duration? = none,  // after it's been stuck, it gets no groups for a while
+  extra_time: Duration = 0s,        // what it gets on top of the usual patience
 }
 
 pub type Manager {
@@ -190,7 +190,7 @@ pub fn Manager.heartbeat(edit self, now: Duration, edit out: Outbox) {
 
   @now = now
   for id in 0..@assemblers.size { @watch_assembler(id, edit out) }
-  @keep_one_working()
+  @end_rests()
   @place_groups(edit out)
   @pace_instrument(edit out)
 
@@ -281,9 +281,7 @@ fn Manager.watch_assembler(edit self, id: AssemblerId, edit out: Outbox) {
     if alive > 0 { @recall_all(id, :silent, edit out) }
   } else if @now - @assemblers[id].healthy_at > allowed and alive > 1 {
     @recall_all(id, :stuck, edit out)
-
-    // That's long enough for each of the others to have a turn, even if most are stuck too.
-    @assemblers[id].rests_until = @now + allowed * (4 * @assemblers.size)
+    @assemblers[id].resting_since = @now
     @assemblers[id].healthy_at = @now
 
     // Lost messages may only have slowed it, and a recall throws away the pieces that it had.
@@ -300,10 +298,17 @@ fn Manager.owes_picture(self, id: AssemblerId) -> Bool {
   })
 }
 
-// If every assembler that's alive is resting, the one that has rested longest goes back to work.
-fn Manager.keep_one_working(edit self) {
-  next = @assemblers.find_min_by(view => (not @is_alive(view), view.rests_until))
-  if next is some(id) { @assemblers[id].rests_until = 0s }
+fn Manager.end_rests(edit self) {
+  // That's long enough for each of the others to have a turn, even if most are stuck too. Like the
+  // turns, it shrinks again when a frame is stored.
+  rest = @longest_wait() * (4 * @assemblers.size)
+  for edit view in @assemblers {
+    if view.resting_since is some(since) and @now - since >= rest { view.resting_since = none }
+  }
+
+  // If every assembler that's alive is resting, the one that has rested longest goes back to work.
+  next = @assemblers.find_min_by(view => (not @is_alive(view), view.resting_since else 0s))
+  if next is some(id) { @assemblers[id].resting_since = none }
 }
 
 fn Manager.recall_all(edit self, id: AssemblerId, recall: Recall, edit out: Outbox) {
@@ -366,7 +371,7 @@ fn Manager.offers(self) -> List<Offer> {
   var offers = List<Offer>()
   for id, view in @assemblers {
     advert = view.advert else continue
-    if view.contact.is_silent(@now) or @now < view.rests_until { continue }
+    if view.contact.is_silent(@now) or view.resting_since is not none { continue }
     groups = @placements.count((_, placement) => placement.assembler == id)
     offers.push(Offer { assembler: id, space: advert.space, booked: groups * @layout.group_size })
   }
