@@ -87,6 +87,12 @@ test "a run isn't given up before the manager has had time to act" {
   expect complete_frames(events_of(setup)) == "0-99"
 }
 
+test "a run isn't given up before the one assembler that works has had its turn" {
+  stalls: List<Str> = ["stall:assembler0@0s", "stall:assembler1@0s", "stall:assembler2@0s"]
+  base = Setup { frames: 8, assemblers: Buffers { sizes: [8, 8, 8, 8] }, timeout: 20s }
+  expect complete_frames(events_of(with_faults(stalls, base))) == "0-7"
+}
+
 test "a restarted manager ends the pause that it had asked for" {
   events = events_of(with_faults(["cut:storage@0s..1s", "crash:manager@500ms..600ms"]))
   expect events.count(event => event is :resumed(_)) == 1
