@@ -525,6 +525,36 @@ test "however long an outage was, every assembler soon stores frames again" (see
   }
 }
 
+// A random run with no lost messages and the shortest --give-up. Every assembler gets stuck, and
+// only the last one may recover.
+fn blocked_setup(seed: Int, recovers: Bool) -> Setup {
+  var setup = Setup { ..random_setup(seed), loss: 0.0, give_up: 1us }, rng = random.new(seed)
+  setup.assemblers.sizes.grow_by(rng.below(5), Size(setup.group))
+  count = setup.assemblers.sizes.size
+  end = 300ms + setup.heartbeat * rng.below(200)
+  for id in 0..count {
+    until: Duration? = if recovers and id == count - 1 { end } else { none }
+    setup.faults.push(random_block(edit rng, id, until))
+  }
+
+  setup
+}
+
+test "a run that can finish isn't given up, however short --give-up is" (seed: Int) {
+  set_time_limit(120s)
+  setup = blocked_setup(seed, recovers: true)
+  expect events_of(setup).count(event => event is :stored(_, _)) == setup.frames
+}
+
+test "a run ends even though the manager would try stuck assemblers for ever" (seed: Int) {
+  set_time_limit(120s)
+  var run = Simulation(blocked_setup(seed, recovers: false))
+  while not run.is_over() {
+    _ = run.step()
+    expect run.now < 10m
+  }
+}
+
 test "a run that's given up accounts for every panel's pieces" {
   faults: List<Str> = [
     "blind:panel1@150ms..180ms",
