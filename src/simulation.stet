@@ -8,7 +8,7 @@ import ./manager { Manager }
 import ./network { Network, Packet }
 import ./panel { Panel }
 import ./picture { PanelId }
-import ./protocol { Event, Node, Outbox }
+import ./protocol { AssemblerId, Event, Node, Outbox, Recall }
 import ./run_log { Ending }
 import ./setup { Setup, time_for }
 import ./storage { Storage }
@@ -16,12 +16,16 @@ import ./storage { Storage }
 // The things that happen at a steady rate.
 type Timer = heartbeat | pulse | assembly
 
+// When the run last got somewhere. Finding out that another assembler has failed counts, since the
+// manager may have to try them all. `failures` has those that it has found since anything else did.
+data Progress { at: Duration, failures: Set<(AssemblerId, Recall)> = Set() }
+
 pub type Simulation {
   setup: Setup,
   pub readonly now: Duration = 0s,
   ticks: [Int; 3] = [0; 3],      // how many times each Timer has fired
   fault_times: Deque<Duration>,  // when faults have yet to begin or end, in order
-  progress_at: Duration = 0s,    // when a frame was last exposed or stored, or a fault last ended
+  progress: Progress = Progress { at: 0s },
   network: Network,
   instrument: Instrument,
   storage: Storage,
@@ -95,7 +99,7 @@ fn Simulation.apply_faults(edit self) {
       if fault.trouble is :crash(node) { @stop(node) }
     } else if fault.until == @now {
       @events.push(:fault_ended(fault.trouble))
-      @progress_at = @now
+      @progress = Progress { at: @now }
       if fault.trouble is :crash(node) and not @suffers(fault.trouble) { @start(node) }
     }
   }
@@ -105,10 +109,14 @@ fn Simulation.apply_faults(edit self) {
 // waiting for a fault to end.
 pub fn Simulation.is_over(self) -> Bool {
   if @storage.stored.first_absent(0) == @setup.frames { return true }
-  overdue = @now - @progress_at - @setup.give_up
+  overdue = @now - @progress.at - @setup.give_up
   if overdue < 0s { return false }
-  patience = @manager?.longest_wait() else @setup.policy().patience
-  overdue >= time_for(1, @setup.rate) + patience
+
+  // The manager's wait begins once it knows how things stand, and it only acts at heartbeats.
+  policy = @setup.policy()
+  reaction = @setup.delay + @setup.jitter + policy.timeout + @setup.heartbeat * 2
+  patience = @manager?.longest_wait() else policy.patience
+  overdue >= time_for(1, @setup.rate) + reaction + patience
     and not @setup.faults.any(fault => fault.is_active(@now) and fault.until is not none)
 }
 
@@ -141,7 +149,14 @@ pub fn Simulation.step(edit self) -> List<Event> {
     @fire(timer)
   }
 
-  if @events.any(event => event is :stored(_, _)) { @progress_at = @now }
+  for event in @events {
+    match event {
+      :stored(_, _) => @progress = Progress { at: @now }
+      :recalled(_, id, recall) => if @progress.failures.add((id, recall)) { @progress.at = @now }
+      else => {}
+    }
+  }
+
   replace(edit @events, [])
 }
 
@@ -198,7 +213,7 @@ fn Simulation.pulse(edit self) {
 }
 
 fn Simulation.expose(edit self, frame: Frame) {
-  @progress_at = @now
+  @progress = Progress { at: @now }
   for id in 0..@panels.size {
     if @panels[id] is none { @events.push(:lost(id, frame, :crash)) }
     pixels: u64? = if @suffers(:blind(id)) { none } else { diffraction(frame, id) }

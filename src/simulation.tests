@@ -93,6 +93,11 @@ test "a run isn't given up before the one assembler that works has had its turn"
   expect complete_frames(events_of(with_faults(stalls, base))) == "0-7"
 }
 
+test "a run isn't given up because the manager heard late of the last stored frame" {
+  base = Setup { frames: 8, delay: 300ms, jitter: 0s, give_up: 1us }
+  expect complete_frames(events_of(with_faults(["stall:assembler0@1.55s"], base))) == "0-7"
+}
+
 test "a restarted manager ends the pause that it had asked for" {
   events = events_of(with_faults(["cut:storage@0s..1s", "crash:manager@500ms..600ms"]))
   expect events.count(event => event is :resumed(_)) == 1
