@@ -116,6 +116,21 @@ test "an assembler isn't blamed when it's a panel, storage or the manager that's
   expect not events.any(event => event is :recalled(_, _, _))
 }
 
+test "an assembler isn't blamed for the time that it spent on a group that was displaced" {
+  base = Setup {
+    frames: 40,
+    group: 2,
+    panel_buffer: 1000,
+    assemblers: Buffers { sizes: [2, 2] },
+    delay: 100ms,
+    jitter: 0s,
+  }
+
+  events = events_of(with_faults(["stall:assembler0@0s"], base))
+  expect events.any(event => event is :recalled(_, 1, :displaced))
+  expect not events.any(event => event is :recalled(_, 1, :stuck))
+}
+
 test "a group finds the one assembler that works among many that are stuck" {
   stalls = List.filled_by(15, id => Fault { trouble: :stall(id), from: 0s })
   setup = Setup { frames: 8, assemblers: Buffers { sizes: List.filled(16, 8) }, faults: stalls }
