@@ -523,6 +523,22 @@ fn random_block(edit rng: random.Rng, id: Size, until: Duration?) -> Fault {
   Fault { trouble: troubles[rng.below(3)], from: rng.below(300) * 1ms, until }
 }
 
+test "a healthy assembler is never blamed, whatever goes wrong with the others" (seed: Int) {
+  set_time_limit(120s)
+  var setup = Setup { ..random_setup(seed), faults: [], loss: 0.0 }, rng = random.new(seed)
+  count = setup.assemblers.sizes.size
+  healthy = rng.below(count)
+  for id in 0..count {
+    if id == healthy { continue }
+    var failure = random_block(edit rng, id, none)
+    if rng.chance(0.25) { failure.trouble = :crash(:assembler(id)) }
+    setup.faults.push(failure)
+  }
+
+  expect not events_of(setup)
+    .any(event => event is :recalled(_, id, :silent | :stuck) and id == healthy)
+}
+
 test "however long an outage was, every assembler soon stores frames again" (seed: Int) {
   set_time_limit(120s)
   var rng = random.new(seed)
