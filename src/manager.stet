@@ -282,7 +282,6 @@ fn Manager.watch_assembler(edit self, id: AssemblerId, edit out: Outbox) {
   } else if @now - @assemblers[id].healthy_at > allowed and alive > 1 {
     @recall_all(id, :stuck, edit out)
     @assemblers[id].resting_since = @now
-    @assemblers[id].healthy_at = @now
 
     // Lost messages may only have slowed it, and a recall throws away the pieces that it had.
     @assemblers[id].extra_time += allowed
@@ -319,6 +318,9 @@ fn Manager.recall_all(edit self, id: AssemblerId, recall: Recall, edit out: Outb
 fn Manager.recall(edit self, group: Group, recall: Recall, edit out: Outbox) {
   placement = @placements.swap_remove(group) else panic("only a placed group is recalled")
   out.log(:recalled(@unfinished_frames(group), placement.assembler, recall))
+
+  // Its work on the group is thrown away, so the time that it has spent can't count against it.
+  @assemblers[placement.assembler].healthy_at = @now
 }
 
 // Asks for space for as many waiting groups as fit, oldest first.
