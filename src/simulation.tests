@@ -93,6 +93,14 @@ test "a run isn't given up before the one assembler that works has had its turn"
   expect complete_frames(events_of(with_faults(stalls, base))) == "0-7"
 }
 
+test "an assembler that recovered too late in its turn gets another before the run is given up" {
+  var faults = List.filled_by(4, id => Fault { trouble: :stall(id), from: 0s })
+  faults[3].until = 310ms  // All four are found stuck at 320ms.
+  assemblers = Buffers { sizes: [8, 8, 8, 8] }
+  setup = Setup { frames: 32, rate: 100_000.0, assembly_rate: 10.0, assemblers, faults }
+  expect complete_frames(events_of(Setup { ..setup, give_up: 1us })) == "0-31"
+}
+
 test "a run isn't given up because the manager heard late of the last stored frame" {
   base = Setup { frames: 8, delay: 300ms, jitter: 0s, give_up: 1us }
   expect complete_frames(events_of(with_faults(["stall:assembler0@1.55s"], base))) == "0-7"
