@@ -40,5 +40,5 @@
 - The instrument stops only when it's asked to, so panels can overflow while the manager is down or
   can't reach it. A pause skips no frame numbers.
 - A run is given up if it exposes and stores nothing for `--give-up`, on top of a frame's time and
-  the time that the manager takes to try each assembler once, unless a current fault has an end. The
-  summary then lists what's unfinished, and which of those pieces each panel still holds.
+  the time that the manager takes to try each assembler twice, unless a current fault has an end.
+  The summary then lists what's unfinished, and which of those pieces each panel still holds.

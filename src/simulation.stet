@@ -16,9 +16,17 @@ import ./storage { Storage }
 // The things that happen at a steady rate.
 type Timer = heartbeat | pulse | assembly
 
-// When the run last got somewhere. Finding out that another assembler has failed counts, since the
-// manager may have to try them all. `failures` has those that it has found since anything else did.
-data Progress { at: Duration, failures: Set<(AssemblerId, Recall)> = Set() }
+// When the run last got somewhere: a frame was exposed or stored, or a fault ended.
+data Progress { at: Duration, recalls: Map<(AssemblerId, Recall), Set<Duration>> = Map() }
+
+// The manager may then have to try every assembler, so the end of each one's turn counts too. Its
+// first turn may have begun while a fault held it up, but if it fails twice, it has really failed.
+fn Progress.note_recall(edit self, id: AssemblerId, recall: Recall, now: Duration) {
+  edit times = @recalls.get_or_insert((id, recall), Set())
+  if times.size == 2 { return }
+  times.add(now)
+  @at = now
+}
 
 pub type Simulation {
   setup: Setup,
@@ -152,7 +160,7 @@ pub fn Simulation.step(edit self) -> List<Event> {
   for event in @events {
     match event {
       :stored(_, _) => @progress = Progress { at: @now }
-      :recalled(_, id, recall) => if @progress.failures.add((id, recall)) { @progress.at = @now }
+      :recalled(_, id, recall) => @progress.note_recall(id, recall, @now)
       else => {}
     }
   }
