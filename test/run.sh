@@ -36,3 +36,14 @@ for panel in 0 1 2 3; do
   grep -qxF "  panel$panel still holds frames 0-4999" stuck
   grep -qxF "  panel$panel, buffer overflow: frames 5000-19999" stuck
 done
+
+# A run that would outlast the simulated clock is given up, and still prints its summary.
+outlast() {
+  code=0
+  "$PROGRAM" -q --panels 1 --rate 0.000001 --assembly-rate 0.000001 \
+    --heartbeat 1000000h --timeout 300000000h "$@" > endless || code=$?
+  [ "$code" = 1 ]
+  grep -q '^Exposures not taken: ' endless
+}
+
+outlast --delay 300000000h
