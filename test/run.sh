@@ -47,3 +47,8 @@ outlast() {
 }
 
 outlast --delay 300000000h
+outlast --jitter 300000000h
+outlast --frames 1200000
+outlast --loss 100 --give-up 300000000h
+outlast --fault cut:storage@0s..320000000h
+outlast --fault stall:assembler0@0s
