@@ -42,3 +42,4 @@
 - A run is given up if it exposes and stores nothing for `--give-up`, on top of a frame's time and
   the time that the manager takes to try each assembler twice, unless a current fault has an end.
   The summary then lists what's unfinished, and which of those pieces each panel still holds.
+- A run is also given up after 10^12 simulated seconds, where the clock ends.

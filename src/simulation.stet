@@ -13,6 +13,9 @@ import ./run_log { Ending }
 import ./setup { Setup, time_for }
 import ./storage { Storage }
 
+// About 31,000 years. A Duration holds 36,000, which leaves room for the slowest timer's next tick.
+const end_of_time = 1_000_000_000_000s
+
 // The things that happen at a steady rate.
 type Timer = heartbeat | pulse | assembly
 
@@ -113,10 +116,11 @@ fn Simulation.apply_faults(edit self) {
   }
 }
 
-// A run is over when every frame is stored, or when it has been stuck for too long and isn't just
-// waiting for a fault to end.
+// A run is over when every frame is stored, when the clock runs out, or when it has been stuck for
+// too long and isn't just waiting for a fault to end.
 pub fn Simulation.is_over(self) -> Bool {
   if @storage.stored.first_absent(0) == @setup.frames { return true }
+  if @now >= end_of_time { return true }
   overdue = @now - @progress.at - @setup.give_up
   if overdue < 0s { return false }
 
