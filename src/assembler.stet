@@ -44,12 +44,28 @@ spec fn Assembler.may_send(self, message: Message) -> Bool {
   }
 }
 
+// A timer never answers in a panel's place, or gives up a piece or a reservation.
+spec fn Assembler.holds_same_as(self, earlier: Assembler) -> Bool {
+  identical(@pictures, earlier.pictures)
+    and identical(@reserved, earlier.reserved)
+    and @space == earlier.space
+}
+
 pub fn Assembler.new(id: AssemblerId, layout: Layout, space: Size, now: Duration) -> Assembler {
   Assembler { id, layout, space, stamp: Stamp { started: now } }
 }
 
 pub fn Assembler.receive(edit self, message: Message, edit out: Outbox) {
   claim every sent in out.sent_since(old out) { @may_send(sent.message) }
+
+  // Space stays reserved until a newer request leaves its group out.
+  claim @space == old @space
+  claim every group, _ in old @reserved {
+    @reserved.has(group)
+      or (message is :reserve(requests)
+        and requests.stamp > old @latest_requests
+        and not requests.groups.has(group))
+  }
 
   // A panel's place in a picture has nothing but that panel's own answer for that frame.
   claim every frame, held in @pictures {
@@ -121,6 +137,7 @@ fn is_older(a: Frame, b: Frame) -> Bool { a < b }
 // Assembles the oldest picture that every panel has answered for, if there is one. A picture with
 // no pieces takes no work. Otherwise the frames that overflowed would hold up those that didn't.
 pub fn Assembler.assemble(edit self, edit out: Outbox) {
+  claim @holds_same_as(old self)
   claim every sent in out.sent_since(old out) { @may_send(sent.message) }
 
   while @settled.pop(is_older) is some(frame) {
@@ -133,6 +150,7 @@ pub fn Assembler.assemble(edit self, edit out: Outbox) {
 }
 
 pub fn Assembler.heartbeat(edit self, edit out: Outbox) {
+  claim @holds_same_as(old self)
   claim every sent in out.sent_since(old out) { @may_send(sent.message) }
 
   @advertise(edit out)

@@ -26,6 +26,9 @@ pub fn Instrument.receive(edit self, message: Message, now: Duration) {
       }
     }
 
+  // A command never changes which frames are taken.
+  claim self == Instrument { ..old self, latest_command: @latest_command, stops_at: @stops_at }
+
   :command(stamp, command) = message else panic("the instrument is only sent commands")
   if stamp <= @latest_command { return }
   @latest_command = stamp
@@ -44,6 +47,9 @@ pub fn Instrument.pulse(edit self, now: Duration, edit out: Outbox) -> Frame? {
   } else {
     @exposed == old @exposed
   }
+
+  // Only a command can start or end a pause.
+  claim self == Instrument { ..old self, is_paused: @is_paused, exposed: @exposed }
 
   if @exposed == @frames { return none }
   frame = @exposed

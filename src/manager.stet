@@ -148,6 +148,9 @@ pub fn Manager.receive(edit self, message: Message, now: Duration, edit out: Out
     }
   }
 
+  // Its decision goes by the real time and policy, and by the exposures that panels have reported.
+  claim @now == now and @policy == old @policy and @layout == old @layout
+  claim @exposed == old @exposed or (message is :status(_, status) and @exposed == status.exposed)
   claim if message is :status(id, _) and (old self).is_news_from(id, message) {
     @is_paced(old @command)
   } else {
@@ -180,6 +183,7 @@ pub fn Manager.heartbeat(edit self, now: Duration, edit out: Outbox) {
     if is_granted(@assemblers, group, placement) { @routes.get(group) == placement }
   }
 
+  claim @policy == old @policy and @layout == old @layout and @exposed == old @exposed
   claim @panels == old @panels and @now == now and @is_paced(old @command)
   claim if @command is some(command) {
     out.sent_since(old out).last() is some(sent)

@@ -60,6 +60,12 @@ pub fn Panel.expose(edit self, frame: Frame, pixels: u64?, edit out: Outbox) {
   // A new piece never pushes out an old one.
   claim every held, piece in old @buffer { @buffer.get(held) == piece }
 
+  // It gains no piece but the one that it has just read out, and skips no later one.
+  claim @exposed == frame + 1
+  claim every held, piece in @buffer {
+    (old @buffer).get(held) == piece or (held == frame and pixels == piece.pixels)
+  }
+
   // It's kept if there's room, and otherwise it's logged as an overflow.
   claim if pixels is some(value) {
     if old @buffer.size < @capacity {
@@ -91,6 +97,10 @@ pub fn Panel.receive(edit self, message: Message, edit out: Outbox) {
     @buffer.get(frame) == piece or (message is :stored(stored) and stored.includes(frame))
   }
 
+  // No message makes up a piece or an exposure.
+  claim @exposed == old @exposed
+  claim every frame, piece in @buffer { (old @buffer).get(frame) == piece }
+
   // Its routes are the newest that it has been sent.
   claim if message is :routes(routes) and routes.stamp > old @routes.stamp {
     identical(@routes, routes)
@@ -111,7 +121,7 @@ pub fn Panel.receive(edit self, message: Message, edit out: Outbox) {
 }
 
 pub fn Panel.heartbeat(edit self, edit out: Outbox) {
-  claim identical(@buffer, old @buffer) and identical(@routes, old @routes)
+  claim identical(self, Panel { ..old self, stamp: @stamp })
   claim every sent in out.sent_since(old out) { @may_send(sent) }
 
   status = Status { stamp: @stamp.next(), exposed: @exposed, held: @buffer.size }
