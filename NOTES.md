@@ -7,6 +7,13 @@
   incomplete picture. The exposure isn't taken again.
 - **Should a run go on without a panel that stays silent?** Here it doesn't. The panel may still
   hold pieces, so the instrument is paused and those frames wait for it.
+- **Should a restarted manager keep the groups where they are?** Here it places them all again, and
+  the assemblers discard what they had collected. That spoils the pictures whose panel has crashed
+  since it sent its pieces. It could take over the reservations in the assemblers' adverts instead.
+- **Should a run be given up just because its network is very lossy?** Here it is, as with
+  `--loss 99` and the default `--give-up`. The alternative is a run with no bound on its length.
+- **Do backlogs of thousands of groups matter?** Here they're slow (see README.md), because each
+  message lists every group in flight. Sending only changes would need acknowledgments.
 
 ## Rules that must always hold
 1. A picture that's listed as complete has exactly one piece from each panel, all from the same
@@ -23,6 +30,8 @@
 - Frames, panels and assemblers are numbered from 0. Groups begin at multiples of `--group`, and a
   short or redirected group still reserves a whole group's space.
 - An assembler that's smaller than a group is refused.
+- Cutting a link that carries no messages, such as one between two panels, changes nothing. No cut
+  stops the instrument from triggering the panels.
 - A full panel loses its newest piece. A panel that crashes loses its buffer and the exposures that
   it's down for, but a piece that still reaches storage isn't listed as missing in the summary.
 - A panel can't know at once that a reservation is gone. An assembler discards the pieces that

@@ -76,20 +76,22 @@ src/simulation.stet runs them on a simulated clock and network.
 ## What's proved and what's tested
 
 The proofs are about one step of one node, whatever it has been sent before. They cover the steps
-that return, and a node panics if it's given another kind of node's message.
+that return, and a node panics if it's given another kind of node's message. Most of them limit
+what a node may do. That it does send its pieces, pictures and confirmations is only tested.
 
 - **Pictures.** A picture that counts as complete has one piece in each panel's place, all with its
   own frame number.
 - **Assemblers** never reserve more space than they have, hold pieces only of reserved groups, and
-  advertise just what they've reserved. They write only pictures that every panel has answered for,
-  and a panel's place has only that panel's own answer for that frame.
+  advertise just what they've reserved. Space stays reserved until a newer request leaves its group
+  out. They write only pictures that every panel has answered for, and a panel's place has only that
+  panel's own answer for that frame.
 - **The manager** sends the panels only routes that the assembler's newest advert shows as reserved,
   for that very request. At each heartbeat, it sends all such routes to every panel.
 - **Panels** follow the newest routes that they've been sent, and answer for a frame only along its
   group's route. They never call a piece lost while they have it, and their status gives the true
   number of pieces. A running panel drops a piece only on a confirmation that includes its frame. It
-  keeps a new piece if there's room. An overflow, a failed readout and each piece that's in the
-  buffer at a crash are logged by frame number.
+  keeps a new piece if there's room, and holds none that it didn't read out. An overflow, a failed
+  readout and each piece that's in the buffer at a crash are logged by frame number.
 - **Storage** confirms exactly the frames that it has. A write adds just its own frame, and a second
   write of that frame stores nothing.
 - **Pauses.** A panel's late status never replaces a newer one. At each new status and heartbeat,
@@ -111,8 +113,13 @@ account. These runs also check the pixels in each stored picture, and that with 
 messages a full panel stops the instrument in time and no assembler is blamed. They lose up to 40%
 of messages. A network that loses nearly all of them may need a longer `--give-up`.
 
+Other random runs lose no messages. They check that `--timeout` changes nothing if there's no fault,
+that a healthy assembler isn't blamed for the others' faults, that every assembler works again soon
+after an outage, and that a run isn't given up while there's a working assembler left to try.
+
 The timing of redirects, the growth of timeouts and the log's wording are tested by examples.
 Indexes and arithmetic that the compiler couldn't prove safe are checked at run time.
 
 A million frames with the default options take 5 to 10 seconds. The manager's messages list every
-group in flight, so a backlog of thousands of groups slows that to about a millisecond a frame.
+group in flight, so each frame's cost grows with the backlog, to about 2 ms at 9,000 groups. Idle
+time is simulated too, tick by tick: 100 frames at `--rate 1 --assembly-rate 1000000` take 7 s.
