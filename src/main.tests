@@ -104,6 +104,73 @@ test "the README's example logs a crash, a pause, an overflow and a redirect" wi
   })
 }
 
+// Every exposure is over by 16ms, so the assemblers then have the only copies of panel0's pieces.
+const after_panel_crash = "--frames 16 --rate 1000 --jitter 0s --fault crash:panel0@30ms..40ms"
+
+fn all_complete(frames: Int, ended: Str) -> CommandResult {
+  CommandResult {
+    stdout: """
+      Run ended at {ended}.
+      Complete pictures: {frames} (frames 0-{frames - 1})
+      Incomplete pictures: 0
+      Missing pieces: 0
+      Pauses requested: 0
+
+      """,
+  }
+}
+
+test "a restarted manager spoils no picture that was safe" with scenarios {
+  faults = each(
+    "crash:manager@50ms..51ms",
+    "crash:manager@25ms..70ms",
+    "crash:manager@50ms..51ms --fault crash:manager@65ms..90ms",
+    "crash:manager@50ms..51ms --fault cut:manager/assembler1@45ms..110ms",
+  )
+  with_tool(() => {
+    expect run_command("-q {after_panel_crash} --fault {faults}") == all_complete(16, "0.161000s")
+  })
+}
+
+test "a restarted manager logs a route for each group that it keeps" with scenarios {
+  with_tool(() => {
+    log = run_command("{after_panel_crash} --fault crash:manager@50ms..51ms").stdout
+    (_, rest) = log.cut_text("fault crash:manager ends")
+    routes = (rest else "").lines().filter(line => line.contains("routed"))
+    expect routes.map(line => line[13..])
+      == ["frames 3-7 routed to assembler0", "frames 11-15 routed to assembler1"]
+  })
+}
+
+test "a restarted manager moves only the groups of an assembler that stays silent" with scenarios {
+  with_tool(() => {
+    faults = "--fault crash:manager@50ms..65ms --fault crash:assembler1@55ms"
+    expect run_command("-q {after_panel_crash} {faults}") == CommandResult {
+      exit_code: 1,
+      stdout: """
+        Run ended at 0.301000s.
+        Complete pictures: 10 (frames 0-9)
+        Incomplete pictures: 6 (frames 10-15)
+        Missing pieces: 6
+          panel0, crash: frames 10-15
+        Pauses requested: 0
+
+        """,
+    }
+  })
+}
+
+// The first assembler to get the group never hears that it was taken back.
+test "of two assemblers that have a group, the one that was asked later keeps it" with scenarios {
+  (sizes, first) = each(("8,8", "assembler0"), ("8,16", "assembler1"))
+  arguments = "-q --frames 8 --rate 1000 --jitter 0s --assemblers {sizes}"
+    + " --fault stall:{first}@0s --fault cut:manager/{first}@10ms..200ms"
+    + " --fault crash:panel0@130ms..135ms --fault crash:manager@190ms..205ms"
+  with_tool(() => {
+    expect run_command(arguments) == all_complete(8, "0.281000s")
+  })
+}
+
 fn expect_refusal(arguments: Str, reason: Str) {
   result = run_command(arguments)
   expect result.exit_code == 2 and result.stdout == ""
