@@ -2,7 +2,7 @@ import random
 import ./fault { Fault }
 import ./frame_set { FrameSet }
 import ./picture { Picture, Piece }
-import ./protocol { Loss }
+import ./protocol { Group, Loss, Ticket }
 import ./run_log { Summary }
 import ./setup { Buffers }
 
@@ -232,6 +232,7 @@ data Audit {
   pictures: Map<Int, Picture> = Map(),
   summary: Summary = Summary(),
   pauses: PauseAudit = PauseAudit {},
+  groups: GroupAudit = GroupAudit {},
 }
 
 fn is_reliable(setup: Setup) -> Bool { setup.faults.is_empty() and setup.loss == 0.0 }
@@ -239,6 +240,7 @@ fn is_reliable(setup: Setup) -> Bool { setup.faults.is_empty() and setup.loss ==
 fn Audit.check_event(edit self, run: Simulation, event: Event) {
   @summary.record(run.now, event)
   @pauses.check_event(run, event)
+  @groups.note_event(run, event)
   match event {
     :lost(id, frame, loss) => {
       expect not @lost.has((id, frame))
@@ -278,7 +280,9 @@ fn Audit.check_space(edit self, run: Simulation) {
 
   if run.network.packet_count == @packets_seen { return }
   for packet in run.network.in_flight() {
-    if packet.number >= @packets_seen and packet.message is :piece(piece) {
+    if packet.number < @packets_seen { continue }
+    @groups.note_packet(run, packet)
+    if packet.message is :piece(piece) {
       expect @reservations.has((packet.to, piece.frame / run.setup.group))
     }
   }
@@ -425,6 +429,74 @@ fn PauseAudit.lines(self) -> List<Text> {
   ["Pauses requested: {lines.size}"] + lines
 }
 
+// Checks that an assembler gives up an unfinished group only if it was taken back, or was placed
+// elsewhere while the manager couldn't hear that assembler. A manager's restart is no reason.
+data GroupAudit {
+  manager_started: Duration = 0s,
+  adverts: Map<Node, List<Duration>> = Map(),  // when each assembler's reach the manager
+  tickets: Set<Ticket> = Set(),                // every request for space so far
+  taken_back: Set<(Int, Group)> = Set(),       // by assembler
+  held: Map<Int, List<Group>> = Map(),         // each one's reservations after the last step
+}
+
+fn GroupAudit.note_event(edit self, run: Simulation, event: Event) {
+  match event {
+    :recalled(frames, id, _) => for frame in frames.without(FrameSet()) {
+      @taken_back.add((id, Group(frame / run.setup.group)))
+    }
+    :fault_ended(:crash(:manager)) => @manager_started = run.now
+    // An assembler that restarts can't tell that a request comes from a manager that's been
+    // replaced.
+    :fault_began(:crash(:assembler(id))) => for packet in run.network.in_flight() {
+      if packet.to == :assembler(id)
+          and packet.message is :reserve(requests)
+          and requests.stamp.started < @manager_started {
+        for group, _ in requests.groups { @taken_back.add((id, group)) }
+      }
+    }
+    else => {}
+  }
+}
+
+fn GroupAudit.note_packet(edit self, run: Simulation, packet: Packet) {
+  if packet.message is :advert(_, _) {
+    is_cut = run.setup.faults.any(
+      fault => fault.is_active(packet.arrival) and fault.separates(packet.from, packet.to)
+    )
+    if not is_cut { @adverts.get_or_insert(packet.from, []).push(packet.arrival) }
+  }
+
+  :reserve(requests) = packet.message else return
+  for group, ticket in requests.groups {
+    if @tickets.has(ticket) { continue }
+    @tickets.add(ticket)
+    for id in 0..run.assemblers.size {
+      if @is_silent(run, :assembler(id)) { @taken_back.add((id, group)) }
+    }
+  }
+}
+
+fn GroupAudit.is_silent(self, run: Simulation, node: Node) -> Bool {
+  since = run.now - run.setup.policy().timeout
+  @manager_started < since
+    and @adverts.get(node)?.any(arrival => since <= arrival < run.now) != true
+}
+
+fn GroupAudit.check_reservations(edit self, run: Simulation) {
+  for id, slot in run.assemblers {
+    before = @held.swap_remove(id) else []
+    node = slot else continue
+    for group in before {
+      if node.reserved.has(group) or @taken_back.has((id, group)) { continue }
+      first = Int(group) * run.setup.group
+      expect run.storage.stored.first_absent(first)
+        >= min(first + run.setup.group, run.setup.frames)
+    }
+
+    @held[id] = node.reserved.keys()
+  }
+}
+
 fn random_node(edit rng: random.Rng, panels: Int, assemblers: Int) -> Node {
   match rng.below(8) {
     0 => :instrument
@@ -491,6 +563,7 @@ fn audit_run(setup: Setup) -> Int {
     for event in events { audit.check_event(run, event) }
     if not events.is_empty() { audit.check_summary(run) }
     audit.check_space(run)
+    audit.groups.check_reservations(run)
     audit.check_buffers(run)
     audit.pauses.check_exposures(run)
   }
@@ -503,6 +576,48 @@ test "the rules hold at every step of a run with random faults" (seed: Int) {
   set_time_limit(120s)
   setup = random_setup(seed)
   expect audit_run(setup) == setup.frames
+}
+
+// Adds up to six crashes of the manager, often so close together that messages outlive several.
+fn with_restarts(take setup: Setup) -> Setup {
+  var rng = random.new(setup.seed), time = 0s
+  trip = setup.heartbeat + setup.delay + setup.jitter
+  for _ in 0..rng.between(1, 6) {
+    from = time + trip * rng.below([10, 40, 100][rng.below(3)]) / 10
+    time = from + [1us, 1ms, trip, trip * 5][rng.below(4)]
+    setup.faults.push(Fault { trouble: :crash(:manager), from, until: time })
+  }
+
+  setup
+}
+
+test "the rules hold at every step, however often the manager restarts" (seed: Int) {
+  set_time_limit(120s)
+  setup = with_restarts(random_setup(seed))
+  expect audit_run(setup) == setup.frames
+}
+
+test "with nothing else wrong, restarts move no group and discard no piece" (seed: Int) {
+  set_time_limit(120s)
+  var run = Simulation(with_restarts(Setup { ..random_setup(seed), faults: [], loss: 0.0 }))
+  var holders = Map<Piece, Int>()  // the assembler that each piece has reached
+  while not run.is_over() {
+    expect not run.step().any(event => event is :recalled(_, _, _))
+    for id, slot in run.assemblers {
+      for _, held in (slot else panic("no assembler crashes")).pictures {
+        for tile in held.tiles {
+          if tile is :filled(piece) { expect holders.get_or_insert(piece, id) == id }
+        }
+      }
+    }
+
+    holders.retain((piece, _) => not run.storage.stored.has(piece.frame))
+    for piece, id in holders {
+      expect run.assemblers[id]?.pictures.get(piece.frame)?.tiles[piece.panel] == :filled(piece)
+    }
+  }
+
+  expect run.storage.stored.count() == run.setup.frames
 }
 
 test "the rules hold with no faults, and no assembler is blamed, whatever the timing" (seed: Int) {
