@@ -81,6 +81,7 @@ pub fn Assembler.receive(edit self, message: Message, edit out: Outbox) {
 
   match message {
     :reserve(requests) => @follow(requests, edit out)
+    :roll_call(stamp) => @answer_roll_call(stamp, edit out)
     :piece(piece) => @collect(piece.frame, piece.panel, piece)
     :no_piece(panel, frame) => @collect(frame, panel, none)
     :stored(stored) => @release(stored)
@@ -94,6 +95,13 @@ fn Assembler.follow(edit self, requests: Requests, edit out: Outbox) {
   @exposed = requests.exposed
   if requests.groups == @reserved { return }
   @reserve(requests.groups)
+  @advertise(edit out)
+}
+
+// Tells a new manager what it has. From then on, no request from an earlier one can change that.
+fn Assembler.answer_roll_call(edit self, stamp: Stamp, edit out: Outbox) {
+  if stamp.started <= @latest_requests.started { return }
+  @latest_requests = stamp
   @advertise(edit out)
 }
 
@@ -177,5 +185,6 @@ fn Assembler.advertise(edit self, edit out: Outbox) {
     stamp: @stamp.next(),
     space: @space,
     reserved: @reserved,
+    manager_started: @latest_requests.started,
   }))
 }

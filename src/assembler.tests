@@ -37,6 +37,19 @@ test "a group that's taken back frees its space, and a late request doesn't undo
   expect out.envelopes.is_empty()
 }
 
+test "a new manager is told what's reserved, and then the old one can't change it" {
+  var assembler = after([request(1, [0]), :piece(piece_of(0, 0))]), out = Outbox {}
+  for count in 1..=2 {
+    assembler.receive(:roll_call(Stamp { started: 1s, count }), edit out)
+  }
+
+  assembler.receive(request(2, [1]), edit out)
+  expect sent_to(out, :manager) is [:advert(0, advert)]
+    and advert.manager_started == 1s
+    and advert.reserved.keys() == [Group(0)]
+  expect assembler.reserved.keys() == [Group(0)] and assembler.pictures.keys() == [0]
+}
+
 test "it asks again for the pieces of exposed frames that it lacks" {
   var out = Outbox {}
   var assembler = after([request(1, [0], exposed: 3), confirmation([0]), :piece(piece_of(1, 0))])

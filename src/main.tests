@@ -138,7 +138,7 @@ test "a restarted manager logs a route for each group that it keeps" with scenar
     (_, rest) = log.cut_text("fault crash:manager ends")
     routes = (rest else "").lines().filter(line => line.contains("routed"))
     expect routes.map(line => line[13..])
-      == ["frames 3-7 routed to assembler0", "frames 11-15 routed to assembler1"]
+      == ["frames 2-7 routed to assembler0", "frames 10-15 routed to assembler1"]
   })
 }
 

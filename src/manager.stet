@@ -1,5 +1,6 @@
 // The rules of the manager. It asks assemblers to reserve space for groups, and routes a group once
-// its space is granted. It saves nothing, since the other nodes' heartbeats tell it all it needs.
+// its space is granted. It saves nothing, since the other nodes tell it all it needs. After a
+// restart, it takes over the reservations that the assemblers advertise.
 import ./frame_set { Frame, FrameSet }
 import ./picture { Count, PanelId }
 import ./protocol {
@@ -34,6 +35,7 @@ data PanelView { contact: Contact, status: Status? = none }
 data AssemblerView {
   contact: Contact,
   advert: Advert? = none,
+  is_taken_over: Bool = false,      // whether the placements allow for what it had reserved
   healthy_at: Duration,             // when it last stored a frame, or had an excuse not to
   resting_since: Duration? = none,  // after it's been stuck, it gets no groups for a while
   extra_time: Duration = 0s,        // what it gets on top of the usual patience
@@ -68,6 +70,8 @@ pub fn Manager.new(layout: Layout, policy: Policy, now: Duration) -> Manager {
   }
 }
 
+pub fn Manager.has_restarted(self) -> Bool { @stamp.started > 0s }
+
 // The assembler's latest advert has the group reserved, for this very request.
 spec fn is_granted(assemblers: [AssemblerView], group: Group, placement: Placement) -> Bool {
   assemblers.get(placement.assembler)?.advert is some(advert)
@@ -81,7 +85,7 @@ spec fn Manager.may_send(self, message: Message) -> Bool {
       is_granted(@assemblers, group, placement)
     }
     :command(_, command) => @command == command
-    :reserve(_) => true
+    :reserve(_) | :roll_call(_) => true
     else => false
   }
 }
@@ -165,7 +169,9 @@ pub fn Manager.receive(edit self, message: Message, now: Duration, edit out: Out
     else => panic("the manager was sent another node's message")
   }
 
+  has_kept_groups = @take_over()
   @place_groups(edit out)
+  if has_kept_groups { @send_routes(edit out) }
 }
 
 pub fn Manager.heartbeat(edit self, now: Duration, edit out: Outbox) {
@@ -195,12 +201,14 @@ pub fn Manager.heartbeat(edit self, now: Duration, edit out: Outbox) {
   @now = now
   for id in 0..@assemblers.size { @watch_assembler(id, edit out) }
   @end_rests()
+  _ = @take_over()
   @place_groups(edit out)
   @pace_instrument(edit out)
 
   for id in 0..@assemblers.size { @send_requests(id, edit out) }
   prove every sent in out.sent_since(old out) {
-    sent.message is :reserve(_) or (sent.message is :command(_, told) and @command == told)
+    sent.message is :reserve(_) | :roll_call(_)
+      or (sent.message is :command(_, told) and @command == told)
   }
 
   spec first = out.envelopes.size - old out.envelopes.size
@@ -239,10 +247,12 @@ fn Manager.hear_storage(edit self, stored: Frozen<FrameSet>, now: Duration) {
     group = @layout.group_of(frame)
     placement = @placements.get(group) else continue
     @assemblers[placement.assembler].healthy_at = @now
-    if stored.first_absent(@layout.start_of(group)) >= @layout.end_of(group) {
-      @placements.swap_remove(group)
-    }
+    if @is_finished(group) { @placements.swap_remove(group) }
   }
+}
+
+fn Manager.is_finished(self, group: Group) -> Bool {
+  @stored.first_absent(@layout.start_of(group)) >= @layout.end_of(group)
 }
 
 // Timeouts only grow while nothing is being stored, so an old outage doesn't hide the next one.
@@ -327,14 +337,44 @@ fn Manager.recall(edit self, group: Group, recall: Recall, edit out: Outbox) {
   @assemblers[placement.assembler].healthy_at = @now
 }
 
+// Whether it knows what's stored, and what each assembler has reserved unless that one is silent.
+// Any sooner, the first assembler to speak would get every group, even one that's finished or that
+// another has. An advert from before the roll call won't do, since it may have been overtaken, or
+// an earlier manager's request may still be on its way.
+fn Manager.knows_enough(self) -> Bool {
+  @storage is not none and @assemblers.all(view => {
+    view.is_taken_over
+      or view.contact.is_silent(@now)
+      or view.advert?.manager_started == @stamp.started
+  })
+}
+
+// Keeps each unfinished group where an earlier manager had it reserved, and returns whether there
+// were any. It does so once for each assembler, or a group that's taken back would return.
+fn Manager.take_over(edit self) -> Bool {
+  if @assemblers.all(view => view.is_taken_over) or not @knows_enough() { return false }
+  var has_kept_groups = false
+  for id in 0..@assemblers.size {
+    if @assemblers[id].is_taken_over or @assemblers[id].contact.is_silent(@now) { continue }
+    @assemblers[id].is_taken_over = true
+    advert = @assemblers[id].advert else panic("it has answered the roll call")
+    for group, ticket in advert.reserved {
+      if @is_finished(group) { continue }
+      if @placements.get(group) is some(rival) and rival.ticket > ticket { continue }
+      @placements[group] = Placement { assembler: id, ticket }
+      has_kept_groups = true
+    }
+  }
+
+  has_kept_groups
+}
+
 // Asks for space for as many waiting groups as fit, oldest first.
 fn Manager.place_groups(edit self, edit out: Outbox) {
   claim out.extends(old out)
-  claim every sent in out.sent_since(old out) { sent.message is :reserve(_) }
+  claim every sent in out.sent_since(old out) { sent.message is :reserve(_) | :roll_call(_) }
 
-  // Otherwise the first assembler to speak would get every group, even those that are finished.
-  if @storage is none { return }
-  if @assemblers.any(view => view.advert is none and not view.contact.is_silent(@now)) { return }
+  if not @knows_enough() { return }
 
   var asked = Set<AssemblerId>(), from: Frame = 0
   while @waiting_group(from) is some(group) {
@@ -405,6 +445,12 @@ fn best_offer(offers: [Offer], needed: Count) -> Offer? {
 }
 
 fn Manager.send_requests(edit self, id: AssemblerId, edit out: Outbox) {
+  // An assembler gives up whatever a request leaves out.
+  if not @assemblers[id].is_taken_over {
+    out.send(:assembler(id), :roll_call(@stamp.next()))
+    return
+  }
+
   var groups = Map<Group, Ticket>()
   for group, placement in @placements {
     if placement.assembler == id { groups[group] = placement.ticket }

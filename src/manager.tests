@@ -219,3 +219,116 @@ test "a grant from before a recall doesn't answer a new request" {
   bench.heartbeat()
   expect bench.asked(1) == [1] and bench.routes() == [(0, 0)]
 }
+
+const restart = 1s
+
+// A manager that has just restarted, and has heard only from storage.
+fn Bench.restarted(stored: [Frame] = []) -> Bench {
+  var bench = Bench { manager: Manager(small_layout, policy, restart), now: restart }
+  bench.hear(confirmation(stored))
+  bench
+}
+
+// The assembler answers the roll call. It has these groups, each with its ticket's count.
+fn Bench.answer(edit self, id: AssemblerId, space: Size, groups: [(Int, Int)]) {
+  reserved = Map.of(groups, ((group, count)) => (Group(group), Stamp { count }))
+  @hear(:advert(id, Advert { stamp: @stamp.next(), space, reserved, manager_started: restart }))
+}
+
+// Lets time pass, in which storage and the panels are heard.
+fn Bench.wait(edit self, time: Duration) {
+  @now += time
+  @hear(confirmation([]))
+  for id in 0..2 { @report(id, 0) }
+}
+
+fn Bench.has_sent_requests(self, id: AssemblerId) -> Bool {
+  sent_to(@out, :assembler(id)).any(message => message is :reserve(_))
+}
+
+test "kept groups stay with a busy assembler, and count against its space" {
+  var bench = Bench.restarted()
+  bench.answer(0, 8, [(0, 1), (1, 2)])
+  bench.answer(1, 4, [])
+  expect bench.routes() == [(0, 0), (1, 0)]
+  bench.heartbeat()
+  expect bench.asked(0) == [0, 1] and bench.asked(1) == [2]
+  expect bench.out.events
+    == [:routed(FrameSet.of([0, 1, 2, 3]), 0), :routed(FrameSet.of([4, 5, 6, 7]), 0)]
+}
+
+test "the later of two reservations is the only one that's routed, whichever is heard first" {
+  var bench = Bench.restarted()
+  (later, first) = (each(0..2), each(0..2))
+  for id in [first, 1 - first] {
+    bench.answer(id, 4, [(0, if id == later { 2 } else { 1 })])
+  }
+
+  bench.heartbeat()
+  expect bench.asked(later) == [0] and bench.asked(1 - later) == [1]
+  expect bench.out.events == [:routed(FrameSet.of([0, 1, 2, 3]), later)]
+}
+
+test "a reservation for a group that's wholly stored is given up" {
+  var bench = Bench.restarted(stored: [0, 1, 2, 3, 4])
+  bench.answer(0, 8, [(0, 1), (1, 2)])
+  bench.answer(1, 4, [])
+  bench.heartbeat()
+  expect bench.asked(0) == [1, 3] and bench.asked(1) == [2]
+  expect bench.out.events == [:routed(FrameSet.of([5, 6, 7]), 0)]
+}
+
+test "nothing is given up or placed on an advert from before the roll call" {
+  var bench = Bench.restarted()
+  for id in 0..2 { bench.grant(id, 4) }
+  bench.heartbeat()
+  for id in 0..2 { expect sent_to(bench.out, :assembler(id)) is [:roll_call(_)] }
+}
+
+test "an assembler that's heard late gives up only the groups that are placed elsewhere" {
+  var bench = Bench.restarted()
+  bench.wait(100ms)
+  bench.answer(0, 4, [])
+  bench.heartbeat()
+  expect not bench.has_sent_requests(0)
+  bench.wait(1ms)
+  bench.heartbeat()
+  expect bench.asked(0) == [0] and not bench.has_sent_requests(1)
+  bench.answer(1, 8, [(0, 1), (2, 2)])
+  expect bench.asked(1) == [1, 2] and bench.routes() == [(2, 1)]
+}
+
+test "the later reservation wins even if it's heard after the timeout" {
+  var bench = Bench.restarted()
+  bench.wait(101ms)
+  bench.answer(0, 4, [(0, 1)])
+  expect bench.routes() == [(0, 0)]
+  bench.answer(1, 4, [(0, 2)])
+  expect bench.routes() == [(0, 1)] and bench.asked(0) == [1]
+}
+
+test "a kept group makes way for an older one, and doesn't return with the next advert" {
+  var bench = Bench.restarted()
+  for _ in 0..2 {
+    bench.answer(0, 4, [(1, 1)])
+    bench.answer(1, 4, [(2, 2)])
+  }
+
+  bench.heartbeat()
+  expect bench.out.events.count(event => event is :recalled(_, 1, :displaced)) == 1
+  expect bench.asked(0) == [1] and bench.asked(1) == [0] and bench.routes() == [(1, 0)]
+}
+
+test "a kept group is taken back from an assembler that goes silent or stores nothing" {
+  var bench = Bench.restarted()
+  recall = each(Recall.silent, Recall.stuck)
+  for beat in 0..=6 {
+    if beat == 0 or recall == :stuck { bench.answer(0, 8, [(0, 1), (1, 2)]) }
+    bench.answer(1, 16, [])
+    bench.heartbeat()
+    if beat < 6 { bench.wait(50ms) }
+  }
+
+  expect bench.out.events.has(:recalled(FrameSet.of([0, 1, 2, 3]), 0, recall))
+  expect bench.asked(0).is_empty()
+}

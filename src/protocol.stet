@@ -51,14 +51,20 @@ pub fn Stamp.next(edit self) -> Stamp {
 }
 
 // Names one request for space. A group can be taken from an assembler and later offered to it
-// again, and the old grant mustn't pass for an answer to the new request.
+// again, and the old grant mustn't pass for an answer to the new request. A later request has a
+// greater ticket, even if the manager has restarted in between.
 pub type Ticket = Stamp
 
 // All the groups that the manager wants one assembler to have space for.
 pub data Requests { stamp: Stamp, groups: Map<Group, Ticket>, exposed: Size }
 
 // An assembler's buffer size in frames, and the groups that it's reserved for.
-pub data Advert { stamp: Stamp, space: Size, reserved: Map<Group, Ticket> }
+pub data Advert {
+  stamp: Stamp,
+  space: Size,
+  reserved: Map<Group, Ticket>,
+  manager_started: Duration = 0s,  // names the newest manager that it has heard from
+}
 
 pub data Placement { assembler: AssemblerId, ticket: Ticket }
 
@@ -73,6 +79,7 @@ pub type Command = pause | run
 pub type Message =
   | command(Stamp, Command)           // from the manager to the instrument
   | reserve(Requests)                 // from the manager to an assembler
+  | roll_call(Stamp)                  // the same, until it knows what that one has reserved
   | advert(AssemblerId, Advert)       // from an assembler to the manager
   | routes(Frozen<Routes>)            // from the manager to the panels
   | status(PanelId, Status)           // from a panel to the manager

@@ -124,9 +124,12 @@ pub fn Simulation.is_over(self) -> Bool {
   overdue = @now - @progress.at - @setup.give_up
   if overdue < 0s { return false }
 
-  // The manager's wait begins once it knows how things stand, and it only acts at heartbeats.
+  // The manager's wait begins once it knows how things stand, and it only acts at heartbeats. After
+  // a restart, its roll call has to reach the assemblers first, which can outlast a timeout.
   policy = @setup.policy()
-  reaction = @setup.delay + @setup.jitter + policy.timeout + @setup.heartbeat * 2
+  trip = @setup.delay + @setup.jitter
+  roll_call = if @manager?.has_restarted() == true { trip } else { 0s }
+  reaction = trip + max(policy.timeout, roll_call) + @setup.heartbeat * 2
   patience = @manager?.longest_wait() else policy.patience
   overdue >= time_for(1, @setup.rate) + reaction + patience
     and not @setup.faults.any(fault => fault.is_active(@now) and fault.until is not none)

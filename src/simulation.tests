@@ -106,6 +106,12 @@ test "a run isn't given up because the manager heard late of the last stored fra
   expect complete_frames(events_of(with_faults(["stall:assembler0@1.55s"], base))) == "0-7"
 }
 
+test "a run isn't given up while a restarted manager waits for a slow roll call" {
+  base = Setup { frames: 8, delay: 300ms, jitter: 0s, give_up: 1us }
+  setup = with_faults(["stall:assembler0@0s", "crash:manager@1s..2s"], base)
+  expect complete_frames(events_of(setup)) == "0-7"
+}
+
 test "a restarted manager ends the pause that it had asked for" {
   events = events_of(with_faults(["cut:storage@0s..1s", "crash:manager@500ms..600ms"]))
   expect events.count(event => event is :resumed(_)) == 1
@@ -702,6 +708,12 @@ fn blocked_setup(seed: Int, recovers: Bool) -> Setup {
 test "a run that can finish isn't given up, however short --give-up is" (seed: Int) {
   set_time_limit(120s)
   setup = blocked_setup(seed, recovers: true)
+  expect events_of(setup).count(event => event is :stored(_, _)) == setup.frames
+}
+
+test "a run that can finish isn't given up, however often the manager restarts" (seed: Int) {
+  set_time_limit(120s)
+  setup = with_restarts(blocked_setup(seed, recovers: true))
   expect events_of(setup).count(event => event is :stored(_, _)) == setup.frames
 }
 
