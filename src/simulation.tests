@@ -112,6 +112,30 @@ test "a run isn't given up while a restarted manager waits for a slow roll call"
   expect complete_frames(events_of(setup)) == "0-7"
 }
 
+// Jitter is far longer than the delay here, so one message can be slower than a whole roll call.
+test "an overtaken confirmation doesn't make a restarted manager displace a kept group" {
+  set_time_limit(120s)
+  var setup = Setup {
+    frames: 12,
+    rate: 1000.0,
+    group: 1,
+    panels: 1,
+    assemblers: Buffers { sizes: [1, 1] },
+    assembly_rate: 1000.0,
+    lookahead: 3,
+    heartbeat: 100ms,
+    timeout: 1s,
+    delay: 0s,
+    jitter: 150ms,
+    faults: [Fault { trouble: :crash(:manager), from: 399_998us, until: 399_999us }],
+  }
+
+  for seed in 0..2000 {
+    setup.seed = seed
+    expect not events_of(setup).any(event => event is :recalled(_, _, _))
+  }
+}
+
 test "a restarted manager ends the pause that it had asked for" {
   events = events_of(with_faults(["cut:storage@0s..1s", "crash:manager@500ms..600ms"]))
   expect events.count(event => event is :resumed(_)) == 1
