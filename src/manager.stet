@@ -13,6 +13,7 @@ pub data Policy {
   pause_at: Size,      // pause when any panel holds this many pieces
   resume_at: Size,     // resume when no panel holds more than this
   delay: Duration,     // the least time that a message takes
+  jitter: Duration,    // the most that's added to the delay
   timeout: Duration,   // how long a node may go unheard before it counts as silent
   patience: Duration,  // how long an assembler may have work and store nothing
 }
@@ -235,6 +236,10 @@ fn Manager.hear_assembler(edit self, id: AssemblerId, advert: Advert, edit out: 
 }
 
 fn Manager.hear_storage(edit self, stored: Frozen<FrameSet>, now: Duration) {
+  // This may be older than one that the last manager heard. A finished group would then seem to be
+  // waiting, and could displace a kept one.
+  if @has_restarted() and now < @stamp.started + @policy.jitter { return }
+
   var contact = @storage else Contact { heard_at: now, timeout: @policy.timeout }
   contact.hear(now)
   @storage = contact

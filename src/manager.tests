@@ -5,6 +5,7 @@ const policy = Policy {
   pause_at: 6,
   resume_at: 2,
   delay: 0s,
+  jitter: 0s,
   timeout: 100ms,
   patience: 250ms,
 }

@@ -90,6 +90,7 @@ pub fn Setup.policy(self) -> Policy {
     pause_at: (@panel_buffer * @pause_at).ceil_div(100),
     resume_at: @panel_buffer * @resume_at / 100,
     delay: @delay,
+    jitter: @jitter,
     timeout,
     // Six messages lead from a request for space to a confirmed picture. The second timeout lets
     // the manager notice first if it's really a panel or storage that has gone.
