@@ -53,8 +53,8 @@ pub type Manager {
   stored: Frozen<FrameSet> = Frozen.of(FrameSet()),
   storage: Contact? = none,
   exposed: Size = 0,
-  placements: Map<Group, Placement> = Map(),  // the space that it has asked for
-  routes: Map<Group, Placement> = Map(),      // what it last told the panels
+  pub readonly placements: Map<Group, Placement> = Map(),  // the space that it has asked for
+  routes: Map<Group, Placement> = Map(),                   // what it last told the panels
 }
 
 pub fn Manager.new(layout: Layout, policy: Policy, now: Duration) -> Manager {

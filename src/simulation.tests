@@ -2,7 +2,7 @@ import random
 import ./fault { Fault }
 import ./frame_set { FrameSet }
 import ./picture { Picture, Piece }
-import ./protocol { Group, Loss, Ticket }
+import ./protocol { Group, Loss, Stamp, Ticket }
 import ./run_log { Summary }
 import ./setup { Buffers }
 
@@ -459,14 +459,17 @@ fn PauseAudit.lines(self) -> List<Text> {
   ["Pauses requested: {lines.size}"] + lines
 }
 
+// An assembler's advert, and when it reaches the manager.
+data Arrival { from: Int, stamp: Stamp, at: Duration }
+
 // Checks that an assembler gives up an unfinished group only if it was taken back, or was placed
 // elsewhere while the manager couldn't hear that assembler. A manager's restart is no reason.
 data GroupAudit {
   manager_started: Duration = 0s,
-  adverts: Map<Node, List<Duration>> = Map(),  // when each assembler's reach the manager
-  tickets: Set<Ticket> = Set(),                // every request for space so far
-  taken_back: Set<(Int, Group)> = Set(),       // by assembler
-  held: Map<Int, List<Group>> = Map(),         // each one's reservations after the last step
+  adverts: List<Arrival> = [],
+  tickets: Set<Ticket> = Set(),           // every request for space so far
+  taken_back: Set<(Int, Group)> = Set(),  // by assembler
+  held: Map<Int, List<Group>> = Map(),    // each one's reservations after the last step
 }
 
 fn GroupAudit.note_event(edit self, run: Simulation, event: Event) {
@@ -489,27 +492,32 @@ fn GroupAudit.note_event(edit self, run: Simulation, event: Event) {
 }
 
 fn GroupAudit.note_packet(edit self, run: Simulation, packet: Packet) {
-  if packet.message is :advert(_, _) {
-    is_cut = run.setup.faults.any(
-      fault => fault.is_active(packet.arrival) and fault.separates(packet.from, packet.to)
-    )
-    if not is_cut { @adverts.get_or_insert(packet.from, []).push(packet.arrival) }
+  :advert(from, advert) = packet.message else return
+  is_cut = run.setup.faults.any(
+    fault => fault.is_active(packet.arrival) and fault.separates(packet.from, packet.to)
+  )
+  if not is_cut {
+    @adverts.push(Arrival { from, stamp: advert.stamp, at: packet.arrival })
   }
+}
 
-  :reserve(requests) = packet.message else return
-  for group, ticket in requests.groups {
-    if @tickets.has(ticket) { continue }
-    @tickets.add(ticket)
+fn GroupAudit.note_placements(edit self, run: Simulation) {
+  node = run.manager else return
+  for group, placement in node.placements {
+    if @tickets.has(placement.ticket) { continue }
+    @tickets.add(placement.ticket)
     for id in 0..run.assemblers.size {
-      if @is_silent(run, :assembler(id)) { @taken_back.add((id, group)) }
+      if @is_silent(run, id) { @taken_back.add((id, group)) }
     }
   }
 }
 
-fn GroupAudit.is_silent(self, run: Simulation, node: Node) -> Bool {
-  since = run.now - run.setup.policy().timeout
-  @manager_started < since
-    and @adverts.get(node)?.any(arrival => since <= arrival < run.now) != true
+// An advert that's a repeat or has been overtaken doesn't end a silence.
+fn GroupAudit.is_silent(self, run: Simulation, id: Int) -> Bool {
+  newest = @adverts
+    .filter(advert => advert.from == id and @manager_started <= advert.at < run.now)
+    .max_by(advert => (advert.stamp, run.now - advert.at))
+  run.now - (newest?.at else @manager_started) > run.setup.policy().timeout
 }
 
 fn GroupAudit.check_reservations(edit self, run: Simulation) {
@@ -593,6 +601,7 @@ fn audit_run(setup: Setup) -> Int {
     for event in events { audit.check_event(run, event) }
     if not events.is_empty() { audit.check_summary(run) }
     audit.check_space(run)
+    audit.groups.note_placements(run)
     audit.groups.check_reservations(run)
     audit.check_buffers(run)
     audit.pauses.check_exposures(run)
@@ -624,6 +633,11 @@ fn with_restarts(take setup: Setup) -> Setup {
 test "the rules hold at every step, however often the manager restarts" (seed: Int) {
   set_time_limit(120s)
   setup = with_restarts(random_setup(seed))
+  expect audit_run(setup) == setup.frames
+}
+
+test "a group may leave a silent assembler, despite a lost request or an overtaken advert" {
+  setup = with_restarts(random_setup(each(244, 5046)))
   expect audit_run(setup) == setup.frames
 }
 
