@@ -32,8 +32,10 @@ pub type Assembler {
 // has answered for.
 spec fn Assembler.may_send(self, message: Message) -> Bool {
   match message {
-    :advert(id, advert) =>
-      id == @id and advert.space == @space and identical(advert.reserved, @reserved)
+    :advert(id, advert) => id == @id
+      and advert.space == @space
+      and identical(advert.reserved, @reserved)
+      and advert.manager_started == @latest_requests.started
     :write(id, written) => id == @id
       and @pictures.get(written.frame) == written
       and every panel in 0..@layout.panels {
@@ -66,6 +68,22 @@ pub fn Assembler.receive(edit self, message: Message, edit out: Outbox) {
         and requests.stamp > old @latest_requests
         and not requests.groups.has(group))
   }
+
+  // It keeps each piece for as long as its group is reserved, until storage confirms the frame.
+  claim every frame, earlier in old @pictures {
+    if @pictures.get(frame) is some(held) {
+      every panel, tile in earlier.tiles { tile == :awaited or held.tiles.get(panel) == tile }
+    } else {
+      not @reserved.has(@layout.group_of(frame))
+        or (message is :stored(stored) and stored.includes(frame))
+    }
+  }
+
+  // Once it has heard from a new manager, an earlier one can't change what's reserved.
+  claim @latest_requests >= old @latest_requests
+  claim if message is :roll_call(stamp) { @latest_requests.started >= stamp.started }
+  claim identical(@reserved, old @reserved)
+    or (message is :reserve(requests) and requests.stamp > old @latest_requests)
 
   // A panel's place in a picture has nothing but that panel's own answer for that frame.
   claim every frame, held in @pictures {

@@ -91,6 +91,17 @@ spec fn Manager.may_send(self, message: Message) -> Bool {
   }
 }
 
+// A request goes only to an assembler that's been taken over, and leaves out no group placed there.
+spec fn Manager.spares_groups(self, sent: Envelope) -> Bool {
+  if sent.message is :reserve(requests) {
+    sent.to is :assembler(id)
+      and @assemblers.get(id)?.is_taken_over == true
+      and every group, placement in @placements {
+        if placement.assembler == id { requests.groups.get(group) == placement.ticket }
+      }
+  }
+}
+
 spec fn Manager.tells_routes(self, sent: Envelope, panel: Int) -> Bool {
   sent.to is :panel(id)
     and id == panel
@@ -126,6 +137,7 @@ spec fn Manager.is_news_from(self, panel: Int, message: Message) -> Bool {
 
 pub fn Manager.receive(edit self, message: Message, now: Duration, edit out: Outbox) {
   claim every sent in out.sent_since(old out) { @may_send(sent.message) }
+  claim every sent in out.sent_since(old out) { @spares_groups(sent) }
 
   // It goes by the newest advert that each assembler has sent.
   claim @assemblers.size == old @assemblers.size
@@ -177,6 +189,7 @@ pub fn Manager.receive(edit self, message: Message, now: Duration, edit out: Out
 
 pub fn Manager.heartbeat(edit self, now: Duration, edit out: Outbox) {
   claim every sent in out.sent_since(old out) { @may_send(sent.message) }
+  claim every sent in out.sent_since(old out) { @spares_groups(sent) }
   claim every id, earlier in old @assemblers {
     identical(@assemblers.get(id)?.advert, earlier.advert)
   }
@@ -211,6 +224,8 @@ pub fn Manager.heartbeat(edit self, now: Duration, edit out: Outbox) {
     sent.message is :reserve(_) | :roll_call(_)
       or (sent.message is :command(_, told) and @command == told)
   }
+
+  prove every sent in out.sent_since(old out) { @spares_groups(sent) }
 
   spec first = out.envelopes.size - old out.envelopes.size
   @send_routes(edit out)
@@ -357,6 +372,30 @@ fn Manager.knows_enough(self) -> Bool {
 // Keeps each unfinished group where an earlier manager had it reserved, and returns whether there
 // were any. It does so once for each assembler, or a group that's taken back would return.
 fn Manager.take_over(edit self) -> Bool {
+  // It goes only by an answer to its own roll call. Each unfinished group in that is then placed
+  // there, unless a reservation that was asked for no earlier has it.
+  claim @assemblers.size == old @assemblers.size
+  claim every id, view in @assemblers {
+    if view.is_taken_over and not (old @assemblers)[id].is_taken_over {
+      view.advert is some(advert)
+        and advert.manager_started == @stamp.started
+        and every group, ticket in advert.reserved {
+          @is_finished(group) or (@placements.get(group) is some(kept) and kept.ticket >= ticket)
+        }
+    }
+  }
+
+  // It adds nothing but advertised reservations for unfinished groups, and an earlier request never
+  // replaces a later one.
+  claim every group, earlier in old @placements {
+    @placements.get(group) is some(kept) and kept.ticket >= earlier.ticket
+  }
+
+  claim every group, placement in @placements {
+    (old @placements).get(group) == placement
+      or (is_granted(@assemblers, group, placement) and not @is_finished(group))
+  }
+
   if @assemblers.all(view => view.is_taken_over) or not @knows_enough() { return false }
   var has_kept_groups = false
   for id in 0..@assemblers.size {
@@ -378,6 +417,7 @@ fn Manager.take_over(edit self) -> Bool {
 fn Manager.place_groups(edit self, edit out: Outbox) {
   claim out.extends(old out)
   claim every sent in out.sent_since(old out) { sent.message is :reserve(_) | :roll_call(_) }
+  claim every sent in out.sent_since(old out) { @spares_groups(sent) }
 
   if not @knows_enough() { return }
 
@@ -450,6 +490,12 @@ fn best_offer(offers: [Offer], needed: Count) -> Offer? {
 }
 
 fn Manager.send_requests(edit self, id: AssemblerId, edit out: Outbox) {
+  claim identical(self, Manager { ..old self, stamp: @stamp })
+  claim out.extends(old out) and out.envelopes.size == old out.envelopes.size + 1
+  claim out.envelopes.last() is some(sent)
+    and sent.message is :reserve(_) | :roll_call(_)
+    and @spares_groups(sent)
+
   // An assembler gives up whatever a request leaves out.
   if not @assemblers[id].is_taken_over {
     out.send(:assembler(id), :roll_call(@stamp.next()))
@@ -481,6 +527,10 @@ fn Manager.send_routes(edit self, edit out: Outbox) {
   claim out.extends(old out) and out.sent_since(old out).size == @layout.panels
   claim every id, sent in out.sent_since(old out) {
     @may_send(sent.message) and @tells_routes(sent, id)
+  }
+
+  claim every group, placement in @placements {
+    if is_granted(@assemblers, group, placement) { @routes.get(group) == placement }
   }
 
   previous = replace(edit @routes, @granted())
