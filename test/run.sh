@@ -19,6 +19,13 @@ grep -q 'taken back from assembler1: it has gone silent' large
 grep -q 'taken back from assembler3: it is storing nothing' large
 grep -q 'instrument paused' large
 
+# The assemblers have the only copies of a panel's pieces for 400 groups, through three restarts.
+"$PROGRAM" -q --frames 20000 --rate 100000 --panel-buffer 40000 --group 50 \
+  --assemblers 10000,10000 --lookahead 400 --assembly-rate 5000 --fault crash:panel0@250ms..260ms \
+  --fault crash:manager@300ms..301ms --fault crash:manager@321ms..600ms \
+  --fault crash:manager@1s..1.2s > restarted
+grep -qxF 'Complete pictures: 20000 (frames 0-19999)' restarted
+
 # If the instrument won't stop, the incomplete pictures are exactly the frames that overflowed.
 code=0
 "$PROGRAM" --frames 20000 --rate 200 --pause-lag 1h > overrun || code=$?
