@@ -1,41 +1,45 @@
 # Notes
 
 ## Open questions
-- **Where are pictures stored?** The spec doesn't say. Here all assemblers write to one storage
-  node, whose confirmation is what lets a panel drop a piece. It can be cut off, but loses nothing.
-- **What becomes of a frame that has lost a piece?** Here the other pieces are stored, as an
-  incomplete picture. The exposure isn't taken again.
-- **Should a run go on without a panel that stays silent?** Here it doesn't. The panel may still
-  hold pieces, so the instrument is paused and those frames wait for it.
-- **Should a restarted manager keep the groups where they are?** Here it places them all again, and
-  the assemblers discard what they had collected. That spoils the pictures whose panel has crashed
-  since it sent its pieces. It could take over the reservations in the assemblers' adverts instead.
-- **Should a run be given up just because its network is very lossy?** Here it is, as with
-  `--loss 99` and the default `--give-up`. The alternative is a run with no bound on its length.
-- **Do backlogs of thousands of groups matter?** Here they're slow (see README.md), because each
-  message lists every group in flight. Sending only changes would need acknowledgments.
+- **Who keeps a group if its later reservation is only heard of after the timeout?** By then, a
+  restarted manager may have kept the group with an assembler that was asked earlier. Here the later
+  reservation still wins, and the other assembler discards what it has collected. The alternative
+  is to count the group as placed elsewhere, and discard the late assembler's pieces.
 
 ## Rules that must always hold
 1. A picture that's listed as complete has exactly one piece from each panel, all from the same
    exposure.
 2. A group goes only to an assembler that has reserved space for it, and no assembler promises more
-   space than it has.
+   space than it has, before or after a restart.
 3. A running panel keeps each piece in its buffer until storage confirms that frame.
 4. Nothing is lost silently. Each piece is stored, still held by its panel, or listed as missing by
    its frame number.
 5. No frame is stored twice, however often its group is redirected.
 6. Once the faults are over, every frame is stored, as long as one assembler is left.
+7. A manager's restart never, by itself, makes a working assembler that it can hear discard a piece
+   of a group that was last placed there.
 
 ## Other rules
 - Frames, panels and assemblers are numbered from 0. Groups begin at multiples of `--group`, and a
   short or redirected group still reserves a whole group's space.
 - An assembler that's smaller than a group is refused.
+- There's one storage node. It can be cut off, but loses nothing.
+- A frame that has lost a piece is stored as incomplete, and isn't taken again.
+- A panel that stays silent keeps the instrument paused, and the frames that need it wait.
 - Cutting a link that carries no messages, such as one between two panels, changes nothing. No cut
   stops the instrument from triggering the panels.
 - A full panel loses its newest piece. A panel that crashes loses its buffer and the exposures that
   it's down for, but a piece that still reaches storage isn't listed as missing in the summary.
-- A panel can't know at once that a reservation is gone. An assembler discards the pieces that
-  arrive after that, and the panel sends them again.
+- A panel may send along a stale route until it hears of the new one. The assembler discards those
+  pieces, but the panel keeps them and sends them again.
+- A restarted manager routes and places nothing until it has heard from storage, and each assembler
+  has answered its roll call or gone silent. It skips what storage says in its first `--jitter`.
+- It then keeps each unfinished group where it's reserved, even if another assembler is less busy,
+  and logs it as routed. The group counts against that assembler's space. Of two reservations for a
+  group, the one that was asked for later stands. One for a wholly stored group is given up.
+- An assembler that it hasn't heard gives up nothing. After the timeout, its groups are placed
+  elsewhere, with no "taken back" line, since the manager doesn't know that it had them. When it
+  speaks again, it gives up those that are placed elsewhere or finished, and keeps the rest.
 - A redirected group takes the space of a newer one if there's no other room.
 - A failed assembler keeps its groups if no other is alive. One that was stuck gets no groups for a
   while, which is about 3s with the default options once frames are being stored. If all are out of
@@ -51,4 +55,5 @@
 - A run is given up if it exposes and stores nothing for `--give-up`, on top of a frame's time and
   the time that the manager takes to try each assembler twice, unless a current fault has an end.
   The summary then lists what's unfinished, and which of those pieces each panel still holds.
+  That can happen just because the network is very lossy, as with `--loss 99`.
 - A run is also given up after 10^12 simulated seconds, where the clock ends.

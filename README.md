@@ -66,12 +66,18 @@ src/simulation.stet runs them on a simulated clock and network.
 - The **manager** offers each upcoming group to the least busy assembler whose advertised space has
   room, and tells the panels only once that space is reserved. It takes unfinished groups back from
   an assembler that goes silent or stores nothing. It asks for a pause when a panel is filling up or
-  has gone silent.
+  has gone silent. It saves nothing, so after a restart it calls the roll of the assemblers, and
+  keeps each unfinished group where it's reserved.
 - A **panel** sends each piece where its group is routed, and again if it's asked to or the route
   changes. It keeps the piece until storage confirms the frame.
 - An **assembler** reserves space for whole groups. It writes a picture once every panel has sent
   its piece or said that it has none.
 - **Storage** keeps the first picture of each frame, and tells the others which frames it has.
+
+A restart of the manager doesn't by itself discard any pieces, but moving a group does. A group is
+taken back, whether or not it was kept across a restart, if its assembler goes silent or stores
+nothing, or an older group needs the space. If a panel has crashed since it sent its piece, that can
+discard the only copy, and the picture is then stored incomplete.
 
 ## What's proved and what's tested
 
@@ -83,10 +89,17 @@ what a node may do. That it does send its pieces, pictures and confirmations is 
   own frame number.
 - **Assemblers** never reserve more space than they have, hold pieces only of reserved groups, and
   advertise just what they've reserved. Space stays reserved until a newer request leaves its group
-  out. They write only pictures that every panel has answered for, and a panel's place has only that
-  panel's own answer for that frame.
+  out, and a piece stays for as long as its space does, until storage confirms the frame. After a
+  new manager's roll call, an earlier manager can't change what's reserved. They write only pictures
+  that every panel has answered for, and a panel's place has only that panel's own answer for that
+  frame.
 - **The manager** sends the panels only routes that the assembler's newest advert shows as reserved,
   for that very request. At each heartbeat, it sends all such routes to every panel.
+- **Restarts.** The manager sends requests only to an assembler that it has marked as taken over,
+  and they leave out no group that's placed there. The takeover goes by an answer to its own roll
+  call. It keeps each group in that answer that it doesn't know to be finished, unless a later
+  request has it, and adds no other. When the takeover happens, and that kept groups then stay, are
+  only tested.
 - **Panels** follow the newest routes that they've been sent, and answer for a frame only along its
   group's route. They never call a piece lost while they have it, and their status gives the true
   number of pieces. A running panel drops a piece only on a confirmation that includes its frame. It
@@ -109,13 +122,15 @@ The whole system is only tested. That includes carrying messages between the nod
 to the summary, and that every frame is stored in the end. Runs with random sizes, networks, faults,
 heartbeats, timeouts and pause levels are checked against the rules in NOTES.md at every step, and
 some have faults that never end. After each event, the summary is compared with an independent
-account. These runs also check the pixels in each stored picture, and that with no faults or lost
-messages a full panel stops the instrument in time and no assembler is blamed. They lose up to 40%
-of messages. A network that loses nearly all of them may need a longer `--give-up`.
+account. These runs also check the pixels in each stored picture, that an assembler gives up an
+unfinished group only if it was taken back or went silent, and that with no faults or lost messages
+a full panel stops the instrument in time and no assembler is blamed. They lose up to 40% of
+messages. A run that loses nearly all of them may be given up, unless it has a longer `--give-up`.
 
 Other random runs lose no messages. They check that `--timeout` changes nothing if there's no fault,
 that a healthy assembler isn't blamed for the others' faults, that every assembler works again soon
-after an outage, and that a run isn't given up while there's a working assembler left to try.
+after an outage, that a run isn't given up while there's a working assembler left to try, and that
+restarts of the manager alone move no group and discard no piece.
 
 The timing of redirects, the growth of timeouts and the log's wording are tested by examples.
 Indexes and arithmetic that the compiler couldn't prove safe are checked at run time.
