@@ -123,9 +123,9 @@ to the summary, and that every frame is stored in the end. Runs with random size
 heartbeats, timeouts and pause levels are checked against the rules in NOTES.md at every step, and
 some have faults that never end. After each event, the summary is compared with an independent
 account. These runs also check the pixels in each stored picture, that an assembler gives up an
-unfinished group only if it was taken back or went silent, and that with no faults or lost messages
-a full panel stops the instrument in time and no assembler is blamed. They lose up to 40% of
-messages. A run that loses nearly all of them may be given up, unless it has a longer `--give-up`.
+unfinished group only after a recall, a silence or its own crash, and that with no faults or lost
+messages a full panel stops the instrument in time and no assembler is blamed. They lose up to 40%
+of messages. A run that loses nearly all of them may be given up, or need a longer `--give-up`.
 
 Other random runs lose no messages. They check that `--timeout` changes nothing if there's no fault,
 that a healthy assembler isn't blamed for the others' faults, that every assembler works again soon

@@ -272,6 +272,9 @@ fn Manager.hear_storage(edit self, stored: Frozen<FrameSet>, now: Duration) {
 }
 
 fn Manager.is_finished(self, group: Group) -> Bool {
+  claim result
+    == every frame in @layout.start_of(group)..@layout.end_of(group) { @stored.includes(frame) }
+
   @stored.first_absent(@layout.start_of(group)) >= @layout.end_of(group)
 }
 
