@@ -1,10 +1,7 @@
 # Notes
 
 ## Open questions
-- **Who keeps a group if its later reservation is only heard of after the timeout?** By then, a
-  restarted manager may have kept the group with an assembler that was asked earlier. Here the later
-  reservation still wins, and the other assembler discards what it has collected. The alternative
-  is to count the group as placed elsewhere, and discard the late assembler's pieces.
+None.
 
 ## Rules that must always hold
 1. A picture that's listed as complete has exactly one piece from each panel, all from the same
@@ -15,16 +12,21 @@
 4. Nothing is lost silently. Each piece is stored, still held by its panel, or listed as missing by
    its frame number.
 5. No frame is stored twice, however often its group is redirected.
-6. Once the faults are over, every frame is stored, as long as one assembler is left.
+6. Once the faults are over, and as long as one assembler is left, every exposure is stored, and
+   every planned frame has a complete picture or `--retakes` retakes.
 7. A manager's restart never, by itself, makes a working assembler that it can hear discard a piece
    of a group that was last placed there.
+8. A planned frame is retaken only if all its pictures so far are stored incomplete, and just once
+   in a round, whatever messages are lost, repeated or late, and however often the manager restarts.
+9. A frame is listed as recovered only if storage has a complete picture that was exposed as a
+   retake of that very frame.
 
 ## Other rules
 - Frames, panels and assemblers are numbered from 0. Groups begin at multiples of `--group`, and a
   short or redirected group still reserves a whole group's space.
 - An assembler that's smaller than a group is refused.
 - There's one storage node. It can be cut off, but loses nothing.
-- A frame that has lost a piece is stored as incomplete, and isn't taken again.
+- A frame that has lost a piece is stored as incomplete, and stays so even if it's retaken.
 - A panel that stays silent keeps the instrument paused, and the frames that need it wait.
 - Cutting a link that carries no messages, such as one between two panels, changes nothing. No cut
   stops the instrument from triggering the panels.
@@ -36,7 +38,8 @@
   has answered its roll call or gone silent. It skips what storage says in its first `--jitter`.
 - It then keeps each unfinished group where it's reserved, even if another assembler is less busy,
   and logs it as routed. The group counts against that assembler's space. Of two reservations for a
-  group, the one that was asked for later stands. One for a wholly stored group is given up.
+  group, the one that was asked for later stands, even if it's first heard of after the timeout. One
+  for a wholly stored group is given up.
 - An assembler that it hasn't heard gives up nothing. After the timeout, its groups are placed
   elsewhere, with no "taken back" line, since the manager doesn't know that it had them. When it
   speaks again, it gives up those that are placed elsewhere or finished, and keeps the rest.
@@ -57,3 +60,17 @@
   The summary then lists what's unfinished, and which of those pieces each panel still holds.
   That can happen just because the network is very lossy, as with `--loss 99`.
 - A run is also given up after 10^12 simulated seconds, where the clock ends.
+- A round of retakes is due once storage has every planned frame and all of any earlier round. It
+  retakes each planned frame with no complete picture, lowest first, under the next frame numbers.
+  The run ends when there are none, or after `--retakes` rounds.
+- Until the first round is due, the log is the same as with `--retakes 0`.
+- The manager asks for a round as soon as it hears that it's due, and a restarted one logs that
+  again. A request that arrives at the very time of a pulse is in time for it.
+- A short group that had finished is placed and routed anew if a retake falls in it. A restarted
+  manager that finds it still reserved keeps it there.
+- A pause that stands when a round's request arrives holds back its first exposure, whatever
+  `--pause-lag` is. The manager goes by each panel's latest status, as for any pause.
+- A panel that a restarted manager has yet to hear also holds a round back. That's logged as a pause
+  only once the panel has gone silent.
+- If a run is given up, "Exposures not taken" counts the retakes that were due and not exposed, even
+  if the manager never asked for them.
