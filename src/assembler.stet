@@ -75,7 +75,7 @@ pub fn Assembler.receive(edit self, message: Message, edit out: Outbox) {
       every panel, tile in earlier.tiles { tile == :awaited or held.tiles.get(panel) == tile }
     } else {
       not @reserved.has(@layout.group_of(frame))
-        or (message is :stored(stored) and stored.includes(frame))
+        or (message is :stored(stored, _) and stored.includes(frame))
     }
   }
 
@@ -102,7 +102,7 @@ pub fn Assembler.receive(edit self, message: Message, edit out: Outbox) {
     :roll_call(stamp) => @answer_roll_call(stamp, edit out)
     :piece(piece) => @collect(piece.frame, piece.panel, piece)
     :no_piece(panel, frame) => @collect(frame, panel, none)
-    :stored(stored) => @release(stored)
+    :stored(stored, _) => @release(stored)
     else => panic("an assembler was sent another node's message")
   }
 }

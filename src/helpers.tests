@@ -2,6 +2,7 @@
 import ./frame_set { Frame, FrameSet }
 import ./picture { PanelId, Picture, Piece }
 import ./protocol { Layout, Message, Node, Outbox }
+import ./round { Round }
 
 pub const small_layout = Layout { frames: 40, group_size: 4, panels: 2, assemblers: 2 }
 
@@ -15,7 +16,16 @@ pub fn whole_picture(frame: Frame) -> Picture {
   whole
 }
 
-pub fn confirmation(frames: [Frame]) -> Message { :stored(Frozen.of(FrameSet.of(frames))) }
+pub fn without_panel_1(frame: Frame) -> Picture {
+  var partial = Picture(frame, 2)
+  partial.add(piece_of(frame, 0))
+  partial.mark_missing(1)
+  partial
+}
+
+pub fn confirmation(frames: [Frame]) -> Message {
+  :stored(Frozen.of(FrameSet.of(frames)), Frozen.of(Round.planned(small_layout.frames)))
+}
 
 pub fn sent_to(out: Outbox, node: Node) -> List<Message> {
   out.envelopes.filter(envelope => envelope.to == node).map(envelope => envelope.message)

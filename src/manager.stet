@@ -178,7 +178,7 @@ pub fn Manager.receive(edit self, message: Message, now: Duration, edit out: Out
   match message {
     :advert(id, advert) => @hear_assembler(id, advert, edit out)
     :status(id, status) => @hear_panel(id, status, edit out)
-    :stored(stored) => @hear_storage(stored, now)
+    :stored(stored, _) => @hear_storage(stored, now)
     else => panic("the manager was sent another node's message")
   }
 

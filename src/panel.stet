@@ -94,7 +94,7 @@ pub fn Panel.expose(edit self, frame: Frame, pixels: u64?, edit out: Outbox) {
 pub fn Panel.receive(edit self, message: Message, edit out: Outbox) {
   // Only storage's confirmation of a frame makes the panel drop its piece.
   claim every frame, piece in old @buffer {
-    @buffer.get(frame) == piece or (message is :stored(stored) and stored.includes(frame))
+    @buffer.get(frame) == piece or (message is :stored(stored, _) and stored.includes(frame))
   }
 
   // No message makes up a piece or an exposure.
@@ -115,7 +115,7 @@ pub fn Panel.receive(edit self, message: Message, edit out: Outbox) {
     :resend(asker, frames) => for frame in frames {
       if @destination(frame) == asker { @answer(frame, edit out) }
     }
-    :stored(stored) => @release(stored)
+    :stored(stored, _) => @release(stored)
     else => panic("a panel was sent another node's message")
   }
 }

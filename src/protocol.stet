@@ -3,6 +3,7 @@
 import ./fault { Trouble }
 import ./frame_set { Frame, FrameSet }
 import ./picture { Count, PanelId, Picture, Piece }
+import ./round { Round, RoundNumber }
 
 // Assemblers are numbered from 0.
 pub type AssemblerId = Size
@@ -22,7 +23,13 @@ pub Node is Shown {
 }
 
 // What every node knows before the run starts.
-pub data Layout { frames: Size, group_size: Count, panels: Count, assemblers: Count }
+pub data Layout {
+  frames: Size,              // the planned ones
+  retakes: RoundNumber = 0,  // the most rounds that may follow them
+  group_size: Count,
+  panels: Count,
+  assemblers: Count,
+}
 
 // A run of neighboring frames. Since all nodes share the layout, they agree on the frame numbers at
 // which a destination can change.
@@ -77,17 +84,17 @@ pub data Status { stamp: Stamp, exposed: Size, held: Size }
 pub type Command = pause | run
 
 pub type Message =
-  | command(Stamp, Command)           // from the manager to the instrument
-  | reserve(Requests)                 // from the manager to an assembler
-  | roll_call(Stamp)                  // the same, until it knows what that one has reserved
-  | advert(AssemblerId, Advert)       // from an assembler to the manager
-  | routes(Frozen<Routes>)            // from the manager to the panels
-  | status(PanelId, Status)           // from a panel to the manager
-  | piece(Piece)                      // from a panel to an assembler
-  | no_piece(PanelId, Frame)          // the same, for a piece that will never come
-  | resend(AssemblerId, List<Frame>)  // from an assembler to a panel
-  | write(AssemblerId, Picture)       // from an assembler to storage
-  | stored(Frozen<FrameSet>)          // from storage: every frame that it has
+  | command(Stamp, Command)                  // from the manager to the instrument
+  | reserve(Requests)                        // from the manager to an assembler
+  | roll_call(Stamp)                         // the same, until it knows what that one has reserved
+  | advert(AssemblerId, Advert)              // from an assembler to the manager
+  | routes(Frozen<Routes>)                   // from the manager to the panels
+  | status(PanelId, Status)                  // from a panel to the manager
+  | piece(Piece)                             // from a panel to an assembler
+  | no_piece(PanelId, Frame)                 // the same, for a piece that will never come
+  | resend(AssemblerId, List<Frame>)         // from an assembler to a panel
+  | write(AssemblerId, Picture)              // from an assembler to storage
+  | stored(Frozen<FrameSet>, Frozen<Round>)  // from storage: its frames, and the latest round due
 
 pub data Envelope { to: Node, message: Message }
 

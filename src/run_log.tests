@@ -1,11 +1,4 @@
-import ./helpers { piece_of, whole_picture }
-
-fn without_panel_1(frame: Frame) -> Picture {
-  var partial = Picture(frame, 2)
-  partial.add(piece_of(frame, 0))
-  partial.mark_missing(1)
-  partial
-}
+import ./helpers { whole_picture, without_panel_1 }
 
 fn summary_of(events: [Event], ending: Ending) -> Text {
   var summary = Summary()

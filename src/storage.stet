@@ -1,20 +1,27 @@
 // The rules of the storage node. Its word is the only thing that finishes a frame, so the other
-// nodes never have to agree among themselves on what a failed assembler got done.
+// nodes never have to agree among themselves on what a failed assembler got done. It alone
+// sees every picture and forgets nothing, so it also says which round of retakes is due.
 import ./frame_set { FrameSet }
 import ./picture { Picture }
 import ./protocol { AssemblerId, Layout, Message, Outbox }
+import ./round { Round }
 
-pub type Storage { layout: Layout, pub readonly stored: FrameSet = FrameSet() }
+pub type Storage {
+  layout: Layout,
+  pub readonly stored: FrameSet = FrameSet(),
+  complete: FrameSet = FrameSet(),
+  pub readonly round: Frozen<Round>,  // the latest that has fallen due
+}
 
 pub fn Storage.new(layout: Layout) -> Storage {
   claim every frame: Int { not result.stored.includes(frame) }
 
-  Storage { layout }
+  Storage { layout, round: Frozen.of(Round.planned(layout.frames)) }
 }
 
 // Panels drop their pieces on its word, so it confirms exactly the frames that it has.
 spec fn Storage.is_true_confirmation(self, message: Message) -> Bool {
-  message is :stored(confirmed)
+  message is :stored(confirmed, _)
     and every frame: Int { confirmed.includes(frame) == @stored.includes(frame) }
 }
 
@@ -42,8 +49,15 @@ pub fn Storage.receive(edit self, message: Message, edit out: Outbox) {
 fn Storage.write(edit self, writer: AssemblerId, picture: Picture, edit out: Outbox) {
   if @stored.has(picture.frame) { return }
   @stored.add(picture.frame)
+  if picture.is_complete() { @complete.add(picture.frame) }
   out.log(:stored(writer, picture))
+
+  if @round.number < @layout.retakes and @has_whole_round() {
+    if @round.next(@complete) is some(next) { @round = Frozen.of(next) }
+  }
 }
+
+pub fn Storage.has_whole_round(self) -> Bool { @stored.first_absent(0) >= @round.end }
 
 pub fn Storage.heartbeat(self, edit out: Outbox) {
   claim every sent in out.sent_since(old out) { @is_true_confirmation(sent.message) }
@@ -53,7 +67,7 @@ pub fn Storage.heartbeat(self, edit out: Outbox) {
 }
 
 fn Storage.confirm(self, edit out: Outbox) {
-  message = Message.stored(Frozen.of(@stored))
+  message = Message.stored(Frozen.of(@stored), @round)
   out.send(:manager, message)
   out.send_to_panels(@layout, message)
   for id in 0..@layout.assemblers { out.send(:assembler(id), message) }
