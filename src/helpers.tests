@@ -23,6 +23,12 @@ pub fn without_panel_1(frame: Frame) -> Picture {
   partial
 }
 
+// The first round of retakes, after these of the planned frames were spoiled.
+pub fn first_round(frames: Size, spoiled: [Frame]) -> Frozen<Round> {
+  complete = FrameSet.of(FrameSet.of(spoiled).absent_in(0, frames))
+  Frozen.of(Round.planned(frames).next(complete) else panic("no frame was spoiled"))
+}
+
 pub fn confirmation(frames: [Frame]) -> Message {
   :stored(Frozen.of(FrameSet.of(frames)), Frozen.of(Round.planned(small_layout.frames)))
 }

@@ -4,9 +4,10 @@
 import ./frame_set { Frame, FrameSet }
 import ./picture { Count, PanelId }
 import ./protocol {
-  Advert, AssemblerId, Command, Envelope, Group, Layout, Message, Outbox, PauseReason, Placement,
-  Recall, Requests, Routes, Stamp, Status, Ticket,
+  Advert, AssemblerId, Command, Envelope, Group, Layout, Message, Orders, Outbox, PauseReason,
+  Placement, Recall, Requests, Routes, Stamp, Status, Ticket,
 }
+import ./round { Round }
 
 pub data Policy {
   lookahead: Size,     // how many groups to place beyond the one that's being exposed
@@ -47,7 +48,8 @@ pub type Manager {
   policy: Policy,
   now: Duration,
   stamp: Stamp,
-  command: Command?,  // none after a restart, until it knows whether the instrument should run
+  command: Command?,     // none after a restart, until it knows whether the instrument should run
+  round: Frozen<Round>,  // the latest that it knows to be due
   panels: List<PanelView>,
   assemblers: List<AssemblerView>,
   stored: Frozen<FrameSet> = Frozen.of(FrameSet()),
@@ -66,6 +68,7 @@ pub fn Manager.new(layout: Layout, policy: Policy, now: Duration) -> Manager {
     now,
     stamp: Stamp { started: now },
     command: if now == 0s { :run } else { none },
+    round: Frozen.of(Round.planned(layout.frames)),
     panels: List.filled(layout.panels, PanelView { contact }),
     assemblers: List.filled(layout.assemblers, AssemblerView { contact, healthy_at: now }),
   }
@@ -85,7 +88,7 @@ spec fn Manager.may_send(self, message: Message) -> Bool {
     :routes(routes) => every group, placement in routes.groups {
       is_granted(@assemblers, group, placement)
     }
-    :command(_, command) => @command == command
+    :orders(orders) => @command == orders.command
     :reserve(_) | :roll_call(_) => true
     else => false
   }
@@ -208,8 +211,8 @@ pub fn Manager.heartbeat(edit self, now: Duration, edit out: Outbox) {
   claim if @command is some(command) {
     out.sent_since(old out).last() is some(sent)
       and sent.to == :instrument
-      and sent.message is :command(_, told)
-      and told == command
+      and sent.message is :orders(told)
+      and told.command == command
   }
 
   @now = now
@@ -222,14 +225,14 @@ pub fn Manager.heartbeat(edit self, now: Duration, edit out: Outbox) {
   for id in 0..@assemblers.size { @send_requests(id, edit out) }
   prove every sent in out.sent_since(old out) {
     sent.message is :reserve(_) | :roll_call(_)
-      or (sent.message is :command(_, told) and @command == told)
+      or (sent.message is :orders(told) and @command == told.command)
   }
 
   prove every sent in out.sent_since(old out) { @spares_groups(sent) }
 
   spec first = out.envelopes.size - old out.envelopes.size
   @send_routes(edit out)
-  @send_command(edit out)
+  @send_orders(edit out)
   prove every id in 0..@layout.panels { @tells_routes(out.sent_since(old out)[first + id], id) }
 }
 
@@ -563,7 +566,7 @@ fn Manager.pace_instrument(edit self, edit out: Outbox) {
     out.log(:run_requested)
   }
 
-  @send_command(edit out)
+  @send_orders(edit out)
 }
 
 fn Manager.pause_reason(self) -> PauseReason? {
@@ -581,6 +584,7 @@ fn Manager.have_panels_drained(self) -> Bool {
   @panels.all(view => view.status is some(status) and status.held <= @policy.resume_at)
 }
 
-fn Manager.send_command(edit self, edit out: Outbox) {
-  if @command is some(command) { out.send(:instrument, :command(@stamp.next(), command)) }
+fn Manager.send_orders(edit self, edit out: Outbox) {
+  if @command is none { return }
+  out.send(:instrument, :orders(Orders { stamp: @stamp.next(), command: @command, round: @round }))
 }

@@ -104,9 +104,9 @@ test "one full panel pauses the instrument, until every panel has drained" {
   bench.report(1, 6)
   bench.report(1, 2)
   bench.report(0, 3)
-  expect sent_to(bench.out, :instrument) is [:command(_, :pause)]
+  expect sent_to(bench.out, :instrument) is [:orders(pause)] and pause.command == :pause
   bench.report(0, 2)
-  expect sent_to(bench.out, :instrument) is [_, :command(_, :run)]
+  expect sent_to(bench.out, :instrument) is [_, :orders(run)] and run.command == :run
   expect bench.out.events == [:pause_requested(:filling(1, 6)), :run_requested]
 }
 
@@ -143,7 +143,7 @@ test "pauses follow each panel's newest status, in any order of arrival" (report
     if command != previous { changes += 1 }
 
     bench.heartbeat()
-    expect sent_to(bench.out, :instrument).last() is some(:command(_, sent)) and sent == command
+    expect sent_to(bench.out, :instrument).last() is some(:orders(sent)) and sent.command == command
     expect bench.out.events.size == changes
   }
 }

@@ -83,8 +83,15 @@ pub data Status { stamp: Stamp, exposed: Size, held: Size }
 
 pub type Command = pause | run
 
+// All that the manager wants of the instrument. It's one message so that a round can't arrive ahead
+// of the pause that should hold it back. With no command, the instrument's last one stands.
+pub data Orders { stamp: Stamp, command: Command?, round: Frozen<Round> }
+
+// An exposure that takes a planned frame again.
+pub data Retake { round: RoundNumber, frame: Frame, original: Frame }
+
 pub type Message =
-  | command(Stamp, Command)                  // from the manager to the instrument
+  | orders(Orders)                           // from the manager to the instrument
   | reserve(Requests)                        // from the manager to an assembler
   | roll_call(Stamp)                         // the same, until it knows what that one has reserved
   | advert(AssemblerId, Advert)              // from an assembler to the manager
@@ -125,6 +132,7 @@ pub type Event =
   | run_requested
   | paused(Frame)   // the instrument has stopped before this frame
   | resumed(Frame)  // it has started again with this one
+  | retaken(Retake)
   | fault_began(Trouble)
   | fault_ended(Trouble)
 
