@@ -192,7 +192,7 @@ pub fn Assembler.heartbeat(edit self, edit out: Outbox) {
 fn Assembler.due_frames(self) -> List<Frame> {
   var due = List<Frame>()
   for group, _ in @reserved {
-    due.append(@stored.absent_in(@layout.start_of(group), min(@layout.end_of(group), @exposed)))
+    due.append(@stored.absent_in(@layout.start_of(group), @layout.end_of(group, @exposed)))
   }
 
   due

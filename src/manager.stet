@@ -1,6 +1,7 @@
 // The rules of the manager. It asks assemblers to reserve space for groups, and routes a group once
 // its space is granted. It saves nothing, since the other nodes tell it all it needs. After a
-// restart, it takes over the reservations that the assemblers advertise.
+// restart, it takes over the reservations that the assemblers advertise. It also paces the
+// instrument, and asks it for each round of retakes that storage says is due.
 import ./frame_set { Frame, FrameSet }
 import ./picture { Count, PanelId }
 import ./protocol {
@@ -125,7 +126,7 @@ spec fn Manager.is_paced(self, earlier: Command?) -> Bool {
   }
 
   if is_needed {
-    if @exposed == @layout.frames { @command == earlier } else { @command == :pause }
+    if @exposed == @round.end { @command == earlier } else { @command == :pause }
   } else {
     if has_drained { @command == :run } else { @command == earlier }
   }
@@ -171,7 +172,8 @@ pub fn Manager.receive(edit self, message: Message, now: Duration, edit out: Out
   // Its decision goes by the real time and policy, and by the exposures that panels have reported.
   claim @now == now and @policy == old @policy and @layout == old @layout
   claim @exposed == old @exposed or (message is :status(_, status) and @exposed == status.exposed)
-  claim if message is :status(id, _) and (old self).is_news_from(id, message) {
+  claim if (message is :status(id, _) and (old self).is_news_from(id, message))
+      or @round.number > old @round.number {
     @is_paced(old @command)
   } else {
     @command == old @command
@@ -181,7 +183,7 @@ pub fn Manager.receive(edit self, message: Message, now: Duration, edit out: Out
   match message {
     :advert(id, advert) => @hear_assembler(id, advert, edit out)
     :status(id, status) => @hear_panel(id, status, edit out)
-    :stored(stored, _) => @hear_storage(stored, now)
+    :stored(stored, due) => @hear_storage(stored, due, now, edit out)
     else => panic("the manager was sent another node's message")
   }
 
@@ -239,10 +241,14 @@ pub fn Manager.heartbeat(edit self, now: Duration, edit out: Outbox) {
 fn Manager.hear_panel(edit self, id: PanelId, status: Status, edit out: Outbox) {
   edit view = @panels[id]
   if view.status is some(latest) and status.stamp <= latest.stamp { return }
+  is_first = view.status is none
   view.status = status
   view.contact.hear(@now)
   @exposed = max(@exposed, status.exposed)
   @pace_instrument(edit out)
+
+  // After a restart, a round may have been waiting just for this panel.
+  if is_first and @command is none { @send_orders(edit out) }
 }
 
 fn Manager.hear_assembler(edit self, id: AssemblerId, advert: Advert, edit out: Outbox) {
@@ -253,7 +259,13 @@ fn Manager.hear_assembler(edit self, id: AssemblerId, advert: Advert, edit out: 
   if @granted() != @routes { @send_routes(edit out) }
 }
 
-fn Manager.hear_storage(edit self, stored: Frozen<FrameSet>, now: Duration) {
+fn Manager.hear_storage(
+  edit self,
+  stored: Frozen<FrameSet>,
+  due: Frozen<Round>,
+  now: Duration,
+  edit out: Outbox,
+) {
   // This may be older than one that the last manager heard. A finished group would then seem to be
   // waiting, and could displace a kept one.
   if @has_restarted() and now < @stamp.started + @policy.jitter { return }
@@ -272,13 +284,24 @@ fn Manager.hear_storage(edit self, stored: Frozen<FrameSet>, now: Duration) {
     @assemblers[placement.assembler].healthy_at = @now
     if @is_finished(group) { @placements.swap_remove(group) }
   }
+
+  // This comes last, so that a short group finishes, and is then placed again for its retakes.
+  if due.number > @round.number { @ask_for_round(due, edit out) }
 }
 
-fn Manager.is_finished(self, group: Group) -> Bool {
-  claim result
-    == every frame in @layout.start_of(group)..@layout.end_of(group) { @stored.includes(frame) }
+fn Manager.ask_for_round(edit self, due: Frozen<Round>, edit out: Outbox) {
+  @round = due
+  out.log(:retake_requested(FrameSet.of(due.originals)))
+  @pace_instrument(edit out)
+  @send_orders(edit out)
+}
 
-  @stored.first_absent(@layout.start_of(group)) >= @layout.end_of(group)
+fn Manager.end_of(self, group: Group) -> Frame { @layout.end_of(group, @round.end) }
+
+fn Manager.is_finished(self, group: Group) -> Bool {
+  claim result == every frame in @layout.start_of(group)..@end_of(group) { @stored.includes(frame) }
+
+  @stored.first_absent(@layout.start_of(group)) >= @end_of(group)
 }
 
 // Timeouts only grow while nothing is being stored, so an old outage doesn't hide the next one.
@@ -441,7 +464,7 @@ fn Manager.place_groups(edit self, edit out: Outbox) {
 
     @placements[group] = Placement { assembler: offer.assembler, ticket: @stamp.next() }
     asked.add(offer.assembler)
-    from = @layout.end_of(group)
+    from = @end_of(group)
   }
 
   for id in asked { @send_requests(id, edit out) }
@@ -451,11 +474,11 @@ fn Manager.place_groups(edit self, edit out: Outbox) {
 fn Manager.waiting_group(self, from: Frame) -> Group? {
   horizon = Int(@layout.group_of(@exposed)) + @policy.lookahead
   var frame = @stored.first_absent(from)
-  while frame < @layout.frames {
+  while frame < @round.end {
     group = @layout.group_of(frame)
     if Int(group) > horizon { break }
     if not @placements.has(group) { return group }
-    frame = @stored.first_absent(@layout.end_of(group))
+    frame = @stored.first_absent(@end_of(group))
   }
 
   none
@@ -549,7 +572,7 @@ fn Manager.send_routes(edit self, edit out: Outbox) {
 }
 
 fn Manager.unfinished_frames(self, group: Group) -> FrameSet {
-  FrameSet.of(@stored.absent_in(@layout.start_of(group), @layout.end_of(group)))
+  FrameSet.of(@stored.absent_in(@layout.start_of(group), @end_of(group)))
 }
 
 // Between the two levels the last command stands, so the instrument doesn't stop at every frame.
@@ -557,7 +580,7 @@ fn Manager.pace_instrument(edit self, edit out: Outbox) {
   claim @is_paced(old @command)
 
   if @pause_reason() is some(reason) {
-    if @command == :pause or @exposed == @layout.frames { return }
+    if @command == :pause or @exposed == @round.end { return }
     @command = :pause
     out.log(:pause_requested(reason))
   } else {
@@ -584,7 +607,13 @@ fn Manager.have_panels_drained(self) -> Bool {
   @panels.all(view => view.status is some(status) and status.held <= @policy.resume_at)
 }
 
+// After a restart, a round needn't wait for a command, but it does wait for each panel to be heard,
+// since one may be full or down.
+fn Manager.has_orders(self) -> Bool {
+  @command is not none or (@round.number > 0 and @panels.all(view => view.status is not none))
+}
+
 fn Manager.send_orders(edit self, edit out: Outbox) {
-  if @command is none { return }
+  if not @has_orders() { return }
   out.send(:instrument, :orders(Orders { stamp: @stamp.next(), command: @command, round: @round }))
 }

@@ -1,4 +1,4 @@
-import ./helpers { confirmation, sent_to, small_layout }
+import ./helpers { confirmation, first_round, sent_to, small_layout }
 
 const policy = Policy {
   lookahead: 3,
@@ -50,8 +50,8 @@ fn Bench.grant(edit self, id: AssemblerId, space: Size) {
   @hear(:advert(id, Advert { stamp: @stamp.next(), space, reserved: @requests(id) }))
 }
 
-fn Bench.report(edit self, id: PanelId, held: Size) {
-  @hear(:status(id, Status { stamp: @stamp.next(), exposed: 8, held }))
+fn Bench.report(edit self, id: PanelId, held: Size, exposed: Size = 8) {
+  @hear(:status(id, Status { stamp: @stamp.next(), exposed, held }))
 }
 
 // Each group that the panels were last told of, with its assembler.
@@ -332,4 +332,74 @@ test "a kept group is taken back from an assembler that goes silent or stores no
 
   expect bench.out.events.has(:recalled(FrameSet.of([0, 1, 2, 3]), 0, recall))
   expect bench.asked(0).is_empty()
+}
+
+// Of six planned frames, the last two make a short group.
+fn Bench.short(started: Duration) -> Bench {
+  Bench { manager: Manager(Layout { ..small_layout, frames: 6 }, policy, started), now: started }
+}
+
+// Storage has all six, and frames 1, 2 and 4 are to be retaken as frames 6 to 8.
+fn round_due() -> Message {
+  :stored(Frozen.of(FrameSet.of([0, 1, 2, 3, 4, 5])), first_round(6, [1, 2, 4]))
+}
+
+// The command that has gone with each request for that round.
+fn Bench.round_requests(self) -> List<Command?> {
+  var commands = List<Command?>()
+  for message in sent_to(@out, :instrument) {
+    if message is :orders(orders) and orders.round.number == 1 { commands.push(orders.command) }
+  }
+
+  commands
+}
+
+test "a round is asked for at once and at each heartbeat, and is logged once" {
+  var bench = Bench.short(0s)
+  for message in [round_due(), confirmation([0]), round_due()] { bench.hear(message) }
+  expect bench.round_requests() == [:run]
+  bench.heartbeat()
+  expect bench.round_requests() == [:run, :run]
+  expect bench.out.events == [:retake_requested(FrameSet.of([1, 2, 4]))]
+}
+
+test "a short group that had finished is routed again once it has space for its retakes" {
+  var bench = Bench.short(0s)
+  bench.hear(confirmation([0, 1, 2, 3]))
+  for id in [0, 1, 0] { bench.grant(id, 4) }
+  expect bench.routes() == [(1, 0)]
+  bench.hear(round_due())
+  bench.heartbeat()
+  expect bench.asked(0) == [1] and bench.asked(1) == [2] and bench.routes().is_empty()
+  bench.grant(0, 4)
+  expect bench.out.events.last() == :routed(FrameSet.of([6, 7]), 0)
+}
+
+test "a full or silent panel puts a pause in a round's first request" {
+  var bench = Bench.short(0s)
+  (held, now, reason) = each((6, 0s, PauseReason.filling(0, 6)), (0, 101ms, PauseReason.silent(0)))
+  bench.report(0, held, exposed: 6)
+  bench.now = now
+  bench.heartbeat()
+  expect bench.out.events.is_empty()
+  bench.hear(round_due())
+  expect bench.round_requests()[0] == :pause
+  expect bench.out.events.last() == :pause_requested(reason)
+}
+
+test "after a restart, a round waits for each panel to be heard, and no longer" {
+  var bench = Bench.short(restart)
+  bench.hear(round_due())
+  bench.report(0, 0, exposed: 6)
+  bench.heartbeat()
+  expect bench.round_requests().is_empty()
+  held = each(2, 3, 6)
+  bench.report(1, held, exposed: 6)
+  expect (held, bench.round_requests()) is (2, [some(:run)]) | (3, [none]) | (6, [some(:pause)])
+}
+
+test "a restarted manager pauses a round that storage has yet to tell it of" {
+  var bench = Bench.short(restart)
+  bench.report(0, 6, exposed: 7)
+  expect bench.out.events == [:pause_requested(:filling(0, 6))]
 }

@@ -134,7 +134,9 @@ fn Panel.follow(edit self, routes: Frozen<Routes>, edit out: Outbox) {
   previous = replace(edit @routes, routes)
   for group, placement in routes.groups {
     if previous.groups.get(group) == placement { continue }
-    for frame in @layout.start_of(group)..@layout.end_of(group) { @answer(frame, edit out) }
+    for frame in @layout.start_of(group)..@layout.end_of(group, @exposed) {
+      @answer(frame, edit out)
+    }
   }
 }
 

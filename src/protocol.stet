@@ -43,8 +43,11 @@ pub fn Layout.group_of(self, frame: Frame) -> Group {
 
 pub fn Layout.start_of(self, group: Group) -> Frame { Int(group) * @group_size }
 
-// The frame after the group's last. The run's last group may be short.
-pub fn Layout.end_of(self, group: Group) -> Frame { min(@start_of(group) + @group_size, @frames) }
+// The frame after the group's last, counting only the frames below `limit`. A short group can grow,
+// when retakes fall in it.
+pub fn Layout.end_of(self, group: Group, limit: Frame) -> Frame {
+  min(@start_of(group) + @group_size, limit)
+}
 
 // Orders what one node says, so that a late message can't undo a newer one. A node that restarts
 // counts from 0 again, but has a later `started`. Different nodes' stamps are never compared.
@@ -132,6 +135,7 @@ pub type Event =
   | run_requested
   | paused(Frame)   // the instrument has stopped before this frame
   | resumed(Frame)  // it has started again with this one
+  | retake_requested(FrameSet)
   | retaken(Retake)
   | fault_began(Trouble)
   | fault_ended(Trouble)

@@ -25,6 +25,7 @@ fn describe(event: Event) -> Text {
     :run_requested => "manager asks the instrument to run"
     :paused(frame) => "instrument paused before frame {frame}"
     :resumed(frame) => "instrument resumed at frame {frame}"
+    :retake_requested(frames) => "manager asks for a retake of {name_frames(frames)}"
     :retaken(retake) => "frame {retake.frame} is a retake of frame {retake.original}"
     :fault_began(trouble) => "fault {trouble} begins"
     :fault_ended(trouble) => "fault {trouble} ends"
@@ -87,7 +88,7 @@ pub fn Summary.record(edit self, now: Duration, event: Event) {
     :pause_requested(reason) => if not @is_pausing() { @pauses.push(Pause { from: now, reason }) }
     :run_requested => if @is_pausing() { @pauses[@pauses.size - 1].until = now }
     :routed(_, _) | :recalled(_, _, _) | :paused(_) | :resumed(_) => {}
-    :retaken(_) | :fault_began(_) | :fault_ended(_) => {}
+    :retake_requested(_) | :retaken(_) | :fault_began(_) | :fault_ended(_) => {}
   }
 }
 
