@@ -22,6 +22,11 @@ pub fn FrameSet.of(frames: [Frame]) -> FrameSet {
   set
 }
 
+// The frames from `start` up to, but not including, `end`.
+pub fn FrameSet.span(start: Frame, end: Frame) -> FrameSet {
+  if start < end { FrameSet { runs: [Run { first: start, last: end - 1 }] } } else { FrameSet() }
+}
+
 pub spec fn FrameSet.includes(self, frame: Int) -> Bool {
   any run in @runs { run.first <= frame <= run.last }
 }

@@ -4,7 +4,7 @@ import ./run_log { Summary }
 import ./setup { Setup }
 import ./simulation { Simulation }
 
-// Exits with 0 if every picture is complete, and with 1 if not.
+// Exits with 0 if every planned frame has a complete picture, and with 1 if not.
 fn main() -> u8 {
   options = cli.read<Setup>("frames") catch e { return cli.report(e) }
   var run = Simulation(options), summary = Summary()
@@ -15,6 +15,7 @@ fn main() -> u8 {
     }
   }
 
-  for line in summary.lines(run.ending()) { Console.print(line) }
-  if summary.complete_count() == options.frames { 0 } else { 1 }
+  ending = run.ending()
+  for line in summary.lines(ending) { Console.print(line) }
+  if summary.lacking(ending).is_empty() { 0 } else { 1 }
 }

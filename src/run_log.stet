@@ -1,7 +1,7 @@
 // Words the run log: a line for each event, and a summary by frame number.
 import ./frame_set { Frame, FrameSet }
 import ./picture { PanelId, Picture }
-import ./protocol { Event, Loss, Node, PauseReason }
+import ./protocol { Event, Loss, Node, PauseReason, Retake }
 
 pub fn line(now: Duration, event: Event) -> Text { "{clock(now).pad_start(11)}  {describe(event)}" }
 
@@ -43,8 +43,15 @@ fn name_frames(frames: FrameSet) -> Text {
   if frames.count() == 1 { "frame {frames}" } else { "frames {frames}" }
 }
 
-// How things stand when a run ends. `held` has the frames in each panel's buffer.
-pub data Ending { at: Duration, planned: Size, exposed: Size, held: List<List<Frame>> }
+// How things stand when a run ends.
+pub data Ending {
+  at: Duration,
+  planned: Size,
+  due: Size,  // the planned frames, and all the retakes that fell due
+  exposed: Size,
+  held: List<List<Frame>>,  // the frames in each panel's buffer
+  allows_retakes: Bool = false,
+}
 
 data Pause { from: Duration, until: Duration? = none, reason: PauseReason }
 
@@ -53,6 +60,7 @@ pub type Summary {
   complete: FrameSet = FrameSet(),
   missing: Map<(PanelId, Frame), Loss> = Map(),
   pauses: List<Pause> = [],
+  retakes: List<Retake> = [],
 }
 
 pub fn Summary.new() -> Summary { Summary {} }
@@ -87,8 +95,9 @@ pub fn Summary.record(edit self, now: Duration, event: Event) {
     // A manager that has restarted may repeat its last request.
     :pause_requested(reason) => if not @is_pausing() { @pauses.push(Pause { from: now, reason }) }
     :run_requested => if @is_pausing() { @pauses[@pauses.size - 1].until = now }
+    :retaken(retake) => @retakes.push(retake)
     :routed(_, _) | :recalled(_, _, _) | :paused(_) | :resumed(_) => {}
-    :retake_requested(_) | :retaken(_) | :fault_began(_) | :fault_ended(_) => {}
+    :retake_requested(_) | :fault_began(_) | :fault_ended(_) => {}
   }
 }
 
@@ -104,8 +113,6 @@ fn Summary.record_picture(edit self, stored: Picture) {
   }
 }
 
-pub fn Summary.complete_count(self) -> Int { @complete.count() }
-
 pub fn Summary.lines(self, ending: Ending) -> List<Text> {
   claim result.has(tally("Complete pictures", @complete))
 
@@ -119,7 +126,7 @@ pub fn Summary.lines(self, ending: Ending) -> List<Text> {
   // Each piece that a panel holds and storage lacks is on that panel's line.
   claim every panel, buffer in ending.held {
     every frame in buffer {
-      if frame < ending.planned and not @stored.includes(frame) {
+      if frame < ending.due and not @stored.includes(frame) {
         @unstored(buffer).includes(frame) and result.has(held_line(panel, @unstored(buffer)))
       }
     }
@@ -128,8 +135,8 @@ pub fn Summary.lines(self, ending: Ending) -> List<Text> {
   var lines: List<Text> = ["Run ended at {clock(ending.at)}."]
   lines.push(tally("Complete pictures", @complete))
   lines.push(tally("Incomplete pictures", FrameSet.of(@stored.without(@complete))))
-  if @stored.first_absent(0) < ending.planned { lines.append(@unfinished_lines(ending)) }
-  lines + @missing_lines() + @pause_lines()
+  if @stored.first_absent(0) < ending.due { lines.append(@unfinished_lines(ending)) }
+  lines + @missing_lines() + @pause_lines() + @retake_lines(ending)
 }
 
 fn tally(title: Str, frames: FrameSet) -> Text {
@@ -149,7 +156,7 @@ fn Summary.unfinished_lines(self, ending: Ending) -> List<Text> {
     if not held.is_empty() { lines.push(held_line(panel, held)) }
   }
 
-  lines.push("Exposures not taken: {ending.planned - ending.exposed}")
+  lines.push("Exposures not taken: {ending.due - ending.exposed}")
   lines
 }
 
@@ -210,4 +217,32 @@ fn Summary.pause_lines(self) -> List<Text> {
   }
 
   lines
+}
+
+fn Summary.retake_lines(self, ending: Ending) -> List<Text> {
+  if not ending.allows_retakes { return [] }
+  var lines: List<Text> = ["Retakes: {@retakes.size}"]
+  for retakes in @retakes.chunks_by(retake => retake.round) {
+    originals = FrameSet.of(retakes.map(retake => retake.original))
+    frames = FrameSet.of(retakes.map(retake => retake.frame))
+    lines.push("  round {retakes[0].round}: {name_frames(originals)} as {name_frames(frames)}")
+  }
+
+  lines + [tally("Recovered", @recovered()), tally("Still lacking", @lacking(ending))]
+}
+
+fn Summary.recovered(self) -> FrameSet {
+  FrameSet.of(@retakes.filter(retake => @complete.has(retake.frame)).map(retake => retake.original))
+}
+
+// The planned frames that have no complete picture, their own or a retake's.
+pub fn Summary.lacking(self, ending: Ending) -> FrameSet {
+  // Those that were never exposed may be too many to visit.
+  var lacking = FrameSet.span(ending.exposed, ending.planned)
+  recovered = @recovered()
+  for frame in @complete.absent_in(0, min(ending.exposed, ending.planned)) {
+    if not recovered.has(frame) { lacking.add(frame) }
+  }
+
+  lacking
 }

@@ -145,7 +145,13 @@ pub fn Simulation.ending(self) -> Ending {
   }
 
   held = @panels.map(slot => slot?.buffer.keys() else [])
-  Ending { at: @now, planned: @setup.frames, exposed: @instrument.exposed, held }
+  Ending {
+    at: @now,
+    planned: @setup.frames,
+    due: @storage.round.end,
+    exposed: @instrument.exposed,
+    held,
+  }
 }
 
 // Moves the clock to the next thing that happens, and returns what the nodes logged.
