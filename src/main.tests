@@ -171,6 +171,171 @@ test "of two assemblers that have a group, the one that was asked later keeps it
   })
 }
 
+fn expect_run(arguments: Str, exit_code: u8, log: Str) {
+  with_tool(() => {
+    expect run_command(arguments) == CommandResult { exit_code, stdout: "{log}\n" }
+  })
+}
+
+test "the log shows the request for a round, and each retake" with scenarios {
+  arguments = "--frames 4 --group 4 --assemblers 8 --rate 10 --jitter 0s --retakes 1"
+    + " --fault blind:panel1@150ms..350ms"
+  expect_run(arguments, 0, """
+      0.003000s  frames 0-3 routed to assembler0
+      0.121000s  frame 0 complete, stored by assembler0
+      0.150000s  fault blind:panel1 begins
+      0.200000s  frame 1 lost by panel1: failed readout
+      0.221000s  frame 1 incomplete, stored by assembler0 without panel1
+      0.300000s  frame 2 lost by panel1: failed readout
+      0.321000s  frame 2 incomplete, stored by assembler0 without panel1
+      0.350000s  fault blind:panel1 ends
+      0.421000s  frame 3 complete, stored by assembler0
+      0.422000s  manager asks for a retake of frames 1-2
+      0.424000s  frames 4-5 routed to assembler0
+      0.500000s  frame 4 is a retake of frame 1
+      0.521000s  frame 4 complete, stored by assembler0
+      0.600000s  frame 5 is a retake of frame 2
+      0.621000s  frame 5 complete, stored by assembler0
+    Run ended at 0.621000s.
+    Complete pictures: 4 (frames 0, 3-5)
+    Incomplete pictures: 2 (frames 1-2)
+    Missing pieces: 2
+      panel1, failed readout: frames 1-2
+    Pauses requested: 0
+    Retakes: 2
+      round 1: frames 1-2 as frames 4-5
+    Recovered: 2 (frames 1-2)
+    Still lacking: 0
+    """)
+}
+
+test "a frame that overflowed is retaken" with scenarios {
+  arguments = "-q --frames 8 --rate 50 --panels 2 --panel-buffer 4 --group 4 --assemblers 4,4"
+    + " --pause-lag 40ms --jitter 0s --retakes 1 --fault crash:assembler0@50ms..250ms"
+  expect_run(arguments, 0, """
+    Run ended at 0.321000s.
+    Complete pictures: 8 (frames 0-4, 6-8)
+    Incomplete pictures: 1 (frame 5)
+    Missing pieces: 2
+      panel0, buffer overflow: frame 5
+      panel1, buffer overflow: frame 5
+    Pauses requested: 1
+      0.081000s to 0.221000s: panel0 holds 3 pieces
+    Retakes: 1
+      round 1: frame 5 as frame 8
+    Recovered: 1 (frame 5)
+    Still lacking: 0
+    """)
+}
+
+test "a second round retakes what the first spoiled, in a short group" with scenarios {
+  arguments = "-q --frames 6 --group 4 --assemblers 4 --rate 10 --jitter 0s --retakes 3"
+    + " --fault blind:panel1@150ms..350ms --fault blind:panel2@450ms..550ms"
+    + " --fault blind:panel0@750ms..850ms"
+  expect_run(arguments, 0, """
+    Run ended at 1.021000s.
+    Complete pictures: 6 (frames 0, 3, 5-6, 8-9)
+    Incomplete pictures: 4 (frames 1-2, 4, 7)
+    Missing pieces: 4
+      panel0, failed readout: frame 7
+      panel1, failed readout: frames 1-2
+      panel2, failed readout: frame 4
+    Pauses requested: 0
+    Retakes: 4
+      round 1: frames 1-2, 4 as frames 6-8
+      round 2: frame 2 as frame 9
+    Recovered: 3 (frames 1-2, 4)
+    Still lacking: 0
+    """)
+}
+
+test "a frame is still lacking once the rounds run out" with scenarios {
+  arguments = "-q --frames 4 --rate 10 --jitter 0s --retakes 2 --fault blind:panel3@250ms"
+  expect_run(arguments, 1, """
+    Run ended at 0.821000s.
+    Complete pictures: 2 (frames 0-1)
+    Incomplete pictures: 6 (frames 2-7)
+    Missing pieces: 6
+      panel3, failed readout: frames 2-7
+    Pauses requested: 0
+    Retakes: 4
+      round 1: frames 2-3 as frames 4-5
+      round 2: frames 2-3 as frames 6-7
+    Recovered: 0
+    Still lacking: 2 (frames 2-3)
+    """)
+}
+
+test "a pause applies to a round of retakes" with scenarios {
+  arguments = "-q --frames 8 --rate 10 --jitter 0s --retakes 2 --fault blind:panel1@250ms..450ms"
+    + " --fault crash:panel0@850ms..1250ms"
+  expect_run(arguments, 0, """
+    Run ended at 1.421000s.
+    Complete pictures: 8 (frames 0-1, 4-7, 9-10)
+    Incomplete pictures: 3 (frames 2-3, 8)
+    Missing pieces: 3
+      panel0, crash: frame 8
+      panel1, failed readout: frames 2-3
+    Pauses requested: 1
+      0.960000s to 1.261000s: panel0 has gone silent
+    Retakes: 3
+      round 1: frames 2-3 as frames 8-9
+      round 2: frame 2 as frame 10
+    Recovered: 2 (frames 2-3)
+    Still lacking: 0
+    """)
+}
+
+test "restarts and repeated messages cause no second retake" with scenarios {
+  arguments = "-q --frames 8 --rate 10 --jitter 0s --duplicates 100 --retakes 2"
+    + " --fault blind:panel1@250ms..450ms --fault crash:manager@810ms..1030ms"
+    + " --fault cut:instrument@1s..1130ms --fault crash:manager@1210ms..1230ms"
+  expect_run(arguments, 0, """
+    Run ended at 1.321000s.
+    Complete pictures: 8 (frames 0-1, 4-9)
+    Incomplete pictures: 2 (frames 2-3)
+    Missing pieces: 2
+      panel1, failed readout: frames 2-3
+    Pauses requested: 0
+    Retakes: 2
+      round 1: frames 2-3 as frames 8-9
+    Recovered: 2 (frames 2-3)
+    Still lacking: 0
+    """)
+}
+
+test "a run that can't begin its round is given up" with scenarios {
+  arguments = "-q --frames 8 --rate 10 --jitter 0s --give-up 1s --retakes 1"
+    + " --fault blind:panel1@250ms..450ms --fault crash:manager@810ms"
+  expect_run(arguments, 1, """
+    Run ended at 2.300000s.
+    Complete pictures: 6 (frames 0-1, 4-7)
+    Incomplete pictures: 2 (frames 2-3)
+    Unfinished pictures: 0
+    Exposures not taken: 2
+    Missing pieces: 2
+      panel1, failed readout: frames 2-3
+    Pauses requested: 0
+    Retakes: 0
+    Recovered: 0
+    Still lacking: 2 (frames 2-3)
+    """)
+}
+
+test "nothing is retaken if every picture is complete" with scenarios {
+  arguments = "-q --frames 16 --rate 1000 --jitter 0s --retakes 2 --fault crash:panel0@30ms..40ms"
+  expect_run(arguments, 0, """
+    Run ended at 0.161000s.
+    Complete pictures: 16 (frames 0-15)
+    Incomplete pictures: 0
+    Missing pieces: 0
+    Pauses requested: 0
+    Retakes: 0
+    Recovered: 0
+    Still lacking: 0
+    """)
+}
+
 fn expect_refusal(arguments: Str, reason: Str) {
   result = run_command(arguments)
   expect result.exit_code == 2 and result.stdout == ""
@@ -180,6 +345,7 @@ fn expect_refusal(arguments: Str, reason: Str) {
 test "a setup that makes no sense is refused" with scenarios {
   with_tool(() => {
     expect_refusal("--group 0", "--group")
+    expect_refusal("--retakes=-1", "can't be negative")
     expect_refusal("--panels 0", "--panels")
     expect_refusal("--pause-at 25", "below --pause-at")
     expect_refusal("--fault crash:assembler3@1s", "doesn't exist")

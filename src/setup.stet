@@ -5,6 +5,7 @@ import ./manager { Policy }
 import ./network { Delay, Percent, Quality }
 import ./picture { Count }
 import ./protocol { Layout }
+import ./round { RoundNumber }
 
 // How often something happens in a second. The simulated clock counts microseconds.
 pub type Rate = F64 where 0.000001 <= it <= 1_000_000.0, "has to be from 0.000001 to 1000000"
@@ -15,6 +16,7 @@ pub type Interval = Duration where it > 0s, "has to be longer than 0s"
 // Simulates a detector's panels, assemblers and manager, and prints the run log.
 pub data Setup {
   frames: Size = 100,  // how many exposures to take
+  retakes: RoundNumber = 0,  // the most rounds of retakes of spoiled pictures
   rate: Rate = 100.0,  // exposures a second
   group: Count = 8,  // frames in a group
   panels: Count = 4,  // how many panels the detector has
@@ -67,6 +69,7 @@ pub Buffers is FromText {
 pub fn Setup.layout(self) -> Layout {
   Layout {
     frames: @frames,
+    retakes: @retakes,
     group_size: @group,
     panels: @panels,
     assemblers: @assemblers.sizes.size,

@@ -116,10 +116,10 @@ fn Simulation.apply_faults(edit self) {
   }
 }
 
-// A run is over when every frame is stored, when the clock runs out, or when it has been stuck for
-// too long and isn't just waiting for a fault to end.
+// A run is over when every frame that's due is stored, when the clock runs out, or when it has been
+// stuck for too long and isn't just waiting for a fault to end.
 pub fn Simulation.is_over(self) -> Bool {
-  if @storage.stored.first_absent(0) == @setup.frames { return true }
+  if @storage.has_whole_round() { return true }
   if @now >= end_of_time { return true }
   overdue = @now - @progress.at - @setup.give_up
   if overdue < 0s { return false }
@@ -151,6 +151,7 @@ pub fn Simulation.ending(self) -> Ending {
     due: @storage.round.end,
     exposed: @instrument.exposed,
     held,
+    allows_retakes: @setup.retakes > 0,
   }
 }
 
