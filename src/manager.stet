@@ -111,6 +111,7 @@ spec fn Manager.tells_routes(self, sent: Envelope, panel: Int) -> Bool {
     and id == panel
     and sent.message is :routes(routes)
     and identical(routes.groups, @routes)
+    and routes.end == @round.end
 }
 
 // A full or silent panel means a pause, unless all the frames have been exposed. Otherwise the
@@ -568,7 +569,8 @@ fn Manager.send_routes(edit self, edit out: Outbox) {
     out.log(:routed(@unfinished_frames(group), changed[group].assembler))
   }
 
-  out.send_to_panels(@layout, :routes(Frozen.of(Routes { stamp: @stamp.next(), groups: @routes })))
+  routes = Routes { stamp: @stamp.next(), groups: @routes, end: @round.end }
+  out.send_to_panels(@layout, :routes(Frozen.of(routes)))
 }
 
 fn Manager.unfinished_frames(self, group: Group) -> FrameSet {

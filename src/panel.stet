@@ -34,7 +34,8 @@ spec fn Panel.may_send(self, sent: Envelope) -> Bool {
 }
 
 spec fn Panel.is_routed(self, frame: Frame, to: Node) -> Bool {
-  @routes.groups.get(@layout.group_of(frame)) is some(placement)
+  frame < @routes.end
+    and @routes.groups.get(@layout.group_of(frame)) is some(placement)
     and to == :assembler(placement.assembler)
 }
 
@@ -133,7 +134,7 @@ fn Panel.follow(edit self, routes: Frozen<Routes>, edit out: Outbox) {
   if routes.stamp <= @routes.stamp { return }
   previous = replace(edit @routes, routes)
   for group, placement in routes.groups {
-    if previous.groups.get(group) == placement { continue }
+    if previous.groups.get(group) == placement and previous.end == routes.end { continue }
     for frame in @layout.start_of(group)..@layout.end_of(group, @exposed) {
       @answer(frame, edit out)
     }
@@ -148,6 +149,7 @@ fn Panel.release(edit self, stored: Frozen<FrameSet>) {
 }
 
 fn Panel.destination(self, frame: Frame) -> AssemblerId? {
+  if frame >= @routes.end { return none }
   @routes.groups.get(@layout.group_of(frame))?.assembler
 }
 

@@ -1,10 +1,10 @@
 import ./helpers { confirmation, piece_of, sent_to, small_layout }
 
 // Routes group 0, which is frames 0 to 3.
-fn route(count: Int, assembler: AssemblerId) -> Message {
+fn route(count: Int, assembler: AssemblerId, end: Frame = small_layout.frames) -> Message {
   stamp = Stamp { count }
   placement = protocol.Placement { assembler, ticket: stamp }
-  :routes(Frozen.of(Routes { stamp, groups: Map.of_pairs([(protocol.Group(0), placement)]) }))
+  :routes(Frozen.of(Routes { stamp, groups: Map.of_pairs([(protocol.Group(0), placement)]), end }))
 }
 
 // A panel with room for three pieces, after some exposures.
@@ -50,4 +50,18 @@ test "after a restart, earlier frames have no piece, but later ones may yet" {
   var panel = Panel(1, small_layout, 3, 1, 5s), out = Outbox {}
   panel.receive(route(1, 0), edit out)
   expect sent_to(out, :assembler(0)) == [:no_piece(1, 0)]
+}
+
+test "a retake doesn't follow the route that its group had in the last round" {
+  var out = Outbox {}
+  var panel = exposed_panel(2, edit out)
+  for message in [confirmation([0, 1]), route(1, 0, end: 2)] { panel.receive(message, edit out) }
+  panel.expose(2, piece_of(2, 1).pixels, edit out)
+  panel.receive(:resend(0, [2]), edit out)
+  expect sent_to(out, :assembler(0)).is_empty()
+
+  // A restarted manager may keep the very same reservation for it.
+  kept = Routes { stamp: Stamp { started: 1s }, groups: panel.routes.groups, end: 3 }
+  panel.receive(:routes(Frozen.of(kept)), edit out)
+  expect sent_to(out, :assembler(0)) == [:piece(piece_of(2, 1))]
 }

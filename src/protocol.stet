@@ -79,7 +79,11 @@ pub data Advert {
 pub data Placement { assembler: AssemblerId, ticket: Ticket }
 
 // Where the panels are to send each group. It has only the groups whose space has been granted.
-pub data Routes { stamp: Stamp = Stamp {}, groups: Map<Group, Placement> = Map() }
+pub data Routes {
+  stamp: Stamp = Stamp {},
+  groups: Map<Group, Placement> = Map(),
+  end: Frame = 0,  // from this frame on, retakes wait for their group to be given space again
+}
 
 // How many exposures a panel has seen, and how many pieces its buffer holds.
 pub data Status { stamp: Stamp, exposed: Size, held: Size }
