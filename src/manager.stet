@@ -49,8 +49,8 @@ pub type Manager {
   policy: Policy,
   now: Duration,
   stamp: Stamp,
-  command: Command?,     // none after a restart, until it knows whether the instrument should run
-  round: Frozen<Round>,  // the latest that it knows to be due
+  command: Command?,  // none after a restart, until it knows whether the instrument should run
+  pub readonly round: Frozen<Round>,  // the latest that it knows to be due
   panels: List<PanelView>,
   assemblers: List<AssemblerView>,
   stored: Frozen<FrameSet> = Frozen.of(FrameSet()),

@@ -3,6 +3,7 @@ import ./fault { Fault }
 import ./frame_set { FrameSet }
 import ./picture { Picture, Piece }
 import ./protocol { Group, Loss, Stamp, Ticket }
+import ./retake_model { RetakeModel }
 import ./run_log { Summary }
 import ./setup { Buffers }
 
@@ -256,9 +257,11 @@ test "assemblers that lost messages have slowed are given time to finish a pictu
 
 // Watches a whole run from outside, and checks the rules in NOTES.md after every step.
 data Audit {
+  model: RetakeModel,
   packets_seen: Int = 0,
   reservations: Set<(Node, Int)> = Set(),  // each assembler and group that space was ever held for
   lost: Map<(Int, Int), Loss> = Map(),     // by panel and frame
+  routed: Set<(Int, Int)> = Set(),         // by assembler and frame
   pictures: Map<Int, Picture> = Map(),
   summary: Summary = Summary(),
   pauses: PauseAudit = PauseAudit {},
@@ -269,6 +272,7 @@ fn is_reliable(setup: Setup) -> Bool { setup.faults.is_empty() and setup.loss ==
 
 fn Audit.check_event(edit self, run: Simulation, event: Event) {
   @summary.record(run.now, event)
+  @model.check_event(event)
   @pauses.check_event(run, event)
   @groups.note_event(run, event)
   match event {
@@ -281,7 +285,11 @@ fn Audit.check_event(edit self, run: Simulation, event: Event) {
         :crash => run.panels[id] is none
       }
     }
-    :stored(_, stored) => @check_picture(run, stored)
+    :routed(frames, id) => for frame in frames.without(FrameSet()) { @routed.add((id, frame)) }
+    :stored(id, stored) => {
+      expect @routed.has((id, stored.frame))
+      @check_picture(run, stored)
+    }
     :recalled(_, _, :silent | :stuck) => expect not is_reliable(run.setup)
     else => {}
   }
@@ -361,7 +369,7 @@ fn Audit.picture_lines(self, run: Simulation) -> List<Text> {
 }
 
 fn Audit.unfinished_lines(self, run: Simulation) -> List<Text> {
-  if @pictures.size == run.setup.frames { return [] }
+  if @model.is_all_stored() { return [] }
   unfinished = exposed_frames(run).filter(frame => not @pictures.has(frame))
   var lines: List<Text> = ["Unfinished pictures: {counted(unfinished)}"]
   for id in 0..run.setup.panels {
@@ -370,7 +378,7 @@ fn Audit.unfinished_lines(self, run: Simulation) -> List<Text> {
     if not held.is_empty() { lines.push("  panel{id} still holds {worded(held)}") }
   }
 
-  lines + ["Exposures not taken: {run.setup.frames - run.instrument.exposed}"]
+  lines + ["Exposures not taken: {@model.due.size - run.instrument.exposed}"]
 }
 
 fn Audit.missing_lines(self, run: Simulation) -> List<Text> {
@@ -388,10 +396,26 @@ fn Audit.missing_lines(self, run: Simulation) -> List<Text> {
   ["Missing pieces: {total}"] + lines
 }
 
-// If the run ended now, its summary would account for every picture, piece and pause.
+fn Audit.retake_lines(self, run: Simulation) -> List<Text> {
+  if run.setup.retakes == 0 { return [] }
+  retakes = @model.retakes()
+  expect retakes.size == max(run.instrument.exposed - run.setup.frames, 0)
+  var lines: List<Text> = ["Retakes: {retakes.size}"]
+  for round in 1..=@model.rounds {
+    taken = retakes.filter(each => each.round == round)
+    if taken.is_empty() { continue }
+    (originals, frames) = (taken.map(each => each.original), taken.map(each => each.frame))
+    lines.push("  round {round}: {worded(originals)} as {worded(frames)}")
+  }
+
+  recovered = retakes.filter(each => each.is_complete == true).map(each => each.original).sorted()
+  lines + ["Recovered: {counted(recovered)}", "Still lacking: {counted(@model.lacking())}"]
+}
+
+// If the run ended now, its summary would account for every picture, piece, pause and retake.
 fn Audit.check_summary(self, run: Simulation) {
   expected = @picture_lines(run) + @unfinished_lines(run) + @missing_lines(run)
-  expect @summary.lines(run.ending())[1..] == expected + @pauses.lines()
+  expect @summary.lines(run.ending())[1..] == expected + @pauses.lines() + @retake_lines(run)
 }
 
 // Checks the pauses in the log against what the panels really hold and the instrument really does.
@@ -462,14 +486,18 @@ fn PauseAudit.lines(self) -> List<Text> {
 // An assembler's advert, and when it reaches the manager.
 data Arrival { from: Int, stamp: Stamp, at: Duration }
 
+// A request for space, and the end of the last round that it was used for. It's replaced if its
+// group finishes, and is then placed anew for retakes.
+data Booking { group: Group, end: Int, is_replaced: Bool = false }
+
 // Checks that an assembler gives up an unfinished group only if it was taken back, or was placed
 // elsewhere while the manager couldn't hear that assembler. A manager's restart is no reason.
 data GroupAudit {
   manager_started: Duration = 0s,
   adverts: List<Arrival> = [],
-  tickets: Set<Ticket> = Set(),           // every request for space so far
-  taken_back: Set<(Int, Group)> = Set(),  // by assembler
-  held: Map<Int, List<Group>> = Map(),    // each one's reservations after the last step
+  tickets: Map<Ticket, Booking> = Map(),       // every request for space so far
+  taken_back: Set<(Int, Group)> = Set(),       // by assembler
+  held: Map<Int, Map<Group, Ticket>> = Map(),  // each one's reservations after the last step
 }
 
 fn GroupAudit.note_event(edit self, run: Simulation, event: Event) {
@@ -504,8 +532,16 @@ fn GroupAudit.note_packet(edit self, run: Simulation, packet: Packet) {
 fn GroupAudit.note_placements(edit self, run: Simulation) {
   node = run.manager else return
   for group, placement in node.placements {
-    if @tickets.has(placement.ticket) { continue }
-    @tickets.add(placement.ticket)
+    if edit @tickets.get(placement.ticket) is some(known) {
+      known.end = node.round.end
+      continue
+    }
+
+    for _, edit earlier in @tickets {
+      if earlier.group == group and earlier.end < node.round.end { earlier.is_replaced = true }
+    }
+
+    @tickets[placement.ticket] = Booking { group, end: node.round.end }
     for id in 0..run.assemblers.size {
       if @is_silent(run, id) { @taken_back.add((id, group)) }
     }
@@ -522,16 +558,17 @@ fn GroupAudit.is_silent(self, run: Simulation, id: Int) -> Bool {
 
 fn GroupAudit.check_reservations(edit self, run: Simulation) {
   for id, slot in run.assemblers {
-    before = @held.swap_remove(id) else []
+    before = @held.swap_remove(id) else Map()
     node = slot else continue
-    for group in before {
+    for group, ticket in before {
       if node.reserved.has(group) or @taken_back.has((id, group)) { continue }
+      if @tickets[ticket].is_replaced { continue }
       first = Int(group) * run.setup.group
       expect run.storage.stored.first_absent(first)
-        >= min(first + run.setup.group, run.setup.frames)
+        >= min(first + run.setup.group, @tickets[ticket].end)
     }
 
-    @held[id] = node.reserved.keys()
+    @held[id] = node.reserved
   }
 }
 
@@ -590,12 +627,13 @@ fn random_setup(seed: Int) -> Setup {
     duplicates: [0.0, 30.0][rng.below(2)],
     faults: List.filled_by(rng.below(7), _ => random_fault(edit rng, panels, assemblers)),
     give_up: 10m,
+    retakes: rng.below(4),
   }
 }
 
-// Checks a run at every step, and returns how many frames it stored.
-fn audit_run(setup: Setup) -> Int {
-  var run = Simulation(setup), audit = Audit {}
+// Checks a run at every step.
+fn audit_run(setup: Setup) -> Audit {
+  var run = Simulation(setup), audit = Audit { model: RetakeModel(setup) }
   while not run.is_over() {
     events = run.step()
     for event in events { audit.check_event(run, event) }
@@ -608,18 +646,18 @@ fn audit_run(setup: Setup) -> Int {
   }
 
   audit.check_summary(run)
-  audit.pictures.size
+  audit
 }
 
 test "the rules hold at every step of a run with random faults" (seed: Int) {
   set_time_limit(120s)
   setup = random_setup(seed)
-  expect audit_run(setup) == setup.frames
+  expect audit_run(setup).model.is_finished()
 }
 
 // Adds up to six crashes of the manager, often so close together that messages outlive several.
-fn with_restarts(take setup: Setup) -> Setup {
-  var rng = random.new(setup.seed), time = 0s
+fn with_restarts(take setup: Setup, after: Duration = 0s) -> Setup {
+  var rng = random.new(setup.seed), time = after
   trip = setup.heartbeat + setup.delay + setup.jitter
   for _ in 0..rng.between(1, 6) {
     from = time + trip * rng.below([10, 40, 100][rng.below(3)]) / 10
@@ -633,20 +671,23 @@ fn with_restarts(take setup: Setup) -> Setup {
 test "the rules hold at every step, however often the manager restarts" (seed: Int) {
   set_time_limit(120s)
   setup = with_restarts(random_setup(seed))
-  expect audit_run(setup) == setup.frames
+  expect audit_run(setup).model.is_finished()
 }
 
 test "a group may leave a silent assembler, despite a lost request or an overtaken advert" {
   setup = with_restarts(random_setup(each(244, 5046)))
-  expect audit_run(setup) == setup.frames
+  expect audit_run(setup).model.is_finished()
 }
 
-test "with nothing else wrong, restarts move no group and discard no piece" (seed: Int) {
-  set_time_limit(120s)
-  var run = Simulation(with_restarts(Setup { ..random_setup(seed), faults: [], loss: 0.0 }))
+fn expect_groups_to_stay(setup: Setup) {
+  var run = Simulation(setup), model = RetakeModel(setup)
   var holders = Map<Piece, Int>()  // the assembler that each piece has reached
   while not run.is_over() {
-    expect not run.step().any(event => event is :recalled(_, _, _))
+    for event in run.step() {
+      expect event is not :recalled(_, _, _)
+      model.check_event(event)
+    }
+
     for id, slot in run.assemblers {
       for _, held in (slot else panic("no assembler crashes")).pictures {
         for tile in held.tiles {
@@ -661,13 +702,18 @@ test "with nothing else wrong, restarts move no group and discard no piece" (see
     }
   }
 
-  expect run.storage.stored.count() == run.setup.frames
+  expect model.is_finished()
+}
+
+test "with nothing else wrong, restarts move no group and discard no piece" (seed: Int) {
+  set_time_limit(120s)
+  expect_groups_to_stay(with_restarts(Setup { ..random_setup(seed), faults: [], loss: 0.0 }))
 }
 
 test "the rules hold with no faults, and no assembler is blamed, whatever the timing" (seed: Int) {
   set_time_limit(120s)
   setup = Setup { ..random_setup(seed), faults: [], loss: 0.0 }
-  expect audit_run(setup) == setup.frames
+  expect audit_run(setup).model.is_finished()
 }
 
 test "with nothing wrong, the timeout makes no difference to a run" (seed: Int) {
@@ -743,16 +789,22 @@ fn blocked_setup(seed: Int, recovers: Bool) -> Setup {
   setup
 }
 
+fn finishes(setup: Setup) -> Bool {
+  var model = RetakeModel(setup)
+  for event in events_of(setup) { model.check_event(event) }
+  model.is_finished()
+}
+
 test "a run that can finish isn't given up, however short --give-up is" (seed: Int) {
   set_time_limit(120s)
   setup = blocked_setup(seed, recovers: true)
-  expect events_of(setup).count(event => event is :stored(_, _)) == setup.frames
+  expect finishes(setup)
 }
 
 test "a run that can finish isn't given up, however often the manager restarts" (seed: Int) {
   set_time_limit(120s)
   setup = with_restarts(blocked_setup(seed, recovers: true))
-  expect events_of(setup).count(event => event is :stored(_, _)) == setup.frames
+  expect finishes(setup)
 }
 
 test "a run ends even though the manager would try stuck assemblers for ever" (seed: Int) {
@@ -771,5 +823,76 @@ test "a run that's given up accounts for every panel's pieces" {
     "cut:instrument@0s",
     each("cut:storage@100ms", "crash:manager@100ms", "crash:panel3@100ms", "cut:panel0@100ms"),
   ]
-  expect 0 < audit_run(with_faults(faults, Setup { give_up: 200ms })) < 100
+  expect 0 < audit_run(with_faults(faults, Setup { give_up: 200ms })).pictures.size < 100
+}
+
+// Spoils a run's first frames, and allows retakes.
+fn with_retakes(take setup: Setup) -> Setup {
+  var rng = random.new(setup.seed)
+  setup.retakes = rng.between(1, 3)
+  setup.faults.push(Fault { trouble: :blind(0), from: 0s, until: rng.between(30, 200) * 1ms })
+  setup
+}
+
+// A little before the first round is due.
+fn eve_of_retakes(setup: Setup) -> Duration {
+  var run = Simulation(Setup { ..setup, retakes: 0 })
+  while not run.is_over() { _ = run.step() }
+  max(run.now - setup.heartbeat, 0s)
+}
+
+fn troubled_retakes(seed: Int) -> Setup {
+  var setup = with_retakes(random_setup(seed)), rng = random.new(seed)
+  eve = eve_of_retakes(setup)
+  for _ in 0..rng.below(7) {
+    late = random_fault(edit rng, setup.panels, setup.assemblers.sizes.size)
+    setup.faults.push(Fault {
+      ..late,
+      from: eve + late.from,
+      until: late.until.map(end => eve + end),
+    })
+  }
+
+  with_restarts(setup, eve)
+}
+
+test "the rules hold at every step when faults and restarts fall on the retakes" (seed: Int) {
+  set_time_limit(120s)
+  expect audit_run(troubled_retakes(seed)).model.is_finished()
+}
+
+test "a short group's new reservation wins, though a restarted manager first kept its old one" {
+  expect audit_run(troubled_retakes(155)).model.is_finished()
+}
+
+test "restarts around a round of retakes move no group and discard no piece" (seed: Int) {
+  set_time_limit(120s)
+  setup = with_retakes(Setup { ..random_setup(seed), faults: [], loss: 0.0, give_up: 1us })
+  expect_groups_to_stay(with_restarts(setup, eve_of_retakes(setup)))
+}
+
+test "retakes change nothing until the first round is due" (seed: Int) {
+  set_time_limit(120s)
+  setup = with_restarts(with_retakes(random_setup(seed)))
+  var plain = Simulation(Setup { ..setup, retakes: 0 }), run = Simulation(setup)
+  while not plain.is_over() {
+    expect not run.is_over()
+    expect run.step() == plain.step() and run.now == plain.now
+  }
+}
+
+test "a run that's given up during a round accounts for its retakes" {
+  outage = each("cut:storage", "crash:manager", "crash:panel3", "cut:instrument")
+  base = Setup { frames: 20, retakes: 2, give_up: 200ms }
+  setup = with_faults(["blind:panel1@50ms", "{outage}@{each(350ms, 400ms)}"], base)
+  model = audit_run(setup).model
+  expect model.retaken > 0 and not model.is_all_stored()
+}
+
+// The last picture is stored at 1s, by when panel0 has been down for 600ms.
+test "a panel that's down holds a round back, even if the manager has only just restarted" {
+  base = Setup { frames: 2, retakes: 1, assembly_rate: 2.0, pause_lag: 1h, seed: each(0..10) }
+  var faults: List<Str> = ["blind:panel1@0s..50ms", "crash:panel0@400ms..2s"]
+  if each(false, true) { faults.push("crash:manager@900ms..1010ms") }
+  expect complete_frames(events_of(with_faults(faults, base))) == "2-3"
 }
