@@ -35,6 +35,19 @@ awk '/ incomplete, stored by / { print $3 }' overrun | sort -n > incomplete
 [ -s overflowed ]
 cmp overflowed incomplete
 
+# A round of over 100,000 scattered retakes, with a restart in it, takes just the spoiled frames.
+# Half of those overflow again, and so on, until later rounds have recovered them all.
+"$PROGRAM" --frames 210000 --rate 300 --pause-lag 100h --retakes 30 \
+  --fault crash:manager@800s..801s > retaken
+awk '/ incomplete, stored by / && $3 < 210000 { print $3 }' retaken | sort -n > spoiled
+count=$(wc -l < spoiled)
+[ "$count" -gt 100000 ]
+awk -v count="$count" '/ is a retake of / && $3 < 210000 + count { print $NF }' retaken > originals
+cmp spoiled originals
+grep -q "^Recovered: $count " retaken
+grep -q '^Complete pictures: 210000 ' retaken
+grep -qxF 'Still lacking: 0' retaken
+
 # A long run that's given up lists every piece that a panel holds or has lost.
 code=0
 "$PROGRAM" -q --frames 20000 --panel-buffer 5000 --pause-lag 1h --fault cut:storage@0s > stuck || code=$?
