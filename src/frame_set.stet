@@ -24,6 +24,8 @@ pub fn FrameSet.of(frames: [Frame]) -> FrameSet {
 
 // The frames from `start` up to, but not including, `end`.
 pub fn FrameSet.span(start: Frame, end: Frame) -> FrameSet {
+  claim every frame: Int { result.includes(frame) == (start <= frame < end) }
+
   if start < end { FrameSet { runs: [Run { first: start, last: end - 1 }] } } else { FrameSet() }
 }
 
@@ -82,12 +84,21 @@ pub fn FrameSet.first_absent(self, start: Frame) -> Frame {
   if @runs.get(@position(start)) is some(run) and run.first <= start { run.last + 1 } else { start }
 }
 
+// Lowest first, and none twice.
+pub spec fn is_rising(frames: [Frame]) -> Bool {
+  every i in 0..frames.size {
+    every j in i + 1..frames.size { frames[i] < frames[j] }
+  }
+}
+
 // Lists the frames from `start` up to, but not including, `end` that aren't in the set.
 pub fn FrameSet.absent_in(self, start: Frame, end: Int) -> List<Frame> {
   claim every frame in result { start <= frame < end and not @includes(frame) }
   claim every absent: Frame {
     if start <= absent < end and not @includes(absent) { result.has(absent) }
   }
+
+  claim is_rising(result)
 
   var frames = List<Frame>(), frame = @first_absent(start)
   while frame < end {

@@ -82,6 +82,14 @@ pub fn Instrument.pulse(edit self, now: Duration, edit out: Outbox) -> Frame? {
     @exposed == old @exposed
   }
 
+  // Each retake is logged, with the planned frame that has its place in the round.
+  claim if result is some(taken) and @round.number > 0 {
+    out.events.last() is some(:retaken(retake))
+      and retake.frame == taken
+      and retake.round == @round.number
+      and @round.originals.get(taken - @round.first) == retake.original
+  }
+
   // Only a command can start or end a pause.
   claim self == Instrument { ..old self, is_paused: @is_paused, exposed: @exposed }
 

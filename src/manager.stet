@@ -83,13 +83,13 @@ spec fn is_granted(assemblers: [AssemblerView], group: Group, placement: Placeme
     and advert.reserved.get(group) == placement.ticket
 }
 
-// It routes only groups whose space has been granted, and sends only the command that stands.
+// It routes only groups whose space has been granted, and sends only the orders that stand.
 spec fn Manager.may_send(self, message: Message) -> Bool {
   match message {
     :routes(routes) => every group, placement in routes.groups {
       is_granted(@assemblers, group, placement)
     }
-    :orders(orders) => @command == orders.command
+    :orders(orders) => @command == orders.command and identical(orders.round, @round)
     :reserve(_) | :roll_call(_) => true
     else => false
   }
@@ -170,6 +170,11 @@ pub fn Manager.receive(edit self, message: Message, now: Duration, edit out: Out
     }
   }
 
+  // It knows of no round but those that storage says are due, and never goes back to an earlier
+  // one.
+  claim identical(@round, old @round)
+    or (message is :stored(_, due) and identical(@round, due) and due.number > old @round.number)
+
   // Its decision goes by the real time and policy, and by the exposures that panels have reported.
   claim @now == now and @policy == old @policy and @layout == old @layout
   claim @exposed == old @exposed or (message is :status(_, status) and @exposed == status.exposed)
@@ -210,6 +215,7 @@ pub fn Manager.heartbeat(edit self, now: Duration, edit out: Outbox) {
   }
 
   claim @policy == old @policy and @layout == old @layout and @exposed == old @exposed
+  claim identical(@round, old @round)
   claim @panels == old @panels and @now == now and @is_paced(old @command)
   claim if @command is some(command) {
     out.sent_since(old out).last() is some(sent)

@@ -89,6 +89,8 @@ pub fn Summary.record(edit self, now: Duration, event: Event) {
     }
   }
 
+  claim @retakes == if event is :retaken(retake) { old @retakes + [retake] } else { old @retakes }
+
   match event {
     :lost(panel, frame, loss) => if not @stored.has(frame) { @missing[(panel, frame)] = loss }
     :stored(_, stored) => @record_picture(stored)
@@ -115,6 +117,10 @@ fn Summary.record_picture(edit self, stored: Picture) {
 
 pub fn Summary.lines(self, ending: Ending) -> List<Text> {
   claim result.has(tally("Complete pictures", @complete))
+  claim if ending.allows_retakes {
+    result.has(tally("Recovered", @recovered()))
+      and result.has(tally("Still lacking", @lacking(ending)))
+  }
 
   // Each missing piece's frame is on the line for its panel and cause.
   claim every key, loss in @missing {
@@ -231,16 +237,38 @@ fn Summary.retake_lines(self, ending: Ending) -> List<Text> {
   lines + [tally("Recovered", @recovered()), tally("Still lacking", @lacking(ending))]
 }
 
+spec fn Summary.has_complete_retake(self, frame: Int) -> Bool {
+  any retake in @retakes {
+    retake.original == frame and @complete.includes(retake.frame)
+  }
+}
+
 fn Summary.recovered(self) -> FrameSet {
+  claim every frame: Frame { result.includes(frame) == @has_complete_retake(frame) }
+
   FrameSet.of(@retakes.filter(retake => @complete.has(retake.frame)).map(retake => retake.original))
 }
 
 // The planned frames that have no complete picture, their own or a retake's.
 pub fn Summary.lacking(self, ending: Ending) -> FrameSet {
+  claim every frame: Frame {
+    result.includes(frame)
+      == (frame < ending.planned
+        and (frame >= ending.exposed
+          or not (@complete.includes(frame) or @has_complete_retake(frame))))
+  }
+
   // Those that were never exposed may be too many to visit.
   var lacking = FrameSet.span(ending.exposed, ending.planned)
   recovered = @recovered()
-  for frame in @complete.absent_in(0, min(ending.exposed, ending.planned)) {
+  spoiled = @complete.absent_in(0, min(ending.exposed, ending.planned))
+  for at, frame in spoiled {
+    invariant every other: Frame {
+      lacking.includes(other)
+        == (ending.exposed <= other < ending.planned
+          or (spoiled[..at].has(other) and not recovered.includes(other)))
+    }
+
     if not recovered.has(frame) { lacking.add(frame) }
   }
 

@@ -136,6 +136,8 @@ pub fn Simulation.is_over(self) -> Bool {
 }
 
 pub fn Simulation.ending(self) -> Ending {
+  claim result.due == @storage.round.end and result.exposed == @instrument.exposed
+
   // The summary is told of every piece that any panel holds.
   claim result.planned == @setup.frames and result.held.size == @panels.size
   claim every id, slot in @panels {

@@ -21,7 +21,8 @@ pub fn Storage.new(layout: Layout) -> Storage {
 
 // Panels drop their pieces on its word, so it confirms exactly the frames that it has.
 spec fn Storage.is_true_confirmation(self, message: Message) -> Bool {
-  message is :stored(confirmed, _)
+  message is :stored(confirmed, due)
+    and identical(due, @round)
     and every frame: Int { confirmed.includes(frame) == @stored.includes(frame) }
 }
 
@@ -37,6 +38,26 @@ pub fn Storage.receive(edit self, message: Message, edit out: Outbox) {
     } else {
       out.events == old out.events + [:stored(sender, written)]
     }
+
+  // Only a frame's first picture decides whether it counts as complete.
+  claim message is :write(_, written) and every frame: Int {
+    @complete.includes(frame)
+      == ((old @complete).includes(frame)
+        or (frame == written.frame and written.is_complete() and not (old @stored).includes(frame)))
+  }
+
+  // A round falls due only once all that came before it is stored, and if another is allowed.
+  claim identical(@round, old @round)
+    or (@round.follows(old @round, @complete)
+      and @round.number <= @layout.retakes
+      and every frame in 0..@round.first { @stored.includes(frame) })
+
+  // A round's last picture makes another due, unless all are complete or no more are allowed.
+  claim if (old @stored).first_absent(0) < old @round.end <= @stored.first_absent(0) {
+    @round.number >= @layout.retakes
+      or every frame in @round.first..@round.end { @complete.includes(frame) }
+      or @round.number > old @round.number
+  }
 
   claim every sent in out.sent_since(old out) { @is_true_confirmation(sent.message) }
 
