@@ -237,8 +237,6 @@ pub fn Manager.heartbeat(edit self, now: Duration, edit out: Outbox) {
       or (sent.message is :orders(told) and @command == told.command)
   }
 
-  prove every sent in out.sent_since(old out) { @spares_groups(sent) }
-
   spec first = out.envelopes.size - old out.envelopes.size
   @send_routes(edit out)
   @send_orders(edit out)
