@@ -1,7 +1,9 @@
 # Notes
 
 ## Open questions
-None.
+- **Does a panel that a restarted manager has yet to hear hold a round back?** Here it does, since
+  it may be down, and the retakes would be wasted. The request is logged at once, but leaves only
+  when each panel is heard or a pause is asked for. The alternative is to send it at once.
 
 ## Rules that must always hold
 1. A picture that's listed as complete has exactly one piece from each panel, all from the same
@@ -72,5 +74,7 @@ None.
   `--pause-lag` is. The manager goes by each panel's latest status, as for any pause.
 - A panel that a restarted manager has yet to hear also holds a round back. That's logged as a pause
   only once the panel has gone silent.
+- Until a restarted manager hears from storage, it pauses the first round only once a panel has
+  reported one of its exposures.
 - If a run is given up, "Exposures not taken" counts the retakes that were due and not exposed, even
   if the manager never asked for them.

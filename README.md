@@ -42,7 +42,8 @@ pictures, missing pieces and the pauses that were requested of the instrument.
     Pauses requested: 1
       0.081000s to 0.221000s: panel0 holds 3 pieces
 
-It exits with 0 if every picture is complete, with 1 if not, and with 2 for a wrong option.
+It exits with 0 if every planned frame has a complete picture, its own or a retake's, with 1 if not,
+and with 2 for a wrong option.
 
 `--loss`, `--duplicates`, `--delay` and `--jitter` set the network's quality. Repeat `--fault` for
 anything worse. A fault with no end time lasts for good. The nodes are `instrument`, `manager`,
@@ -56,23 +57,46 @@ anything worse. A fault with no end time lasts for good. The nodes are `instrume
 | `stall:assembler0@200ms` | An assembler answers messages, but assembles nothing |
 | `blind:panel2@200ms..230ms` | A panel fails to read out its exposures |
 
+## Retakes
+
+`--retakes N` allows up to N rounds of retakes. A round is due once storage has every frame so far.
+It exposes each planned frame that has no complete picture again, lowest first, under the next frame
+numbers. The spoiled pictures stay stored and listed. Until the first round is due, the log is the
+same as without the option.
+
+    $ tmp/main --frames 4 --rate 10 --jitter 0s --retakes 1 --fault blind:panel1@150ms..350ms
+      ...
+      0.422000s  manager asks for a retake of frames 1-2
+      0.424000s  frames 4-5 routed to assembler0
+      0.500000s  frame 4 is a retake of frame 1
+      ...
+    Retakes: 2
+      round 1: frames 1-2 as frames 4-5
+    Recovered: 2 (frames 1-2)
+    Still lacking: 0
+
+"Retakes" and the rounds show only what was exposed. "Recovered" lists the planned frames that have
+a complete retake, and "Still lacking" those with no complete picture, even if they're unfinished or
+were never exposed. The summary's other lines list retakes under their own frame numbers.
+
 ## The nodes' rules
 
 Each node is a module in src/ that sees only its own state and the messages of src/protocol.stet.
 src/simulation.stet runs them on a simulated clock and network.
 
 - The **instrument** numbers its exposures and triggers all the panels. It pauses when it's asked
-  to, after a lag.
+  to, after a lag. It takes each round once, and doesn't begin one while a pause stands.
 - The **manager** offers each upcoming group to the least busy assembler whose advertised space has
   room, and tells the panels only once that space is reserved. It takes unfinished groups back from
   an assembler that goes silent or stores nothing. It asks for a pause when a panel is filling up or
   has gone silent. It saves nothing, so after a restart it calls the roll of the assemblers, and
-  keeps each unfinished group where it's reserved.
+  keeps each unfinished group where it's reserved. It asks the instrument for each round that's due.
 - A **panel** sends each piece where its group is routed, and again if it's asked to or the route
   changes. It keeps the piece until storage confirms the frame.
 - An **assembler** reserves space for whole groups. It writes a picture once every panel has sent
   its piece or said that it has none.
-- **Storage** keeps the first picture of each frame, and tells the others which frames it has.
+- **Storage** keeps the first picture of each frame, and tells the others which frames it has, and
+  which round of retakes is due.
 
 A restart of the manager doesn't by itself discard any pieces, but moving a group does. A group is
 taken back, whether or not it was kept across a restart, if its assembler goes silent or stores
@@ -101,17 +125,28 @@ what a node may do. That it does send its pieces, pictures and confirmations is 
   request has it, and adds no other. When the takeover happens, and that kept groups then stay, are
   only tested.
 - **Panels** follow the newest routes that they've been sent, and answer for a frame only along its
-  group's route. They never call a piece lost while they have it, and their status gives the true
-  number of pieces. A running panel drops a piece only on a confirmation that includes its frame. It
-  keeps a new piece if there's room, and holds none that it didn't read out. An overflow, a failed
-  readout and each piece that's in the buffer at a crash are logged by frame number.
+  group's route, and only if that was made for the frame's round or a later one. They never call a
+  piece lost while they have it, and their status gives the true number of pieces. A running panel
+  drops a piece only on a confirmation that includes its frame. It keeps a new piece if there's
+  room, and holds none that it didn't read out. An overflow, a failed readout and each piece that's
+  in the buffer at a crash are logged by frame number.
 - **Storage** confirms exactly the frames that it has. A write adds just its own frame, and a second
   write of that frame stores nothing.
-- **Pauses.** A panel's late status never replaces a newer one. At each new status and heartbeat,
-  the manager decides on a pause if a panel is silent or at `--pause-at`, unless it has heard that
-  every frame is exposed. It changes back only when no panel is silent or above `--resume-at`. It
-  sends its decision at each heartbeat. The instrument obeys the newest one, takes no exposure once
-  the lag is over, and skips no frame number.
+- **Pauses.** A panel's late status never replaces a newer one. At each new status, new round and
+  heartbeat, the manager decides on a pause if a panel is silent or at `--pause-at`, unless it has
+  heard that every frame that it knows to be due is exposed. It changes back only when no panel is
+  silent or above `--resume-at`. It sends its decision at each heartbeat. The instrument obeys the
+  newest one, takes no exposure once the lag is over, and skips no frame number. A pause that stands
+  when a round arrives has no lag.
+- **Retakes.** Storage makes a round due only once it has every earlier frame, and within
+  `--retakes`. The round has exactly the planned frames whose pictures in the round before were
+  stored incomplete, each once and lowest first. The manager passes on only a round that storage
+  told it of. The instrument takes up only a round that's newer than its last, and logs each retake
+  with the planned frame that has its place in the round. The summary counts a frame as recovered
+  just if an exposure that was logged as its retake has a complete picture. It counts a planned
+  frame as lacking just if it was never exposed, or is neither complete nor recovered. That these
+  steps add up to no needless exposure in a whole run, and that every round gets done, are only
+  tested.
 - **The summary** has each piece that was logged as lost on the line for its panel and cause, unless
   its frame was stored already or a picture has since been stored with that piece. Each piece that a
   panel still holds and storage lacks is on that panel's line. These proofs stop at the set of
@@ -120,21 +155,26 @@ what a node may do. That it does send its pieces, pictures and confirmations is 
 
 The whole system is only tested. That includes carrying messages between the nodes, passing events
 to the summary, and that every frame is stored in the end. Runs with random sizes, networks, faults,
-heartbeats, timeouts and pause levels are checked against the rules in NOTES.md at every step, and
-some have faults that never end. After each event, the summary is compared with an independent
-account. These runs also check the pixels in each stored picture, that an assembler gives up an
-unfinished group only after a recall, a silence or its own crash, and that with no faults or lost
-messages a full panel stops the instrument in time and no assembler is blamed. They lose up to 40%
-of messages. A run that loses nearly all of them may be given up, or need a longer `--give-up`.
+heartbeats, timeouts, pause levels and retakes are checked against the rules in NOTES.md at every
+step, and some have faults that never end. After each event, the summary is compared with an
+independent account. These runs also check the pixels in each stored picture, that an assembler
+gives up an unfinished group only after a recall, a silence or its own crash, and that with no
+faults or lost messages a full panel stops the instrument in time and no assembler is blamed. They
+lose up to 40% of messages. A run that loses nearly all of them may be given up, or need a longer
+`--give-up`.
 
 Other random runs lose no messages. They check that `--timeout` changes nothing if there's no fault,
 that a healthy assembler isn't blamed for the others' faults, that every assembler works again soon
 after an outage, that a run isn't given up while there's a working assembler left to try, and that
 restarts of the manager alone move no group and discard no piece.
 
+More runs put their faults and restarts on the rounds of retakes, and compare each round with a slow
+model's. Others check that `--retakes` changes nothing until the first round is due.
+
 The timing of redirects, the growth of timeouts and the log's wording are tested by examples.
 Indexes and arithmetic that the compiler couldn't prove safe are checked at run time.
 
-A million frames with the default options take 5 to 10 seconds. The manager's messages list every
-group in flight, so each frame's cost grows with the backlog, to about 2 ms at 9,000 groups. Idle
-time is simulated too, tick by tick: 100 frames at `--rate 1 --assembly-rate 1000000` take 7 s.
+A million frames with the default options take 5 to 10 seconds, and a retake costs about as much as
+a planned frame. The manager's messages list every group in flight, so each frame's cost grows with
+the backlog, to about 2 ms at 9,000 groups. Idle time is simulated too, tick by tick: 100 frames at
+`--rate 1 --assembly-rate 1000000` take 7 s.
