@@ -86,9 +86,8 @@ spec fn is_granted(assemblers: [AssemblerView], group: Group, placement: Placeme
 // It routes only groups whose space has been granted, and sends only the orders that stand.
 spec fn Manager.may_send(self, message: Message) -> Bool {
   match message {
-    :routes(routes) => every group, placement in routes.groups {
-      is_granted(@assemblers, group, placement)
-    }
+    :routes(routes) => routes.end == @round.end
+      and every group, placement in routes.groups { is_granted(@assemblers, group, placement) }
     :orders(orders) => @command == orders.command and identical(orders.round, @round)
     :reserve(_) | :roll_call(_) => true
     else => false

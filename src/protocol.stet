@@ -46,6 +46,8 @@ pub fn Layout.start_of(self, group: Group) -> Frame { Int(group) * @group_size }
 // The frame after the group's last, counting only the frames below `limit`. A short group can grow,
 // when retakes fall in it.
 pub fn Layout.end_of(self, group: Group, limit: Frame) -> Frame {
+  claim result == min((Int(group) + 1) * @group_size, limit)
+
   min(@start_of(group) + @group_size, limit)
 }
 

@@ -20,6 +20,14 @@ pub fn Round.planned(frames: Size) -> Round {
 
 // The planned frame that one of this round's exposures is a picture of.
 pub fn Round.original_of(self, frame: Frame) -> Frame {
+  claim if @number == 0 {
+    result == frame
+  } else {
+    every at, original in @originals {
+      if frame == @first + at { result == original }
+    }
+  }
+
   if @number == 0 { frame } else { @originals[frame - @first] }
 }
 

@@ -14,7 +14,11 @@ pub type Storage {
 }
 
 pub fn Storage.new(layout: Layout) -> Storage {
-  claim every frame: Int { not result.stored.includes(frame) }
+  claim every frame: Int {
+    not result.stored.includes(frame) and not result.complete.includes(frame)
+  }
+
+  claim result.round.number == 0 and result.round.first == 0 and result.round.end == layout.frames
 
   Storage { layout, round: Frozen.of(Round.planned(layout.frames)) }
 }
@@ -47,6 +51,7 @@ pub fn Storage.receive(edit self, message: Message, edit out: Outbox) {
   }
 
   // A round falls due only once all that came before it is stored, and if another is allowed.
+  claim @layout == old @layout
   claim identical(@round, old @round)
     or (@round.follows(old @round, @complete)
       and @round.number <= @layout.retakes
