@@ -1,9 +1,12 @@
 # Notes
 
 ## Open questions
-- **Does a panel that a restarted manager has yet to hear hold a round back?** Here it does, since
-  it may be down, and the retakes would be wasted. The request is logged at once, but leaves only
-  when each panel is heard or a pause is asked for. The alternative is to send it at once.
+- **How is a piece listed that its panel still had when the picture was stored without it?** That
+  happens when the manager goes on without a panel that's only cut off. By rule 4 it can't just
+  vanish, so here the summary lists it as missing, with the cause "not waited for".
+- **Is adding `--panel-wait` to `--give-up` once enough?** Not if a second panel dies during the
+  wait for the first, as the run would be given up against rule 10. So here a run also isn't given
+  up while the manager is waiting to go on without a panel, or for `--give-up` after it has.
 
 ## Rules that must always hold
 1. A picture that's listed as complete has exactly one piece from each panel, all from the same
@@ -22,6 +25,9 @@
    in a round, whatever messages are lost, repeated or late, and however often the manager restarts.
 9. A frame is listed as recovered only if storage has a complete picture that was exposed as a
    retake of that very frame.
+10. With `--panel-wait`, panels that die for good don't keep any planned frame from being exposed
+    and stored, as long as one panel and the other nodes work.
+11. An assembler stops waiting for a panel only if the manager has gone on without it.
 
 ## Other rules
 - Frames, panels and assemblers are numbered from 0. Groups begin at multiples of `--group`, and a
@@ -29,7 +35,19 @@
 - An assembler that's smaller than a group is refused.
 - There's one storage node. It can be cut off, but loses nothing.
 - A frame that has lost a piece is stored as incomplete, and stays so even if it's retaken.
-- A panel that stays silent keeps the instrument paused, and the frames that need it wait.
+- A panel that stays silent keeps the instrument paused, and the frames that need it wait, until the
+  manager goes on without it. With no `--panel-wait`, it never does.
+- It does so at the first heartbeat at which that panel is silent, has gone unheard for longer than
+  `--panel-wait`, and another panel isn't silent. The panel counts again as soon as it's heard.
+- Whether to wait for a panel is settled when a picture is assembled. A piece that arrives before
+  then is used, and a picture that's still queued when the panel is heard again waits for it again.
+- A panel that the manager has gone on without is no excuse for an assembler that stores nothing.
+- A restarted manager waits for every panel again, and counts `--panel-wait` from its own start. An
+  assembler waits again as soon as it hears from that manager.
+- Once a round is due, a silent panel pauses the instrument whatever `--panel-wait` is. The manager
+  still goes on without it, so that the retakes that were already exposed are stored.
+- If every planned frame is exposed, a restarted manager that hasn't heard from storage doesn't ask
+  the instrument to run without a panel, since a round may be due.
 - Cutting a link that carries no messages, such as one between two panels, changes nothing. No cut
   stops the instrument from triggering the panels.
 - A full panel loses its newest piece. A panel that crashes loses its buffer and the exposures that
@@ -73,7 +91,8 @@
 - A pause that stands when a round's request arrives holds back its first exposure, whatever
   `--pause-lag` is. The manager goes by each panel's latest status, as for any pause.
 - A panel that a restarted manager has yet to hear also holds a round back. That's logged as a pause
-  only once the panel has gone silent.
+  only once the panel has gone silent. The request is logged at once, but leaves only when each
+  panel is heard or a pause is asked for.
 - Until a restarted manager hears from storage, it pauses the first round only once a panel has
   reported one of its exposures.
 - If a run is given up, "Exposures not taken" counts the retakes that were due and not exposed, even
