@@ -114,11 +114,13 @@ pub type Message =
 
 pub data Envelope { to: Node, message: Message }
 
-// The ways that a panel can lose a piece.
+// The ways that a piece can be lost. A panel logs each of them but the last, which only shows when
+// a picture is stored without a piece that its panel still had.
 pub table Loss | reason: Str {
   overflow     | "buffer overflow"
   readout      | "failed readout"
   crash        | "crash"
+  left_out     | "not waited for"
 }
 
 // Why the manager asks for a pause.

@@ -67,13 +67,15 @@ pub fn Summary.new() -> Summary { Summary {} }
 
 pub fn Summary.record(edit self, now: Duration, event: Event) {
   // A piece is missing from when it's lost, unless its frame is stored already, and until a picture
-  // is stored that has it.
+  // is stored that has it. One that was never lost is missing if its picture is stored without it.
   claim every key: (PanelId, Frame) {
     match event {
       :lost(panel, frame, loss) if key == (panel, frame) and not (old @stored).includes(frame) =>
         @missing.get(key) == loss
       :stored(_, stored) if stored.frame == key.1 and stored.tiles.get(key.0) is some(:filled(_)) =>
         not @missing.has(key)
+      :stored(_, stored) if stored.frame == key.1 and stored.tiles.get(key.0) is some(:missing) =>
+        @missing.get(key) == ((old @missing).get(key) else :left_out)
       else => @missing.get(key) == (old @missing).get(key)
     }
   }
@@ -109,9 +111,10 @@ fn Summary.record_picture(edit self, stored: Picture) {
   @stored.add(stored.frame)
   if stored.is_complete() { @complete.add(stored.frame) }
 
-  // A piece outlives its panel's crash if an assembler already had it.
   for panel, tile in stored.tiles {
+    // A piece outlives its panel's crash if an assembler already had it.
     if tile is :filled(_) { @missing.swap_remove((panel, stored.frame)) }
+    if tile is :missing { _ = @missing.get_or_insert((panel, stored.frame), :left_out) }
   }
 }
 

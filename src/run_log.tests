@@ -45,6 +45,21 @@ test "a piece that's stored isn't missing, whether its panel crashed before or a
   expect summary_of(events, ending).contains("Missing pieces: 0")
 }
 
+test "a piece that its picture was stored without is missing, though its panel never lost it" {
+  events: List<Event> = [
+    :lost(1, 1, :overflow),
+    :stored(0, without_panel_1(0)),
+    :stored(0, without_panel_1(1)),
+    :lost(1, 0, :crash),
+  ]
+  ending = Ending { at: 1s, planned: 2, due: 2, exposed: 2, held: [] }
+  expect summary_of(events, ending).contains("""
+    Missing pieces: 2
+      panel1, buffer overflow: frame 1
+      panel1, not waited for: frame 0
+    """)
+}
+
 test "a pause lasts from its first request until the instrument is asked to run" {
   pause = Event.pause_requested(:filling(1, 24))
   events: List<Event> = [:run_requested, pause, pause, :run_requested, :run_requested, pause]
@@ -70,7 +85,8 @@ test "a round that's cut short shows what was exposed, and an unfinished retake 
     Unfinished pictures: 1 (frame 6)
       panel0 still holds frame 6
     Exposures not taken: 1
-    Missing pieces: 0
+    Missing pieces: 5
+      panel1, not waited for: frames 0-3, 5
     Pauses requested: 0
     Retakes: 4
       round 1: frames 0-2 as frames 3-5

@@ -283,6 +283,7 @@ fn Audit.check_event(edit self, run: Simulation, event: Event) {
         :overflow => run.panels[id]?.buffer.size == run.setup.panel_buffer
         :readout => run.suffers(:blind(id))
         :crash => run.panels[id] is none
+        :left_out => false
       }
     }
     :routed(frames, id) => for frame in frames.without(FrameSet()) { @routed.add((id, frame)) }
