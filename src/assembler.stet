@@ -2,7 +2,9 @@
 // picture at a time and writes it to storage. A crash loses all of this state.
 import ./frame_set { Frame, FrameSet }
 import ./picture { PanelId, Picture, Piece }
-import ./protocol { Advert, AssemblerId, Group, Layout, Message, Outbox, Requests, Stamp, Ticket }
+import ./protocol {
+  Advert, AssemblerId, Group, Layout, LeftOut, Message, Outbox, Requests, Stamp, Ticket,
+}
 
 pub type Assembler {
   id: AssemblerId,
@@ -11,25 +13,30 @@ pub type Assembler {
   stamp: Stamp,
   latest_requests: Stamp = Stamp {},
   exposed: Size = 0,
+  left_out: LeftOut = Frozen.of(Set()),
   stored: FrameSet = FrameSet(),
   pub readonly reserved: Map<Group, Ticket> = Map(),
   pub readonly pictures: Map<Frame, Picture> = Map(),
-  settled: Heap<Frame> = Heap(),  // waiting to be assembled
-  written: Set<Frame> = Set(),    // waiting for storage to confirm them
+  ready: Heap<Frame> = Heap(),  // waiting to be assembled
+  written: Set<Frame> = Set(),  // waiting for storage to confirm them
 }
   // It never promises more space than it has, and holds pieces only in space that it has reserved.
   claim @reserved.size * @layout.group_size <= @space
   claim every frame, _ in @pictures { @reserved.has(@layout.group_of(frame)) }
   // Each picture is filed under its own frame, and has a place for every panel.
   claim every frame, held in @pictures { held.frame == frame and held.tiles.size == @layout.panels }
-  // Only settled pictures are queued or written. A queued one is gone only if it's been stored.
-  claim every frame in @settled.items() {
-    if @pictures.get(frame) is some(held) { held.is_settled() } else { @stored.includes(frame) }
+  // A queued picture awaits no panel that counts, and is gone only if it's been stored.
+  claim every frame in @ready.items() {
+    if @pictures.get(frame) is some(held) {
+      held.awaits_only(@left_out)
+    } else {
+      @stored.includes(frame)
+    }
   }
   claim every frame in @written { @pictures.get(frame) is some(held) and held.is_settled() }
 
-// It advertises just what it has reserved, and writes only a picture of its own that every panel
-// has answered for.
+// It advertises just what it has reserved, and writes only a picture of its own in which every
+// panel's place is decided.
 spec fn Assembler.may_send(self, message: Message) -> Bool {
   match message {
     :advert(id, advert) => id == @id
@@ -46,14 +53,16 @@ spec fn Assembler.may_send(self, message: Message) -> Bool {
   }
 }
 
-// A timer never answers in a panel's place, or gives up a piece or a reservation.
-spec fn Assembler.holds_same_as(self, earlier: Assembler) -> Bool {
-  identical(@pictures, earlier.pictures)
+// A timer never gives up a reservation, or changes which panels are waited for.
+spec fn Assembler.has_same_orders_as(self, earlier: Assembler) -> Bool {
+  identical(@left_out, earlier.left_out)
     and identical(@reserved, earlier.reserved)
     and @space == earlier.space
 }
 
 pub fn Assembler.new(id: AssemblerId, layout: Layout, space: Size, now: Duration) -> Assembler {
+  claim result.left_out.is_empty()
+
   Assembler { id, layout, space, stamp: Stamp { started: now } }
 }
 
@@ -81,9 +90,18 @@ pub fn Assembler.receive(edit self, message: Message, edit out: Outbox) {
 
   // Once it has heard from a new manager, an earlier one can't change what's reserved.
   claim @latest_requests >= old @latest_requests
-  claim if message is :roll_call(stamp) { @latest_requests.started >= stamp.started }
+  claim if message is :roll_call(stamp, _) { @latest_requests >= stamp }
   claim identical(@reserved, old @reserved)
     or (message is :reserve(requests) and requests.stamp > old @latest_requests)
+
+  // It waits for every panel but those that the manager's newest message leaves out.
+  claim identical(@left_out, match message {
+    :reserve(requests) if requests.stamp > old @latest_requests => requests.left_out
+    :roll_call(stamp, left_out) if stamp > old @latest_requests => left_out
+    else => old @left_out
+  })
+
+  claim if message is :reserve(requests) { @latest_requests >= requests.stamp }
 
   // A panel's place in a picture has nothing but that panel's own answer for that frame.
   claim every frame, held in @pictures {
@@ -99,7 +117,7 @@ pub fn Assembler.receive(edit self, message: Message, edit out: Outbox) {
 
   match message {
     :reserve(requests) => @follow(requests, edit out)
-    :roll_call(stamp) => @answer_roll_call(stamp, edit out)
+    :roll_call(stamp, left_out) => @answer_roll_call(stamp, left_out, edit out)
     :piece(piece) => @collect(piece.frame, piece.panel, piece)
     :no_piece(panel, frame) => @collect(frame, panel, none)
     :stored(stored, _) => @release(stored)
@@ -111,23 +129,35 @@ fn Assembler.follow(edit self, requests: Requests, edit out: Outbox) {
   if requests.stamp <= @latest_requests { return }
   @latest_requests = requests.stamp
   @exposed = requests.exposed
+  @leave_out(requests.left_out)
   if requests.groups == @reserved { return }
   @reserve(requests.groups)
   @advertise(edit out)
 }
 
 // Tells a new manager what it has. From then on, no request from an earlier one can change that.
-fn Assembler.answer_roll_call(edit self, stamp: Stamp, edit out: Outbox) {
-  if stamp.started <= @latest_requests.started { return }
-  @latest_requests = stamp
-  @advertise(edit out)
+fn Assembler.answer_roll_call(edit self, stamp: Stamp, left_out: LeftOut, edit out: Outbox) {
+  if stamp <= @latest_requests { return }
+  previous = replace(edit @latest_requests, stamp)
+  @leave_out(left_out)
+  if stamp.started > previous.started { @advertise(edit out) }
+}
+
+// Waits for all the panels but these, even for the pictures that it already holds.
+fn Assembler.leave_out(edit self, panels: LeftOut) {
+  previous = replace(edit @left_out, panels)
+  if panels == previous { return }
+  @ready.clear()
+  for frame, held in @pictures {
+    if held.awaits_only(panels) and not @written.has(frame) { @ready.push(frame, is_older) }
+  }
 }
 
 // Gives up the groups that are no longer wanted, and then reserves as many new ones as fit.
 fn Assembler.reserve(edit self, wanted: Map<Group, Ticket>) {
   @pictures.retain((frame, _) => wanted.has(@layout.group_of(frame)))
   @reserved.retain((group, _) => wanted.has(group))
-  @settled.retain(frame => @pictures.has(frame), is_older)
+  @ready.retain(frame => @pictures.has(frame), is_older)
   @written.retain(frame => @pictures.has(frame))
   for group, ticket in wanted {
     if @reserved.has(group) or @reserved.size < @space / @layout.group_size {
@@ -146,7 +176,8 @@ fn Assembler.collect(edit self, frame: Frame, panel: PanelId, answer: Piece?) {
     none => held.mark_missing(panel)
   }
 
-  if held.is_settled() { @settled.push(frame, is_older) }
+  // If the panel is left out, the picture was queued without waiting for this answer.
+  if held.awaits_only(@left_out) and not @left_out.has(panel) { @ready.push(frame, is_older) }
 }
 
 fn Assembler.release(edit self, stored: Frozen<FrameSet>) {
@@ -160,15 +191,27 @@ fn Assembler.release(edit self, stored: Frozen<FrameSet>) {
 
 fn is_older(a: Frame, b: Frame) -> Bool { a < b }
 
-// Assembles the oldest picture that every panel has answered for, if there is one. A picture with
-// no pieces takes no work. Otherwise the frames that overflowed would hold up those that didn't.
+// Assembles the oldest picture that's ready, if there is one. A picture with no pieces takes no
+// work. Otherwise the frames that overflowed would hold up those that didn't.
 pub fn Assembler.assemble(edit self, edit out: Outbox) {
-  claim @holds_same_as(old self)
+  claim @has_same_orders_as(old self)
   claim every sent in out.sent_since(old out) { @may_send(sent.message) }
 
-  while @settled.pop(is_older) is some(frame) {
+  // It gives up no piece, and answers in a panel's place only if the manager has left that one out.
+  claim every frame, _ in old @pictures { @pictures.has(frame) }
+  claim every frame, held in @pictures {
+    (old @pictures).get(frame) is some(earlier) and every panel, tile in held.tiles {
+      earlier.tiles.get(panel) == tile
+        or (earlier.tiles.get(panel) == :awaited and tile == :missing and @left_out.has(panel))
+    }
+  }
+
+  while @ready.pop(is_older) is some(frame) {
     // It's gone if the group's previous assembler got it stored in the meantime.
-    held = @pictures.get(frame) else continue
+    edit held = @pictures.get(frame) else continue
+
+    // Any sooner, a piece that still arrived from one of these panels would be turned away.
+    for panel in @left_out { held.mark_missing(panel) }
     out.send(:storage, :write(@id, held))
     @written.add(frame)
     if held.has_pieces() { return }
@@ -176,7 +219,7 @@ pub fn Assembler.assemble(edit self, edit out: Outbox) {
 }
 
 pub fn Assembler.heartbeat(edit self, edit out: Outbox) {
-  claim @holds_same_as(old self)
+  claim @has_same_orders_as(old self) and identical(@pictures, old @pictures)
   claim every sent in out.sent_since(old out) { @may_send(sent.message) }
 
   @advertise(edit out)

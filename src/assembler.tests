@@ -1,8 +1,18 @@
-import ./helpers { confirmation, piece_of, sent_to, small_layout, whole_picture }
+import ./helpers { confirmation, piece_of, sent_to, small_layout, whole_picture, without_panel_1 }
 
-fn request(count: Int, groups: [Size], exposed: Size = 0) -> Message {
+fn request(count: Int, groups: [Size], exposed: Size = 0, without: [PanelId] = []) -> Message {
   stamp = Stamp { count }
-  :reserve(Requests { stamp, groups: Map.of(groups, group => (Group(group), stamp)), exposed })
+  :reserve(Requests {
+    stamp,
+    groups: Map.of(groups, group => (Group(group), stamp)),
+    exposed,
+    left_out: Frozen.of(Set.of(without)),
+  })
+}
+
+// From a manager that has restarted.
+fn roll_call(count: Int, without: [PanelId] = []) -> Message {
+  :roll_call(Stamp { started: 1s, count }, Frozen.of(Set.of(without)))
 }
 
 // An assembler with room for two groups of four frames, which has received these messages.
@@ -39,9 +49,7 @@ test "a group that's taken back frees its space, and a late request doesn't undo
 
 test "a new manager is told what's reserved, and then the old one can't change it" {
   var assembler = after([request(1, [0]), :piece(piece_of(0, 0))]), out = Outbox {}
-  for count in 1..=2 {
-    assembler.receive(:roll_call(Stamp { started: 1s, count }), edit out)
-  }
+  for count in 1..=2 { assembler.receive(roll_call(count), edit out) }
 
   assembler.receive(request(2, [1]), edit out)
   expect sent_to(out, :manager) is [:advert(0, advert)]
@@ -101,4 +109,49 @@ test "a queued picture that another assembler gets stored isn't started again or
   ])
   assembler.assemble(edit out)
   expect assembler.pictures.is_empty() and out.envelopes.is_empty()
+}
+
+// The pictures that it writes, given time to assemble all that it holds.
+fn Assembler.finish(edit self) -> List<Message> {
+  var out = Outbox {}
+  for _ in 0..=@pictures.size { @assemble(edit out) }
+  sent_to(out, :storage)
+}
+
+test "it stops waiting for a panel that's left out, even for a frame that it already holds" {
+  notice = each(request(2, [0], without: [1]), roll_call(1, without: [1]))
+  var assembler = after([request(1, [0]), :piece(piece_of(0, 0)), notice, :piece(piece_of(1, 0))])
+  expect assembler.finish() == [:write(0, without_panel_1(0)), :write(0, without_panel_1(1))]
+}
+
+test "it uses a piece from a panel that's left out, whenever that arrives before assembly" {
+  var messages: List<Message> = [
+    request(1, [0]),
+    request(2, [0], without: [1]),
+    :piece(piece_of(0, 0)),
+  ]
+  messages.insert(each(1..=3), :piece(piece_of(0, 1)))
+  var assembler = after(messages)
+  expect assembler.finish() == [:write(0, whole_picture(0))]
+}
+
+test "a queued picture waits for a panel that counts again, whatever a late message says" {
+  (earlier, later) = each(
+    (request(2, [0], without: [1]), request(3, [0])),
+    (request(2, [0], without: [1]), roll_call(1)),
+    (roll_call(1, without: [1]), roll_call(2)),
+  )
+  var assembler = after([request(1, [0]), earlier, :piece(piece_of(0, 0)), later, earlier])
+  expect assembler.finish().is_empty()
+
+  var out = Outbox {}
+  assembler.receive(:piece(piece_of(0, 1)), edit out)
+  expect assembler.finish() == [:write(0, whole_picture(0))]
+}
+
+test "a picture that's been written isn't changed or assembled again when its panel returns" {
+  var assembler = after([request(1, [0], without: [1]), :piece(piece_of(0, 0))]), out = Outbox {}
+  expect assembler.finish() == [:write(0, without_panel_1(0))]
+  for message in [request(2, [0]), :piece(piece_of(0, 1))] { assembler.receive(message, edit out) }
+  expect assembler.finish().is_empty() and assembler.pictures[0] == without_panel_1(0)
 }

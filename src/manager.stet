@@ -5,8 +5,8 @@
 import ./frame_set { Frame, FrameSet }
 import ./picture { Count, PanelId }
 import ./protocol {
-  Advert, AssemblerId, Command, Envelope, Group, Layout, Message, Orders, Outbox, PauseReason,
-  Placement, Recall, Requests, Routes, Stamp, Status, Ticket,
+  Advert, AssemblerId, Command, Envelope, Group, Layout, LeftOut, Message, Orders, Outbox,
+  PauseReason, Placement, Recall, Requests, Routes, Stamp, Status, Ticket,
 }
 import ./round { Round }
 
@@ -52,6 +52,7 @@ pub type Manager {
   command: Command?,  // none after a restart, until it knows whether the instrument should run
   pub readonly round: Frozen<Round>,  // the latest that it knows to be due
   panels: List<PanelView>,
+  left_out: LeftOut = Frozen.of(Set()),
   assemblers: List<AssemblerView>,
   stored: Frozen<FrameSet> = Frozen.of(FrameSet()),
   storage: Contact? = none,
@@ -89,7 +90,7 @@ spec fn Manager.may_send(self, message: Message) -> Bool {
     :routes(routes) => routes.end == @round.end
       and every group, placement in routes.groups { is_granted(@assemblers, group, placement) }
     :orders(orders) => @command == orders.command and identical(orders.round, @round)
-    :reserve(_) | :roll_call(_) => true
+    :reserve(_) | :roll_call(_, _) => true
     else => false
   }
 }
@@ -232,7 +233,7 @@ pub fn Manager.heartbeat(edit self, now: Duration, edit out: Outbox) {
 
   for id in 0..@assemblers.size { @send_requests(id, edit out) }
   prove every sent in out.sent_since(old out) {
-    sent.message is :reserve(_) | :roll_call(_)
+    sent.message is :reserve(_) | :roll_call(_, _)
       or (sent.message is :orders(told) and @command == told.command)
   }
 
@@ -449,7 +450,7 @@ fn Manager.take_over(edit self) -> Bool {
 // Asks for space for as many waiting groups as fit, oldest first.
 fn Manager.place_groups(edit self, edit out: Outbox) {
   claim out.extends(old out)
-  claim every sent in out.sent_since(old out) { sent.message is :reserve(_) | :roll_call(_) }
+  claim every sent in out.sent_since(old out) { sent.message is :reserve(_) | :roll_call(_, _) }
   claim every sent in out.sent_since(old out) { @spares_groups(sent) }
 
   if not @knows_enough() { return }
@@ -526,12 +527,12 @@ fn Manager.send_requests(edit self, id: AssemblerId, edit out: Outbox) {
   claim identical(self, Manager { ..old self, stamp: @stamp })
   claim out.extends(old out) and out.envelopes.size == old out.envelopes.size + 1
   claim out.envelopes.last() is some(sent)
-    and sent.message is :reserve(_) | :roll_call(_)
+    and sent.message is :reserve(_) | :roll_call(_, _)
     and @spares_groups(sent)
 
   // An assembler gives up whatever a request leaves out.
   if not @assemblers[id].is_taken_over {
-    out.send(:assembler(id), :roll_call(@stamp.next()))
+    out.send(:assembler(id), :roll_call(@stamp.next(), @left_out))
     return
   }
 
@@ -540,7 +541,8 @@ fn Manager.send_requests(edit self, id: AssemblerId, edit out: Outbox) {
     if placement.assembler == id { groups[group] = placement.ticket }
   }
 
-  out.send(:assembler(id), :reserve(Requests { stamp: @stamp.next(), groups, exposed: @exposed }))
+  requests = Requests { stamp: @stamp.next(), groups, exposed: @exposed, left_out: @left_out }
+  out.send(:assembler(id), :reserve(requests))
 }
 
 // The placements that panels may use.

@@ -283,7 +283,9 @@ test "nothing is given up or placed on an advert from before the roll call" {
   var bench = Bench.restarted()
   for id in 0..2 { bench.grant(id, 4) }
   bench.heartbeat()
-  for id in 0..2 { expect sent_to(bench.out, :assembler(id)) is [:roll_call(_)] }
+  for id in 0..2 {
+    expect sent_to(bench.out, :assembler(id)) is [:roll_call(_, _)]
+  }
 }
 
 test "an assembler that's heard late gives up only the groups that are placed elsewhere" {

@@ -10,7 +10,8 @@ pub type Count = Int where 1 <= it <= 1 << 56
 // What one panel read out from one exposure. A single number stands in for its pixels.
 pub data Piece { frame: Frame, panel: PanelId, pixels: u64 }
 
-// A picture's place for one panel. It's `missing` once that panel has said that it has no piece.
+// A picture's place for one panel. It's `missing` once that panel has said that it has no piece, or
+// the picture has been assembled without waiting for it.
 pub type Tile = awaited | filled(Piece) | missing
 
 pub type Picture { pub readonly frame: Frame, pub readonly tiles: List<Tile> }
@@ -36,8 +37,19 @@ pub fn Picture.mark_missing(edit self, panel: PanelId) {
   if @awaits(panel) { @tiles[panel] = :missing }
 }
 
-// Whether every panel has answered, with a piece or without one.
+// Whether every panel's place is decided, with a piece or without one.
 pub fn Picture.is_settled(self) -> Bool { @tiles.all(tile => tile is not :awaited) }
+
+// Whether every panel has answered, apart from these.
+pub fn Picture.awaits_only(self, panels: Set<PanelId>) -> Bool {
+  claim result == every panel, tile in @tiles { tile is not :awaited or panels.has(panel) }
+
+  for panel, tile in @tiles {
+    if tile is :awaited and not panels.has(panel) { return false }
+  }
+
+  true
+}
 
 pub fn Picture.has_pieces(self) -> Bool { @tiles.any(tile => tile is :filled(_)) }
 

@@ -67,8 +67,11 @@ pub fn Stamp.next(edit self) -> Stamp {
 // greater ticket, even if the manager has restarted in between.
 pub type Ticket = Stamp
 
+// The panels that the manager has gone on without.
+pub type LeftOut = Frozen<Set<PanelId>>
+
 // All the groups that the manager wants one assembler to have space for.
-pub data Requests { stamp: Stamp, groups: Map<Group, Ticket>, exposed: Size }
+pub data Requests { stamp: Stamp, groups: Map<Group, Ticket>, exposed: Size, left_out: LeftOut }
 
 // An assembler's buffer size in frames, and the groups that it's reserved for.
 pub data Advert {
@@ -102,7 +105,7 @@ pub data Retake { round: RoundNumber, frame: Frame, original: Frame }
 pub type Message =
   | orders(Orders)                           // from the manager to the instrument
   | reserve(Requests)                        // from the manager to an assembler
-  | roll_call(Stamp)                         // the same, until it knows what that one has reserved
+  | roll_call(Stamp, LeftOut)                // the same, until it knows what that one has reserved
   | advert(AssemblerId, Advert)              // from an assembler to the manager
   | routes(Frozen<Routes>)                   // from the manager to the panels
   | status(PanelId, Status)                  // from a panel to the manager
