@@ -1,7 +1,8 @@
 // The rules of the manager. It asks assemblers to reserve space for groups, and routes a group once
 // its space is granted. It saves nothing, since the other nodes tell it all it needs. After a
 // restart, it takes over the reservations that the assemblers advertise. It also paces the
-// instrument, and asks it for each round of retakes that storage says is due.
+// instrument, asks it for each round of retakes that storage says is due, and may go on without a
+// panel that stays silent.
 import ./frame_set { Frame, FrameSet }
 import ./picture { Count, PanelId }
 import ./protocol {
@@ -11,13 +12,14 @@ import ./protocol {
 import ./round { Round }
 
 pub data Policy {
-  lookahead: Size,     // how many groups to place beyond the one that's being exposed
-  pause_at: Size,      // pause when any panel holds this many pieces
-  resume_at: Size,     // resume when no panel holds more than this
-  delay: Duration,     // the least time that a message takes
-  jitter: Duration,    // the most that's added to the delay
-  timeout: Duration,   // how long a node may go unheard before it counts as silent
-  patience: Duration,  // how long an assembler may have work and store nothing
+  lookahead: Size,               // how many groups to place beyond the one that's being exposed
+  pause_at: Size,                // pause when any panel holds this many pieces
+  resume_at: Size,               // resume when no panel holds more than this
+  delay: Duration,               // the least time that a message takes
+  jitter: Duration,              // the most that's added to the delay
+  timeout: Duration,             // how long a node may go unheard before it counts as silent
+  patience: Duration,            // how long an assembler may have work and store nothing
+  panel_wait: Duration? = none,  // how long to wait for a silent panel, if not for good
 }
 
 // When a node was last heard, and how long it may go unheard.
@@ -90,7 +92,8 @@ spec fn Manager.may_send(self, message: Message) -> Bool {
     :routes(routes) => routes.end == @round.end
       and every group, placement in routes.groups { is_granted(@assemblers, group, placement) }
     :orders(orders) => @command == orders.command and identical(orders.round, @round)
-    :reserve(_) | :roll_call(_, _) => true
+    :reserve(requests) => identical(requests.left_out, @left_out)
+    :roll_call(_, left_out) => identical(left_out, @left_out)
     else => false
   }
 }
@@ -115,15 +118,18 @@ spec fn Manager.tells_routes(self, sent: Envelope, panel: Int) -> Bool {
 }
 
 // A full or silent panel means a pause, unless all the frames have been exposed. Otherwise the
-// earlier command stands, until every panel has drained.
+// earlier command stands, until every panel has drained. One that's left out counts only for
+// retakes.
 spec fn Manager.is_paced(self, earlier: Command?) -> Bool {
-  is_needed = any view in @panels {
-    @now - view.contact.heard_at > view.contact.timeout
-      or (view.status is some(status) and status.held >= @policy.pause_at)
+  is_needed = any id, view in @panels {
+    (not @left_out.has(id) or @may_be_retaking())
+      and (@now - view.contact.heard_at > view.contact.timeout
+        or (view.status is some(status) and status.held >= @policy.pause_at))
   }
 
-  has_drained = every view in @panels {
-    view.status is some(status) and status.held <= @policy.resume_at
+  has_drained = every id, view in @panels {
+    (@left_out.has(id) and not @may_be_retaking())
+      or (view.status is some(status) and status.held <= @policy.resume_at)
   }
 
   if is_needed {
@@ -227,6 +233,7 @@ pub fn Manager.heartbeat(edit self, now: Duration, edit out: Outbox) {
   @now = now
   for id in 0..@assemblers.size { @watch_assembler(id, edit out) }
   @end_rests()
+  @watch_panels(edit out)
   _ = @take_over()
   @place_groups(edit out)
   @pace_instrument(edit out)
@@ -250,10 +257,43 @@ fn Manager.hear_panel(edit self, id: PanelId, status: Status, edit out: Outbox) 
   view.status = status
   view.contact.hear(@now)
   @exposed = max(@exposed, status.exposed)
+  if @left_out.has(id) { @count_again(id, edit out) }
   @pace_instrument(edit out)
 
   // After a restart, a round may have been waiting just for this panel.
   if is_first and @command is none { @send_orders(edit out) }
+}
+
+// Goes on without each panel that it has waited long enough for. If all are silent, there'd be no
+// pictures, or it may be the manager that's cut off.
+fn Manager.watch_panels(edit self, edit out: Outbox) {
+  wait = @policy.panel_wait else return
+  if @panels.all(view => view.contact.is_silent(@now)) { return }
+  for id, view in @panels {
+    if @left_out.has(id) or not view.contact.is_silent(@now) { continue }
+    if @now - @unheard_since(view) <= wait { continue }
+    _ = @left_out.edit_value(panels => panels.add(id))
+    out.log(:left_out(id))
+  }
+}
+
+fn Manager.unheard_since(self, view: PanelView) -> Duration {
+  if view.status is none and @has_restarted() { @stamp.started } else { view.contact.heard_at }
+}
+
+fn Manager.count_again(edit self, panel: PanelId, edit out: Outbox) {
+  _ = @left_out.edit_value(panels => panels.swap_remove(panel))
+  out.log(:heard_again(panel))
+  for id in 0..@assemblers.size { @send_requests(id, edit out) }
+}
+
+// Whether a panel is silent that it hasn't gone on without.
+fn Manager.misses_panel(self) -> Bool {
+  for id, view in @panels {
+    if view.contact.is_silent(@now) and not @left_out.has(id) { return true }
+  }
+
+  false
 }
 
 fn Manager.hear_assembler(edit self, id: AssemblerId, advert: Advert, edit out: Outbox) {
@@ -358,7 +398,7 @@ fn Manager.watch_assembler(edit self, id: AssemblerId, edit out: Outbox) {
 
 // Whether the assembler has an exposed frame to store, and nobody else is known to hold it up.
 fn Manager.owes_picture(self, id: AssemblerId) -> Bool {
-  if @panels.any(view => view.contact.is_silent(@now)) { return false }
+  if @misses_panel() { return false }
   if @storage is some(contact) and contact.is_silent(@now) { return false }
   @placements.any((group, placement) => {
     placement.assembler == id and @stored.first_absent(@layout.start_of(group)) < @exposed
@@ -599,8 +639,17 @@ fn Manager.pace_instrument(edit self, edit out: Outbox) {
   @send_orders(edit out)
 }
 
+// Retakes would be wasted without a panel, so one that's left out still holds those back.
+fn Manager.paces_by(self, id: PanelId) -> Bool { not @left_out.has(id) or @may_be_retaking() }
+
+// Until a restarted manager hears from storage, the instrument may have a round that it doesn't.
+fn Manager.may_be_retaking(self) -> Bool {
+  @round.number > 0 or (@has_restarted() and @storage is none and @exposed >= @layout.frames)
+}
+
 fn Manager.pause_reason(self) -> PauseReason? {
   for id, view in @panels {
+    if not @paces_by(id) { continue }
     if view.contact.is_silent(@now) { return :silent(id) }
     if view.status is some(status) and status.held >= @policy.pause_at {
       return :filling(id, status.held)
@@ -611,7 +660,12 @@ fn Manager.pause_reason(self) -> PauseReason? {
 }
 
 fn Manager.have_panels_drained(self) -> Bool {
-  @panels.all(view => view.status is some(status) and status.held <= @policy.resume_at)
+  for id, view in @panels {
+    has_drained = view.status is some(status) and status.held <= @policy.resume_at
+    if not has_drained and @paces_by(id) { return false }
+  }
+
+  true
 }
 
 // After a restart, a round needn't wait for a command, but it does wait for each panel to be heard,

@@ -1,4 +1,5 @@
 import ./helpers { confirmation, first_round, sent_to, small_layout }
+import ./protocol { Event }
 
 const policy = Policy {
   lookahead: 3,
@@ -404,4 +405,97 @@ test "a restarted manager pauses a round that storage has yet to tell it of" {
   var bench = Bench.short(restart)
   bench.report(0, 6, exposed: 7)
   expect bench.out.events == [:pause_requested(:filling(0, 6))]
+}
+
+// A manager that waits this long for a silent panel.
+fn Bench.waiting(panel_wait: Duration, started: Duration = 0s, delay: Duration = 0s) -> Bench {
+  layout = Layout { ..small_layout, frames: 6 }
+  Bench { manager: Manager(layout, Policy { ..policy, panel_wait, delay }, started), now: started }
+}
+
+// A heartbeat at this time, when it has just heard panel0.
+fn Bench.beat_with_panel_0(edit self, now: Duration, exposed: Size = 3) {
+  @now = now
+  @report(0, 0, exposed)
+  @heartbeat()
+}
+
+// The panels that each assembler was last told to leave out.
+fn Bench.told(self) -> List<List<PanelId>> {
+  List.filled_by(2, id => match sent_to(@out, :assembler(id)).last() {
+    some(:reserve(requests)) => requests.left_out.keys()
+    some(:roll_call(_, left_out)) => left_out.keys()
+    else => panic("it was told nothing")
+  })
+}
+
+const going_on: List<Event> = [:pause_requested(:silent(1)), :left_out(1), :run_requested]
+
+test "it goes on without a panel that's unheard for longer than the wait, even if that was full" {
+  var bench = Bench.waiting(300ms)
+  bench.now = 50ms
+  bench.report(1, 6, exposed: 3)
+  bench.beat_with_panel_0(350ms)
+  expect bench.told() == [[], []]
+  bench.beat_with_panel_0(350_001us)
+  expect bench.told() == [[1], [1]]
+  expect bench.out.events == [:pause_requested(:filling(1, 6)), :left_out(1), :run_requested]
+}
+
+test "however short the wait is, it only goes on without a panel that's silent" {
+  var bench = Bench.waiting(1us)
+  bench.beat_with_panel_0(100ms)
+  expect bench.out.events.is_empty()
+  bench.now = 101ms
+  for _ in 0..2 { bench.heartbeat() }
+  expect bench.out.events == [:left_out(1)]
+}
+
+test "it doesn't go on without the last panel, until another is heard" {
+  var bench = Bench.waiting(300ms)
+  bench.beat_with_panel_0(301ms)
+  bench.now = 1s
+  bench.heartbeat()
+  expect bench.out.events == going_on + [:pause_requested(:silent(0))]
+  bench.out = Outbox {}
+  bench.report(1, 0, exposed: 3)
+  bench.heartbeat()
+  expect bench.out.events == [:heard_again(1), :left_out(0), :run_requested]
+}
+
+test "a panel counts again at its next new status, and the assemblers are told at once" {
+  var bench = Bench.waiting(300ms)
+  overtaken = Status { stamp: bench.stamp.next(), exposed: 0, held: 0 }
+  bench.report(1, 0, exposed: 3)
+  bench.beat_with_panel_0(301ms)
+  bench.hear(:status(1, overtaken))
+  expect bench.told() == [[1], [1]]
+  bench.report(1, 6, exposed: 3)
+  expect bench.told() == [[], []]
+  expect bench.out.events == going_on + [:heard_again(1), :pause_requested(:filling(1, 6))]
+}
+
+test "a restarted manager counts the wait from its own start" {
+  var bench = Bench.waiting(2s, restart, delay: each(0s, 2s))
+  bench.beat_with_panel_0(3s)
+  expect bench.told() == [[], []]
+  bench.beat_with_panel_0(3001ms)
+  expect bench.out.events == going_on
+}
+
+test "a panel that's left out puts a pause in a round's first request" {
+  var bench = Bench.waiting(300ms)
+  bench.beat_with_panel_0(301ms, exposed: 6)
+  bench.hear(round_due())
+  bench.beat_with_panel_0(1h, exposed: 6)
+  expect bench.round_requests() == [:pause, :pause, :pause] and bench.told() == [[1], [1]]
+}
+
+test "a restarted manager ends no pause that may be holding a round back" {
+  var bench = Bench.waiting(300ms, restart)
+  bench.beat_with_panel_0(2s, exposed: 6)
+  expect bench.out.events == [:left_out(1)] and sent_to(bench.out, :instrument).is_empty()
+  bench.hear(confirmation([]))
+  bench.heartbeat()
+  expect bench.out.events.last() == :run_requested
 }

@@ -142,6 +142,8 @@ pub type Event =
   | recalled(FrameSet, AssemblerId, Recall)
   | lost(PanelId, Frame, Loss)    // a panel has lost its piece
   | stored(AssemblerId, Picture)  // storage has this assembler's picture
+  | left_out(PanelId)             // the manager goes on without this panel
+  | heard_again(PanelId)          // it counts again
   | pause_requested(PauseReason)
   | run_requested
   | paused(Frame)   // the instrument has stopped before this frame

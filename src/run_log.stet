@@ -21,6 +21,8 @@ fn describe(event: Event) -> Text {
       panels = stored.missing_panels().map(panel => "{Node.panel(panel)}").join(", ")
       "frame {stored.frame} incomplete, stored by {Node.assembler(id)} without {panels}"
     }
+    :left_out(id) => "manager goes on without {Node.panel(id)}"
+    :heard_again(id) => "manager hears {Node.panel(id)} again"
     :pause_requested(reason) => "manager asks the instrument to pause: {explain(reason)}"
     :run_requested => "manager asks the instrument to run"
     :paused(frame) => "instrument paused before frame {frame}"
@@ -101,7 +103,7 @@ pub fn Summary.record(edit self, now: Duration, event: Event) {
     :run_requested => if @is_pausing() { @pauses[@pauses.size - 1].until = now }
     :retaken(retake) => @retakes.push(retake)
     :routed(_, _) | :recalled(_, _, _) | :paused(_) | :resumed(_) => {}
-    :retake_requested(_) | :fault_began(_) | :fault_ended(_) => {}
+    :left_out(_) | :heard_again(_) | :retake_requested(_) | :fault_began(_) | :fault_ended(_) => {}
   }
 }
 
