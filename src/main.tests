@@ -336,6 +336,146 @@ test "nothing is retaken if every picture is complete" with scenarios {
     """)
 }
 
+test "the log shows the manager going on without a dead panel" with scenarios {
+  arguments =
+    "--frames 5 --panels 2 --rate 10 --jitter 0s --panel-wait 300ms" + " --fault crash:panel1@250ms"
+  expect_run(arguments, 1, """
+      0.003000s  frames 0-4 routed to assembler0
+      0.121000s  frame 0 complete, stored by assembler0
+      0.221000s  frame 1 complete, stored by assembler0
+      0.250000s  fault crash:panel1 begins
+      0.300000s  frame 2 lost by panel1: crash
+      0.360000s  manager asks the instrument to pause: panel1 has gone silent
+      0.400000s  instrument paused before frame 3
+      0.560000s  manager goes on without panel1
+      0.560000s  manager asks the instrument to run
+      0.581000s  frame 2 incomplete, stored by assembler0 without panel1
+      0.600000s  instrument resumed at frame 3
+      0.600000s  frame 3 lost by panel1: crash
+      0.621000s  frame 3 incomplete, stored by assembler0 without panel1
+      0.700000s  frame 4 lost by panel1: crash
+      0.721000s  frame 4 incomplete, stored by assembler0 without panel1
+    Run ended at 0.721000s.
+    Complete pictures: 2 (frames 0-1)
+    Incomplete pictures: 3 (frames 2-4)
+    Missing pieces: 3
+      panel1, crash: frames 2-4
+    Pauses requested: 1
+      0.360000s to 0.560000s: panel1 has gone silent
+    """)
+}
+
+test "a panel that's heard again is waited for again" with scenarios {
+  arguments = "--frames 7 --panels 2 --rate 10 --jitter 0s --panel-wait 300ms"
+    + " --fault crash:panel1@250ms..730ms"
+  expect_run(arguments, 1, """
+      0.003000s  frames 0-6 routed to assembler0
+      0.121000s  frame 0 complete, stored by assembler0
+      0.221000s  frame 1 complete, stored by assembler0
+      0.250000s  fault crash:panel1 begins
+      0.300000s  frame 2 lost by panel1: crash
+      0.360000s  manager asks the instrument to pause: panel1 has gone silent
+      0.400000s  instrument paused before frame 3
+      0.560000s  manager goes on without panel1
+      0.560000s  manager asks the instrument to run
+      0.581000s  frame 2 incomplete, stored by assembler0 without panel1
+      0.600000s  instrument resumed at frame 3
+      0.600000s  frame 3 lost by panel1: crash
+      0.621000s  frame 3 incomplete, stored by assembler0 without panel1
+      0.700000s  frame 4 lost by panel1: crash
+      0.721000s  frame 4 incomplete, stored by assembler0 without panel1
+      0.730000s  fault crash:panel1 ends
+      0.741000s  manager hears panel1 again
+      0.821000s  frame 5 complete, stored by assembler0
+      0.921000s  frame 6 complete, stored by assembler0
+    Run ended at 0.921000s.
+    Complete pictures: 4 (frames 0-1, 5-6)
+    Incomplete pictures: 3 (frames 2-4)
+    Missing pieces: 3
+      panel1, crash: frames 2-4
+    Pauses requested: 1
+      0.360000s to 0.560000s: panel1 has gone silent
+    """)
+}
+
+test "a panel that returns within the wait is never left out" with scenarios {
+  arguments = "-q --frames 5 --panels 2 --rate 10 --jitter 0s --panel-wait 300ms"
+    + " --fault crash:panel1@250ms..450ms"
+  expect_run(arguments, 1, """
+    Run ended at 0.621000s.
+    Complete pictures: 4 (frames 0-1, 3-4)
+    Incomplete pictures: 1 (frame 2)
+    Missing pieces: 1
+      panel1, crash: frame 2
+    Pauses requested: 1
+      0.360000s to 0.461000s: panel1 has gone silent
+    """)
+}
+
+test "a wait that's longer than --give-up doesn't end the run" with scenarios {
+  arguments = "-q --frames 8 --panels 3 --rate 10 --jitter 0s --panel-wait 2s --give-up 100ms"
+    + " --fault crash:panel1@250ms --fault crash:panel2@2450ms"
+  expect_run(arguments, 1, """
+    Run ended at 4.621000s.
+    Complete pictures: 2 (frames 0-1)
+    Incomplete pictures: 6 (frames 2-7)
+    Missing pieces: 9
+      panel1, crash: frames 2-7
+      panel2, crash: frames 5-7
+    Pauses requested: 2
+      0.360000s to 2.260000s: panel1 has gone silent
+      2.560000s to 4.460000s: panel2 has gone silent
+    """)
+}
+
+test "the manager doesn't go on without its only panel" with scenarios {
+  arguments = "-q --frames 5 --panels 1 --rate 10 --jitter 0s --panel-wait 300ms"
+    + " --fault crash:panel0@250ms..1230ms"
+  expect_run(arguments, 1, """
+    Run ended at 1.421000s.
+    Complete pictures: 4 (frames 0-1, 3-4)
+    Incomplete pictures: 1 (frame 2)
+    Missing pieces: 1
+      panel0, crash: frame 2
+    Pauses requested: 1
+      0.360000s to 1.241000s: panel0 has gone silent
+    """)
+}
+
+test "retakes wait for a panel that the planned frames went on without" with scenarios {
+  arguments = "-q --frames 5 --panels 2 --rate 10 --jitter 0s --panel-wait 300ms --retakes 1"
+    + " --fault crash:panel1@250ms..1230ms"
+  expect_run(arguments, 0, """
+    Run ended at 1.521000s.
+    Complete pictures: 5 (frames 0-1, 5-7)
+    Incomplete pictures: 3 (frames 2-4)
+    Missing pieces: 3
+      panel1, crash: frames 2-4
+    Pauses requested: 2
+      0.360000s to 0.560000s: panel1 has gone silent
+      0.722000s to 1.241000s: panel1 has gone silent
+    Retakes: 3
+      round 1: frames 2-4 as frames 5-7
+    Recovered: 3 (frames 2-4)
+    Still lacking: 0
+    """)
+}
+
+test "a restarted manager waits for a dead panel afresh" with scenarios {
+  arguments = "-q --frames 8 --panels 2 --rate 10 --jitter 0s --panel-wait 300ms"
+    + " --fault crash:panel1@250ms --fault crash:manager@630ms..650ms"
+  expect_run(arguments, 1, """
+    Run ended at 1.221000s.
+    Complete pictures: 2 (frames 0-1)
+    Incomplete pictures: 6 (frames 2-7)
+    Missing pieces: 6
+      panel1, crash: frames 2-7
+    Pauses requested: 2
+      0.360000s to 0.560000s: panel1 has gone silent
+      0.760000s to 0.960000s: panel1 has gone silent
+    """)
+}
+
 fn expect_refusal(arguments: Str, reason: Str) {
   result = run_command(arguments)
   expect result.exit_code == 2 and result.stdout == ""
@@ -353,6 +493,7 @@ test "a setup that makes no sense is refused" with scenarios {
     expect_refusal("--rate 0", "--rate")
     expect_refusal("--loss 101", "a percentage")
     expect_refusal("--heartbeat 0s", "longer than 0s")
+    expect_refusal("--panel-wait 0s", "longer than 0s")
     expect_refusal("--heartbeat 100ms", "shorter than --timeout")
     expect_refusal("--assemblers 16,,16", "buffer sizes")
     expect_refusal("--assemblers 16,7", "at least one --group")

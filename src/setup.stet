@@ -29,6 +29,7 @@ pub data Setup {
   pause_lag: Delay = 20ms,  // how long the instrument takes to stop
   heartbeat: Interval = 20ms,  // how often nodes report and retry
   timeout: Interval = 100ms,  // how long the manager lets a node stay silent
+  panel_wait: Interval? = none,  // go on without a panel that's unheard for longer than this
   delay: Delay = 1ms,  // the least time that a message takes
   jitter: Delay = 500us,  // the most that's added to the delay
   loss: Percent = 0.0,  // the percentage of messages that are lost
@@ -98,6 +99,7 @@ pub fn Setup.policy(self) -> Policy {
     // Six messages lead from a request for space to a confirmed picture. The second timeout lets
     // the manager notice first if it's really a panel or storage that has gone.
     patience: (@delay + @jitter) * 6 + time_for(1, @assembly_rate) + timeout * 2,
+    panel_wait: @panel_wait,
   }
 }
 

@@ -121,7 +121,7 @@ fn Simulation.apply_faults(edit self) {
 pub fn Simulation.is_over(self) -> Bool {
   if @storage.has_whole_round() { return true }
   if @now >= end_of_time { return true }
-  overdue = @now - @progress.at - @setup.give_up
+  overdue = @now - @progress.at - @setup.give_up - (@setup.panel_wait else 0s)
   if overdue < 0s { return false }
 
   // The manager's wait begins once it knows how things stand, and it only acts at heartbeats. After
