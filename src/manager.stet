@@ -268,7 +268,7 @@ fn Manager.hear_panel(edit self, id: PanelId, status: Status, edit out: Outbox) 
 // pictures, or it may be the manager that's cut off.
 fn Manager.watch_panels(edit self, edit out: Outbox) {
   wait = @policy.panel_wait else return
-  if @panels.all(view => view.contact.is_silent(@now)) { return }
+  if not @hears_any_panel() { return }
   for id, view in @panels {
     if @left_out.has(id) or not view.contact.is_silent(@now) { continue }
     if @now - @unheard_since(view) <= wait { continue }
@@ -276,6 +276,8 @@ fn Manager.watch_panels(edit self, edit out: Outbox) {
     out.log(:left_out(id))
   }
 }
+
+fn Manager.hears_any_panel(self) -> Bool { @panels.any(view => not view.contact.is_silent(@now)) }
 
 fn Manager.unheard_since(self, view: PanelView) -> Duration {
   if view.status is none and @has_restarted() { @stamp.started } else { view.contact.heard_at }
@@ -294,6 +296,11 @@ fn Manager.misses_panel(self) -> Bool {
   }
 
   false
+}
+
+// Whether it will go on without another panel, if nothing changes but the time.
+pub fn Manager.is_waiting_out_panel(self) -> Bool {
+  @policy.panel_wait is not none and @misses_panel() and @hears_any_panel()
 }
 
 fn Manager.hear_assembler(edit self, id: AssemblerId, advert: Advert, edit out: Outbox) {

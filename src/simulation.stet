@@ -37,6 +37,7 @@ pub type Simulation {
   ticks: [Int; 3] = [0; 3],      // how many times each Timer has fired
   fault_times: Deque<Duration>,  // when faults have yet to begin or end, in order
   progress: Progress = Progress { at: 0s },
+  left_out_at: Duration = 0s,  // when the manager last went on without a panel
   network: Network,
   instrument: Instrument,
   storage: Storage,
@@ -117,12 +118,15 @@ fn Simulation.apply_faults(edit self) {
 }
 
 // A run is over when every frame that's due is stored, when the clock runs out, or when it has been
-// stuck for too long and isn't just waiting for a fault to end.
+// stuck for too long and isn't just waiting for a fault to end or for a panel to be left out.
 pub fn Simulation.is_over(self) -> Bool {
   if @storage.has_whole_round() { return true }
   if @now >= end_of_time { return true }
-  overdue = @now - @progress.at - @setup.give_up - (@setup.panel_wait else 0s)
-  if overdue < 0s { return false }
+
+  // A panel can die during the wait for another, so allowing for one wait isn't always enough.
+  stuck_since = max(@progress.at + (@setup.panel_wait else 0s), @left_out_at)
+  overdue = @now - stuck_since - @setup.give_up
+  if overdue < 0s or @manager?.is_waiting_out_panel() == true { return false }
 
   // The manager's wait begins once it knows how things stand, and it only acts at heartbeats. After
   // a restart, its roll call has to reach the assemblers first, which can outlast a timeout.
@@ -177,6 +181,7 @@ pub fn Simulation.step(edit self) -> List<Event> {
     match event {
       :stored(_, _) => @progress = Progress { at: @now }
       :recalled(_, id, recall) => @progress.note_recall(id, recall, @now)
+      :left_out(_) => @left_out_at = @now
       else => {}
     }
   }

@@ -837,9 +837,7 @@ fn with_retakes(take setup: Setup) -> Setup {
 
 // A little before the first round is due.
 fn eve_of_retakes(setup: Setup) -> Duration {
-  var run = Simulation(Setup { ..setup, retakes: 0 })
-  while not run.is_over() { _ = run.step() }
-  max(run.now - setup.heartbeat, 0s)
+  max(end_time(Setup { ..setup, retakes: 0 }) - setup.heartbeat, 0s)
 }
 
 fn troubled_retakes(seed: Int) -> Setup {
@@ -896,4 +894,65 @@ test "a panel that's down holds a round back, even if the manager has only just 
   var faults: List<Str> = ["blind:panel1@0s..50ms", "crash:panel0@400ms..2s"]
   if each(false, true) { faults.push("crash:manager@900ms..1010ms") }
   expect complete_frames(events_of(with_faults(faults, base))) == "2-3"
+}
+
+// Nothing is exposed or stored until the last of the three waits is over.
+test "a run isn't given up when each panel dies during the wait for the one before" {
+  faults: List<Str> = ["crash:panel1@0s", "crash:panel2@1900ms", "crash:panel3@3800ms"]
+  base = Setup { frames: 3, rate: 5.0, panel_wait: 2s, give_up: 100ms }
+  expect finishes(with_faults(faults, base))
+}
+
+test "a dead panel doesn't excuse a stalled assembler for ever" {
+  expect finishes(with_faults(["crash:panel1@0s", "stall:assembler0@0s"], Setup { panel_wait: 1s }))
+}
+
+fn random_wait(seed: Int) -> Duration {
+  var rng = random.new(seed)
+  [1us, 30ms, 150ms, 3s][rng.below(4)] * rng.between(1, 3)
+}
+
+// Kills panels for good, all but one, often while the manager is still waiting for the last.
+fn with_deaths(take setup: Setup) -> Setup {
+  var rng = random.new(setup.seed), time = 0s
+  (wait, survivor) = (random_wait(rng.below(1000)), rng.below(setup.panels))
+  setup.panel_wait = wait
+  for id in 0..setup.panels {
+    if id == survivor { continue }
+    node = Node.panel(id)
+    troubles: List<Trouble> = [:crash(node), :cut(node, none), :cut(:manager, node)]
+    time += (wait + setup.timeout) * rng.below(15) / 10
+    setup.faults.push(Fault { trouble: troubles[rng.below(3)], from: time })
+  }
+
+  setup
+}
+
+test "dead panels keep no planned frame from being stored, however short --give-up is" (seed: Int) {
+  set_time_limit(120s)
+  setup = Setup { ..random_setup(seed), faults: [], loss: 0.0, retakes: 0, give_up: 1us }
+  expect finishes(with_deaths(setup))
+}
+
+test "a run with dead panels isn't given up for restarts or stuck assemblers either" (seed: Int) {
+  set_time_limit(120s)
+  setup = with_restarts(blocked_setup(seed, recovers: true))
+  expect finishes(with_deaths(Setup { ..setup, retakes: 0 }))
+}
+
+fn end_time(setup: Setup) -> Duration {
+  var run = Simulation(setup)
+  while not run.is_over() { _ = run.step() }
+  run.now
+}
+
+test "a run that's stuck is given up just --panel-wait later" {
+  faults: List<Str> = each(
+    ["cut:storage@50ms"],
+    ["crash:manager@50ms"],
+    ["crash:panel0@50ms", "crash:panel1@50ms"],
+    ["crash:panel0@50ms", "cut:storage@50ms", "cut:instrument@0s"],
+  )
+  setup = with_faults(faults, Setup { panels: 2, jitter: 0s, give_up: 1s })
+  expect end_time(Setup { ..setup, panel_wait: 2s }) == end_time(setup) + 2s
 }
