@@ -261,11 +261,13 @@ data Audit {
   packets_seen: Int = 0,
   reservations: Set<(Node, Int)> = Set(),  // each assembler and group that space was ever held for
   lost: Map<(Int, Int), Loss> = Map(),     // by panel and frame
+  unawaited: Set<(Int, Int)> = Set(),      // the same, for pieces that weren't lost, nor stored
   routed: Set<(Int, Int)> = Set(),         // by assembler and frame
   pictures: Map<Int, Picture> = Map(),
   summary: Summary = Summary(),
   pauses: PauseAudit = PauseAudit {},
   groups: GroupAudit = GroupAudit {},
+  waits: WaitAudit = WaitAudit {},
 }
 
 fn is_reliable(setup: Setup) -> Bool { setup.faults.is_empty() and setup.loss == 0.0 }
@@ -275,6 +277,7 @@ fn Audit.check_event(edit self, run: Simulation, event: Event) {
   @model.check_event(event)
   @pauses.check_event(run, event)
   @groups.note_event(run, event)
+  @waits.check_event(run, event)
   match event {
     :lost(id, frame, loss) => {
       expect not @lost.has((id, frame))
@@ -303,8 +306,13 @@ fn Audit.check_picture(edit self, run: Simulation, stored: Picture) {
   expect stored.tiles.size == run.setup.panels
   expect stored.is_complete() == not stored.tiles.has(:missing)
   for id, tile in stored.tiles {
+    if tile == :missing and not @lost.has((id, frame)) {
+      expect @waits.ever_left_out.has(id)
+      @unawaited.add((id, frame))
+    }
+
     expect tile == :filled(Piece { frame, panel: id, pixels: diffraction(frame, id) })
-      or (tile == :missing and @lost.has((id, frame)))
+      or tile == :missing
   }
 }
 
@@ -321,6 +329,7 @@ fn Audit.check_space(edit self, run: Simulation) {
   for packet in run.network.in_flight() {
     if packet.number < @packets_seen { continue }
     @groups.note_packet(run, packet)
+    @waits.check_packet(run, packet)
     if packet.message is :piece(piece) {
       expect @reservations.has((packet.to, piece.frame / run.setup.group))
     }
@@ -382,13 +391,17 @@ fn Audit.unfinished_lines(self, run: Simulation) -> List<Text> {
   lines + ["Exposures not taken: {@model.due.size - run.instrument.exposed}"]
 }
 
+fn Audit.cause(self, id: Int, frame: Int) -> Loss? {
+  if @unawaited.has((id, frame)) { Loss.left_out } else { @lost.get((id, frame)) }
+}
+
 fn Audit.missing_lines(self, run: Simulation) -> List<Text> {
   var lines = List<Text>(), total = 0
   for id in 0..run.setup.panels {
     lacking =
       exposed_frames(run).filter(frame => @pictures.get(frame)?.tiles[id] is not some(:filled(_)))
     for loss in Loss.all {
-      frames = lacking.filter(frame => @lost.get((id, frame)) == loss)
+      frames = lacking.filter(frame => @cause(id, frame) == loss)
       total += frames.size
       if not frames.is_empty() { lines.push("  panel{id}, {loss.reason}: {worded(frames)}") }
     }
@@ -484,8 +497,14 @@ fn PauseAudit.lines(self) -> List<Text> {
   ["Pauses requested: {lines.size}"] + lines
 }
 
-// An assembler's advert, and when it reaches the manager.
+// An assembler's advert or a panel's status, and when it reaches the manager.
 data Arrival { from: Int, stamp: Stamp, at: Duration }
+
+fn is_cut_on_arrival(run: Simulation, packet: Packet) -> Bool {
+  run.setup.faults.any(
+    fault => fault.is_active(packet.arrival) and fault.separates(packet.from, packet.to)
+  )
+}
 
 // A request for space, and the end of the last round that it was used for. It's replaced if its
 // group finishes, and is then placed anew for retakes.
@@ -522,10 +541,7 @@ fn GroupAudit.note_event(edit self, run: Simulation, event: Event) {
 
 fn GroupAudit.note_packet(edit self, run: Simulation, packet: Packet) {
   :advert(from, advert) = packet.message else return
-  is_cut = run.setup.faults.any(
-    fault => fault.is_active(packet.arrival) and fault.separates(packet.from, packet.to)
-  )
-  if not is_cut {
+  if not is_cut_on_arrival(run, packet) {
     @adverts.push(Arrival { from, stamp: advert.stamp, at: packet.arrival })
   }
 }
@@ -570,6 +586,57 @@ fn GroupAudit.check_reservations(edit self, run: Simulation) {
     }
 
     @held[id] = node.reserved
+  }
+}
+
+// Checks the panels that are left out, against the statuses that really reached the manager.
+data WaitAudit {
+  manager_started: Duration = 0s,
+  statuses: List<Arrival> = [],
+  left_out: Set<PanelId> = Set(),
+  ever_left_out: Set<PanelId> = Set(),
+}
+
+fn WaitAudit.unheard_for(self, run: Simulation, id: Int) -> Duration {
+  newest = @statuses
+    .filter(status => status.from == id and @manager_started <= status.at <= run.now)
+    .max_by(status => (status.stamp, run.now - status.at))
+  run.now - (newest?.at else @manager_started)
+}
+
+fn WaitAudit.check_event(edit self, run: Simulation, event: Event) {
+  match event {
+    :left_out(id) => {
+      expect run.now.round_down(run.setup.heartbeat) == run.now
+      expect run.setup.panel_wait is some(wait)
+        and @unheard_for(run, id) > max(wait, run.setup.timeout)
+      expect not @left_out.has(id) and @left_out.size + 1 < run.setup.panels
+      @left_out.add(id)
+      @ever_left_out.add(id)
+    }
+    :heard_again(id) => {
+      expect @left_out.has(id) and @unheard_for(run, id) == 0s
+      @left_out.swap_remove(id)
+    }
+    :pause_requested(:silent(id) | :filling(id, _)) =>
+      expect not @left_out.has(id) or run.storage.round.number > 0
+    :fault_ended(:crash(:manager)) => {
+      @manager_started = run.now
+      @left_out.clear()
+    }
+    else => {}
+  }
+}
+
+// The assemblers are told to leave out just the panels that the log says.
+fn WaitAudit.check_packet(edit self, run: Simulation, packet: Packet) {
+  match packet.message {
+    :reserve(requests) => expect requests.left_out.value == @left_out
+    :roll_call(_, left_out) => expect left_out.value == @left_out
+    :status(from, status) => if not is_cut_on_arrival(run, packet) {
+      @statuses.push(Arrival { from, stamp: status.stamp, at: packet.arrival })
+    }
+    else => {}
   }
 }
 
@@ -907,22 +974,26 @@ test "a dead panel doesn't excuse a stalled assembler for ever" {
   expect finishes(with_faults(["crash:panel1@0s", "stall:assembler0@0s"], Setup { panel_wait: 1s }))
 }
 
-fn random_wait(seed: Int) -> Duration {
-  var rng = random.new(seed)
+// Keeps the manager from hearing a panel.
+fn random_silence(edit rng: random.Rng, id: PanelId) -> Trouble {
+  node = Node.panel(id)
+  troubles: List<Trouble> = [:crash(node), :cut(node, none), :cut(:manager, node)]
+  troubles[rng.below(3)]
+}
+
+fn random_wait(edit rng: random.Rng) -> Duration {
   [1us, 30ms, 150ms, 3s][rng.below(4)] * rng.between(1, 3)
 }
 
 // Kills panels for good, all but one, often while the manager is still waiting for the last.
 fn with_deaths(take setup: Setup) -> Setup {
   var rng = random.new(setup.seed), time = 0s
-  (wait, survivor) = (random_wait(rng.below(1000)), rng.below(setup.panels))
+  (wait, survivor) = (random_wait(edit rng), rng.below(setup.panels))
   setup.panel_wait = wait
   for id in 0..setup.panels {
     if id == survivor { continue }
-    node = Node.panel(id)
-    troubles: List<Trouble> = [:crash(node), :cut(node, none), :cut(:manager, node)]
     time += (wait + setup.timeout) * rng.below(15) / 10
-    setup.faults.push(Fault { trouble: troubles[rng.below(3)], from: time })
+    setup.faults.push(Fault { trouble: random_silence(edit rng, id), from: time })
   }
 
   setup
@@ -955,4 +1026,65 @@ test "a run that's stuck is given up just --panel-wait later" {
   )
   setup = with_faults(faults, Setup { panels: 2, jitter: 0s, give_up: 1s })
   expect end_time(Setup { ..setup, panel_wait: 2s }) == end_time(setup) + 2s
+}
+
+// Adds outages of panels that end, some before the wait is over and some after.
+fn with_outages(take setup: Setup) -> Setup {
+  var rng = random.new(setup.seed)
+  wait = random_wait(edit rng)
+  setup.panel_wait = wait
+  for _ in 0..rng.between(1, 4) {
+    id = rng.below(setup.panels)
+    from = (wait + setup.timeout) * rng.below(30) / 10
+    until = from + (wait + setup.timeout) * rng.between(5, 30) / 10
+    setup.faults.push(Fault { trouble: random_silence(edit rng, id), from, until })
+  }
+
+  setup
+}
+
+test "the rules hold at every step as panels are left out and heard again" (seed: Int) {
+  set_time_limit(120s)
+  expect audit_run(with_restarts(with_outages(random_setup(seed)))).model.is_finished()
+}
+
+test "the rules hold at every step as panels die, and each planned frame is stored" (seed: Int) {
+  set_time_limit(120s)
+  setup = with_deaths(with_restarts(Setup { ..random_setup(seed), retakes: 0 }))
+  expect audit_run(setup).model.is_finished()
+}
+
+test "the rules hold at every step with dead panels, retakes and endless faults" (seed: Int) {
+  set_time_limit(120s)
+  setup = random_setup(seed)
+  faults = setup.faults.map(fault => Fault { ..fault, until: none })
+  _ = audit_run(with_deaths(Setup { ..setup, faults, give_up: 200ms }))
+}
+
+test "no assembler is blamed for a panel that's left out or heard again" (seed: Int) {
+  set_time_limit(120s)
+  setup = with_outages(Setup { ..random_setup(seed), faults: [], loss: 0.0 })
+  expect not events_of(setup).any(event => event is :recalled(_, _, _))
+}
+
+test "--panel-wait changes nothing until the manager goes on without a panel" (seed: Int) {
+  set_time_limit(120s)
+  setup = with_restarts(with_outages(random_setup(seed)))
+  var plain = Simulation(Setup { ..setup, panel_wait: none }), run = Simulation(setup)
+  while not plain.is_over() {
+    events = run.step()
+    if events.any(event => event is :left_out(_)) { return }
+    expect events == plain.step() and run.now == plain.now
+  }
+}
+
+test "no retake is wasted on a dead panel, even by a restarted manager that can't hear storage" {
+  var faults: List<Str> = ["crash:panel1@0s"]
+  if each(false, true) {
+    faults.append(["crash:manager@1s..1.1s", "cut:manager/storage@1s..2s"])
+  }
+
+  base = Setup { frames: 20, retakes: 1, panel_wait: 200ms, give_up: 2s }
+  audit = audit_run(with_faults(faults, base))
+  expect audit.pictures.size == 20 and audit.model.retaken == 0
 }
