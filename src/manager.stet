@@ -656,9 +656,8 @@ fn Manager.may_be_retaking(self) -> Bool {
 
 fn Manager.pause_reason(self) -> PauseReason? {
   for id, view in @panels {
-    if not @paces_by(id) { continue }
-    if view.contact.is_silent(@now) { return :silent(id) }
-    if view.status is some(status) and status.held >= @policy.pause_at {
+    if view.contact.is_silent(@now) and @paces_by(id) { return :silent(id) }
+    if view.status is some(status) and status.held >= @policy.pause_at and @paces_by(id) {
       return :filling(id, status.held)
     }
   }

@@ -122,6 +122,7 @@ fn Simulation.apply_faults(edit self) {
 pub fn Simulation.is_over(self) -> Bool {
   if @storage.has_whole_round() { return true }
   if @now >= end_of_time { return true }
+  if @now - @progress.at < @setup.give_up { return false }  // Nearly every step stops here.
 
   // A panel can die during the wait for another, so allowing for one wait isn't always enough.
   stuck_since = max(@progress.at + (@setup.panel_wait else 0s), @left_out_at)
