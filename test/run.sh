@@ -48,6 +48,18 @@ grep -q "^Recovered: $count " retaken
 grep -q '^Complete pictures: 210000 ' retaken
 grep -qxF 'Still lacking: 0' retaken
 
+# One of eight panels dies ten seconds in, and a second is cut off for a while. Every frame is still
+# stored, and each piece that a picture lacks is listed.
+code=0
+"$PROGRAM" --frames 100000 --panels 8 --panel-wait 1s --fault crash:panel3@10s \
+  --fault cut:panel5@100s..600s > dead || code=$?
+[ "$code" = 1 ]
+grep -qxF 'Complete pictures: 999 (frames 0-998)' dead
+grep -qxF 'Incomplete pictures: 99001 (frames 999-99999)' dead
+grep -qxF '  panel3, crash: frames 999-99999' dead
+grep -q '^  panel5, not waited for: ' dead
+grep -qxF "Missing pieces: $((99001 + $(grep -c 'without panel3, panel5$' dead)))" dead
+
 # A long run that's given up lists every piece that a panel holds or has lost.
 code=0
 "$PROGRAM" -q --frames 20000 --panel-buffer 5000 --pause-lag 1h --fault cut:storage@0s > stuck || code=$?
@@ -71,4 +83,5 @@ outlast --jitter 300000000h
 outlast --frames 1200000
 outlast --loss 100 --give-up 300000000h
 outlast --fault cut:storage@0s..320000000h
+outlast --panels 2 --fault crash:panel1@0s --panel-wait 300000000h --give-up 300000000h
 outlast --fault stall:assembler0@0s
