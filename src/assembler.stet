@@ -207,11 +207,19 @@ pub fn Assembler.assemble(edit self, edit out: Outbox) {
   }
 
   while @ready.pop(is_older) is some(frame) {
+    invariant every sent in out.sent_since(old out) {
+      sent.message is :write(id, written)
+        and id == @id
+        and written.is_settled()
+        and @pictures.get(written.frame) is some(kept)
+        and identical(kept, written)
+    }
+
     // It's gone if the group's previous assembler got it stored in the meantime.
     edit held = @pictures.get(frame) else continue
 
     // Any sooner, a piece that still arrived from one of these panels would be turned away.
-    for panel in @left_out { held.mark_missing(panel) }
+    held.go_without(@left_out)
     out.send(:storage, :write(@id, held))
     @written.add(frame)
     if held.has_pieces() { return }

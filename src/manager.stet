@@ -64,6 +64,8 @@ pub type Manager {
 }
 
 pub fn Manager.new(layout: Layout, policy: Policy, now: Duration) -> Manager {
+  claim result.left_out.is_empty() and result.stamp.started == now
+
   // At the start of a run, a node's silence doesn't count until it could have been heard.
   contact = Contact { heard_at: max(now, policy.delay), timeout: policy.timeout }
   Manager {
@@ -86,14 +88,22 @@ spec fn is_granted(assemblers: [AssemblerView], group: Group, placement: Placeme
     and advert.reserved.get(group) == placement.ticket
 }
 
+// The message tells an assembler to wait for all the panels but these.
+spec fn leaves_out(message: Message, panels: LeftOut) -> Bool {
+  match message {
+    :reserve(requests) => identical(requests.left_out, panels)
+    :roll_call(_, left_out) => identical(left_out, panels)
+    else => false
+  }
+}
+
 // It routes only groups whose space has been granted, and sends only the orders that stand.
 spec fn Manager.may_send(self, message: Message) -> Bool {
   match message {
     :routes(routes) => routes.end == @round.end
       and every group, placement in routes.groups { is_granted(@assemblers, group, placement) }
     :orders(orders) => @command == orders.command and identical(orders.round, @round)
-    :reserve(requests) => identical(requests.left_out, @left_out)
-    :roll_call(_, left_out) => identical(left_out, @left_out)
+    :reserve(_) | :roll_call(_, _) => leaves_out(message, @left_out)
     else => false
   }
 }
@@ -121,14 +131,17 @@ spec fn Manager.tells_routes(self, sent: Envelope, panel: Int) -> Bool {
 // earlier command stands, until every panel has drained. One that's left out counts only for
 // retakes.
 spec fn Manager.is_paced(self, earlier: Command?) -> Bool {
+  counts_all =
+    @round.number > 0 or (@stamp.started > 0s and @storage is none and @exposed >= @layout.frames)
+
   is_needed = any id, view in @panels {
-    (not @left_out.has(id) or @may_be_retaking())
+    (counts_all or not @left_out.has(id))
       and (@now - view.contact.heard_at > view.contact.timeout
         or (view.status is some(status) and status.held >= @policy.pause_at))
   }
 
   has_drained = every id, view in @panels {
-    (@left_out.has(id) and not @may_be_retaking())
+    (@left_out.has(id) and not counts_all)
       or (view.status is some(status) and status.held <= @policy.resume_at)
   }
 
@@ -144,6 +157,21 @@ spec fn Manager.is_news_from(self, panel: Int, message: Message) -> Bool {
   message is :status(sender, status)
     and sender == panel
     and not (@panels.get(panel)?.status is some(latest) and status.stamp <= latest.stamp)
+}
+
+// The panel is silent, has gone unheard for longer than the wait, and some other panel isn't
+// silent.
+spec fn Manager.has_waited_out(self, view: PanelView, now: Duration) -> Bool {
+  since = if @stamp.started > 0s and view.status is none {
+    @stamp.started
+  } else {
+    view.contact.heard_at
+  }
+
+  @policy.panel_wait is some(wait)
+    and now - since > wait
+    and now - view.contact.heard_at > view.contact.timeout
+    and any other in @panels { now - other.contact.heard_at <= other.contact.timeout }
 }
 
 pub fn Manager.receive(edit self, message: Message, now: Duration, edit out: Outbox) {
@@ -176,6 +204,11 @@ pub fn Manager.receive(edit self, message: Message, now: Duration, edit out: Out
     }
   }
 
+  // No message makes it go on without a panel, and one counts again as soon as it's heard.
+  claim every id: PanelId {
+    @left_out.has(id) == ((old @left_out).has(id) and not (old self).is_news_from(id, message))
+  }
+
   // It knows of no round but those that storage says are due, and never goes back to an earlier
   // one.
   claim identical(@round, old @round)
@@ -192,6 +225,7 @@ pub fn Manager.receive(edit self, message: Message, now: Duration, edit out: Out
   }
 
   @now = now
+  were_left_out = @left_out.size
   match message {
     :advert(id, advert) => @hear_assembler(id, advert, edit out)
     :status(id, status) => @hear_panel(id, status, edit out)
@@ -201,6 +235,7 @@ pub fn Manager.receive(edit self, message: Message, now: Duration, edit out: Out
 
   has_kept_groups = @take_over()
   @place_groups(edit out)
+  if @left_out.size < were_left_out { @send_all_requests(edit out) }
   if has_kept_groups { @send_routes(edit out) }
 }
 
@@ -218,6 +253,16 @@ pub fn Manager.heartbeat(edit self, now: Duration, edit out: Outbox) {
 
   claim every group, placement in @placements {
     if is_granted(@assemblers, group, placement) { @routes.get(group) == placement }
+  }
+
+  // It goes on without just the panels that it has waited out.
+  claim every id, view in @panels {
+    @left_out.has(id) == ((old @left_out).has(id) or (old self).has_waited_out(view, now))
+  }
+
+  // Whichever those are, it never lets retakes be spent while a panel is silent.
+  claim if @round.number > 0 and @exposed < @round.end {
+    every view in @panels { @command == :pause or not view.contact.is_silent(now) }
   }
 
   claim @policy == old @policy and @layout == old @layout and @exposed == old @exposed
@@ -238,9 +283,9 @@ pub fn Manager.heartbeat(edit self, now: Duration, edit out: Outbox) {
   @place_groups(edit out)
   @pace_instrument(edit out)
 
-  for id in 0..@assemblers.size { @send_requests(id, edit out) }
+  @send_all_requests(edit out)
   prove every sent in out.sent_since(old out) {
-    sent.message is :reserve(_) | :roll_call(_, _)
+    leaves_out(sent.message, @left_out)
       or (sent.message is :orders(told) and @command == told.command)
   }
 
@@ -257,7 +302,11 @@ fn Manager.hear_panel(edit self, id: PanelId, status: Status, edit out: Outbox) 
   view.status = status
   view.contact.hear(@now)
   @exposed = max(@exposed, status.exposed)
-  if @left_out.has(id) { @count_again(id, edit out) }
+  if @left_out.has(id) {
+    _ = @left_out.edit_value(panels => panels.swap_remove(id))
+    out.log(:heard_again(id))
+  }
+
   @pace_instrument(edit out)
 
   // After a restart, a round may have been waiting just for this panel.
@@ -267,6 +316,11 @@ fn Manager.hear_panel(edit self, id: PanelId, status: Status, edit out: Outbox) 
 // Goes on without each panel that it has waited long enough for. If all are silent, there'd be no
 // pictures, or it may be the manager that's cut off.
 fn Manager.watch_panels(edit self, edit out: Outbox) {
+  claim identical(out.envelopes, old out.envelopes)
+  claim every id, view in @panels {
+    @left_out.has(id) == ((old @left_out).has(id) or @has_waited_out(view, @now))
+  }
+
   wait = @policy.panel_wait else return
   if not @hears_any_panel() { return }
   for id, view in @panels {
@@ -281,12 +335,6 @@ fn Manager.hears_any_panel(self) -> Bool { @panels.any(view => not view.contact.
 
 fn Manager.unheard_since(self, view: PanelView) -> Duration {
   if view.status is none and @has_restarted() { @stamp.started } else { view.contact.heard_at }
-}
-
-fn Manager.count_again(edit self, panel: PanelId, edit out: Outbox) {
-  _ = @left_out.edit_value(panels => panels.swap_remove(panel))
-  out.log(:heard_again(panel))
-  for id in 0..@assemblers.size { @send_requests(id, edit out) }
 }
 
 // Whether a panel is silent that it hasn't gone on without.
@@ -497,7 +545,7 @@ fn Manager.take_over(edit self) -> Bool {
 // Asks for space for as many waiting groups as fit, oldest first.
 fn Manager.place_groups(edit self, edit out: Outbox) {
   claim out.extends(old out)
-  claim every sent in out.sent_since(old out) { sent.message is :reserve(_) | :roll_call(_, _) }
+  claim every sent in out.sent_since(old out) { leaves_out(sent.message, @left_out) }
   claim every sent in out.sent_since(old out) { @spares_groups(sent) }
 
   if not @knows_enough() { return }
@@ -574,7 +622,7 @@ fn Manager.send_requests(edit self, id: AssemblerId, edit out: Outbox) {
   claim identical(self, Manager { ..old self, stamp: @stamp })
   claim out.extends(old out) and out.envelopes.size == old out.envelopes.size + 1
   claim out.envelopes.last() is some(sent)
-    and sent.message is :reserve(_) | :roll_call(_, _)
+    and leaves_out(sent.message, @left_out)
     and @spares_groups(sent)
 
   // An assembler gives up whatever a request leaves out.
@@ -590,6 +638,14 @@ fn Manager.send_requests(edit self, id: AssemblerId, edit out: Outbox) {
 
   requests = Requests { stamp: @stamp.next(), groups, exposed: @exposed, left_out: @left_out }
   out.send(:assembler(id), :reserve(requests))
+}
+
+fn Manager.send_all_requests(edit self, edit out: Outbox) {
+  claim identical(self, Manager { ..old self, stamp: @stamp }) and out.extends(old out)
+  claim every sent in out.sent_since(old out) { leaves_out(sent.message, @left_out) }
+  claim every sent in out.sent_since(old out) { @spares_groups(sent) }
+
+  for id in 0..@assemblers.size { @send_requests(id, edit out) }
 }
 
 // The placements that panels may use.

@@ -37,6 +37,28 @@ pub fn Picture.mark_missing(edit self, panel: PanelId) {
   if @awaits(panel) { @tiles[panel] = :missing }
 }
 
+// Stops waiting for these panels. Any answers that they've given stand.
+pub fn Picture.go_without(edit self, panels: Set<PanelId>) {
+  claim @frame == old @frame and @tiles.size == old @tiles.size
+  claim if (old self).is_settled() { identical(self, old self) }
+  claim every panel, tile in old @tiles {
+    @tiles[panel] == if tile is :awaited and panels.has(panel) { Tile.missing } else { tile }
+  }
+
+  for panel in panels {
+    invariant every at, tile in old @tiles {
+      @tiles[at]
+        == if tile is :awaited and panels.has(at) and not _rest.has(at) {
+          Tile.missing
+        } else {
+          tile
+        }
+    }
+
+    @mark_missing(panel)
+  }
+}
+
 // Whether every panel's place is decided, with a piece or without one.
 pub fn Picture.is_settled(self) -> Bool { @tiles.all(tile => tile is not :awaited) }
 

@@ -110,6 +110,15 @@ pub fn Summary.record(edit self, now: Duration, event: Event) {
 fn Summary.is_pausing(self) -> Bool { @pauses.last() is some(pause) and pause.until is none }
 
 fn Summary.record_picture(edit self, stored: Picture) {
+  claim every key: (PanelId, Frame) {
+    match stored.tiles.get(key.0) {
+      some(:filled(_)) if stored.frame == key.1 => not @missing.has(key)
+      some(:missing) if stored.frame == key.1 =>
+        @missing.get(key) == ((old @missing).get(key) else :left_out)
+      else => @missing.get(key) == (old @missing).get(key)
+    }
+  }
+
   @stored.add(stored.frame)
   if stored.is_complete() { @complete.add(stored.frame) }
 

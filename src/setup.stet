@@ -86,6 +86,7 @@ pub fn Setup.policy(self) -> Policy {
 
   // However they round, a full panel asks for a pause, and an empty one doesn't.
   claim result.resume_at < result.pause_at <= @panel_buffer
+  claim result.panel_wait == @panel_wait
 
   // Jitter alone can put this much time between two heartbeats of a healthy node.
   timeout = max(@timeout, @heartbeat + @jitter)
