@@ -79,6 +79,8 @@
   the time that the manager takes to try each assembler twice, unless a current fault has an end.
   The summary then lists what's unfinished, and which of those pieces each panel still holds.
   That can happen just because the network is very lossy, as with `--loss 99`.
+- `--panel-wait` is added to that time. Nor is a run given up while the manager is waiting to go on
+  without a panel, or within `--give-up` of its doing so.
 - A run is also given up after 10^12 simulated seconds, where the clock ends.
 - A round of retakes is due once storage has every planned frame and all of any earlier round. It
   retakes each planned frame with no complete picture, lowest first, under the next frame numbers.

@@ -79,6 +79,30 @@ same as without the option.
 a complete retake, and "Still lacking" those with no complete picture, even if they're unfinished or
 were never exposed. The summary's other lines list retakes under their own frame numbers.
 
+## Going on without a panel
+
+A silent panel keeps the instrument paused for good, unless you give `--panel-wait TIME`. The
+manager then goes on without a panel that's silent and has gone unheard for longer than TIME, as
+long as another isn't silent. The assemblers stop waiting for it, but use any piece of it that they
+have. The panel counts again as soon as the manager hears it.
+
+    $ tmp/main --frames 7 --panels 2 --rate 10 --jitter 0s --panel-wait 300ms \
+        --fault cut:panel1@250ms..730ms
+      ...
+      0.560000s  manager goes on without panel1
+      0.560000s  manager asks the instrument to run
+      0.581000s  frame 2 incomplete, stored by assembler0 without panel1
+      ...
+      0.741000s  manager hears panel1 again
+      0.821000s  frame 5 complete, stored by assembler0
+      ...
+    Missing pieces: 3
+      panel1, not waited for: frames 2-4
+
+"Not waited for" lists the pieces that a panel still had when their pictures were stored without
+them. Retakes would be wasted without the panel, so its silence still pauses those. A restarted
+manager counts TIME afresh, and TIME is added to `--give-up`.
+
 ## The nodes' rules
 
 Each node is a module in src/ that sees only its own state and the messages of src/protocol.stet.
@@ -91,10 +115,11 @@ src/simulation.stet runs them on a simulated clock and network.
   an assembler that goes silent or stores nothing. It asks for a pause when a panel is filling up or
   has gone silent. It saves nothing, so after a restart it calls the roll of the assemblers, and
   keeps each unfinished group where it's reserved. It asks the instrument for each round that's due.
+  It tells the assemblers which panels it has gone on without.
 - A **panel** sends each piece where its group is routed, and again if it's asked to or the route
   changes. It keeps the piece until storage confirms the frame.
 - An **assembler** reserves space for whole groups. It writes a picture once every panel has sent
-  its piece or said that it has none.
+  its piece or said that it has none, apart from those that the manager has gone on without.
 - **Storage** keeps the first picture of each frame, and tells the others which frames it has, and
   which round of retakes is due.
 
@@ -114,9 +139,9 @@ what a node may do. That it does send its pieces, pictures and confirmations is 
 - **Assemblers** never reserve more space than they have, hold pieces only of reserved groups, and
   advertise just what they've reserved. Space stays reserved until a newer request leaves its group
   out, and a piece stays for as long as its space does, until storage confirms the frame. After a
-  new manager's roll call, an earlier manager can't change what's reserved. They write only pictures
-  that every panel has answered for, and a panel's place has only that panel's own answer for that
-  frame.
+  new manager's roll call, an earlier manager can't change what's reserved. In a picture that they
+  write, each panel's place has that panel's own answer for that frame. The one exception is a panel
+  that hasn't answered, and that the manager's newest message at assembly says to go on without.
 - **The manager** sends the panels only routes that the assembler's newest advert shows as reserved,
   for that very request. At each heartbeat, it sends all such routes to every panel.
 - **Restarts.** The manager sends requests only to an assembler that it has marked as taken over,
@@ -135,9 +160,16 @@ what a node may do. That it does send its pieces, pictures and confirmations is 
 - **Pauses.** A panel's late status never replaces a newer one. At each new status, new round and
   heartbeat, the manager decides on a pause if a panel is silent or at `--pause-at`, unless it has
   heard that every frame that it knows to be due is exposed. It changes back only when no panel is
-  silent or above `--resume-at`. It sends its decision at each heartbeat. The instrument obeys the
-  newest one, takes no exposure once the lag is over, and skips no frame number. A pause that stands
-  when a round arrives has no lag.
+  silent or above `--resume-at`. In both, a panel that it has gone on without counts only once it
+  knows that a round is due, or can't rule that out after a restart. It sends its decision at each
+  heartbeat. The instrument obeys the newest one, takes no exposure once the lag is over, and skips
+  no frame number. A pause that stands when a round arrives has no lag.
+- **Going on without a panel.** A manager or an assembler starts out waiting for every panel. The
+  manager goes on without one only at a heartbeat, and just if `--panel-wait` is given, that panel
+  is silent and has gone unheard for longer, and another isn't silent. The panel counts again at its
+  next new status. Each message that the manager sends an assembler names exactly the panels that
+  it's going without. That it sends those at once, and that the assembler then does write the
+  pictures, are only tested.
 - **Retakes.** Storage makes a round due only once it has every earlier frame, and within
   `--retakes`. The round has exactly the planned frames whose pictures in the round before were
   stored incomplete, each once and lowest first. The manager passes on only a round that storage
@@ -148,10 +180,11 @@ what a node may do. That it does send its pieces, pictures and confirmations is 
   steps add up to no needless exposure in a whole run, and that every round gets done, are only
   tested.
 - **The summary** has each piece that was logged as lost on the line for its panel and cause, unless
-  its frame was stored already or a picture has since been stored with that piece. Each piece that a
-  panel still holds and storage lacks is on that panel's line. These proofs stop at the set of
-  frames that a line is worded from. Printing it as `0-7, 9` is only tested, and so are the counts
-  and the lists of incomplete pictures, unfinished pictures and pauses.
+  its frame was stored already or a picture has since been stored with that piece. Any other piece that
+  a stored picture lacks is listed as not waited for. Each piece that a panel still holds, of a
+  frame that storage lacks, is on that panel's line. These proofs stop at the set of frames that a
+  line is worded from. Printing it as `0-7, 9` is only tested, and so are the counts and the lists
+  of incomplete pictures, unfinished pictures and pauses.
 
 The whole system is only tested. That includes carrying messages between the nodes, passing events
 to the summary, and that every frame is stored in the end. Runs with random sizes, networks, faults,
@@ -170,6 +203,10 @@ restarts of the manager alone move no group and discard no piece.
 
 More runs put their faults and restarts on the rounds of retakes, and compare each round with a slow
 model's. Others check that `--retakes` changes nothing until the first round is due.
+
+Runs with `--panel-wait` have panels die or be cut off, for a while or for good. They check that
+every planned frame is stored, that the manager goes on without a panel only after a real silence,
+that no assembler is blamed for it, and that the option changes nothing until then.
 
 The timing of redirects, the growth of timeouts and the log's wording are tested by examples.
 Indexes and arithmetic that the compiler couldn't prove safe are checked at run time.
