@@ -130,61 +130,71 @@ discard the only copy, and the picture is then stored incomplete.
 
 ## What's proved and what's tested
 
-The proofs are about one step of one node, whatever it has been sent before. They cover the steps
-that return, and a node panics if it's given another kind of node's message. Most of them limit
-what a node may do. That it does send its pieces, pictures and confirmations is only tested.
+Each proof is about one step of one node, whatever it has been sent before. None covers a step that
+panics, as a node does if it's given another kind of node's message. Most of them limit what a node
+may do, and these jobs that they rest on are only tested:
+
+- that an assembler takes in each piece that reaches it, even from a panel that it isn't waiting for
+- that the manager does place groups, and that the other nodes do send their pieces, statuses,
+  pictures and confirmations
+- how long a node may go unheard before it counts as silent
+- handing the options to the nodes, printing the log, and the exit code
+
+These rules are proved:
 
 - **Pictures.** A picture that counts as complete has one piece in each panel's place, all with its
   own frame number.
 - **Assemblers** never reserve more space than they have, hold pieces only of reserved groups, and
   advertise just what they've reserved. Space stays reserved until a newer request leaves its group
-  out, and a piece stays for as long as its space does, until storage confirms the frame. After a
-  new manager's roll call, an earlier manager can't change what's reserved. In a picture that they
-  write, each panel's place has that panel's own answer for that frame. The one exception is a panel
-  that hasn't answered, and that the manager's newest message at assembly says to go on without.
-- **The manager** sends the panels only routes that the assembler's newest advert shows as reserved,
-  for that very request. At each heartbeat, it sends all such routes to every panel.
-- **Restarts.** The manager sends requests only to an assembler that it has marked as taken over,
-  and they leave out no group that's placed there. The takeover goes by an answer to its own roll
-  call. It keeps each group in that answer that it doesn't know to be finished, unless a later
-  request has it, and adds no other. When the takeover happens, and that kept groups then stay, are
-  only tested.
-- **Panels** follow the newest routes that they've been sent, and answer for a frame only along its
-  group's route, and only if that was made for the frame's round or a later one. They never call a
-  piece lost while they have it, and their status gives the true number of pieces. A running panel
-  drops a piece only on a confirmation that includes its frame. It keeps a new piece if there's
-  room, and holds none that it didn't read out. An overflow, a failed readout and each piece that's
-  in the buffer at a crash are logged by frame number.
+  out. A piece that they've taken in stays until then, or until storage confirms the frame. After a
+  new manager's roll call, an earlier manager can't change what's reserved.
+- **Assembly.** For each panel, a written picture has the answer that was taken in from it for that
+  frame: its piece, or word that it has none. An assembler does without an answer only if the
+  newest message that it had from the manager at assembly said to go on without that panel.
+- **Routes.** The manager routes a group to an assembler only if that one's newest advert has the
+  space reserved, in answer to that very request. At each heartbeat, it sends all such routes to
+  every panel.
+- **Restarts.** A new manager takes over an assembler's groups only from an answer to its own roll
+  call. It keeps each group in the answer, unless it knows that it's finished or that it was asked
+  for later somewhere else, and it adds no other. It asks for space only at an assembler that it has
+  marked as taken over, and each request names every group that's placed there. When the takeover
+  happens, and that kept groups then stay, are only tested.
+- **Panels** follow the newest routes that they've been sent. They answer for a frame only along its
+  group's route, and for a retake only along a route that was sent for its round or a later one.
+  They never call a piece lost while they have it, and their status gives the true number of pieces.
+  A running panel drops a piece only when storage confirms its frame. It keeps a new piece if
+  there's room, and holds none that it didn't read out. An overflow, a failed readout and each piece
+  that's in the buffer at a crash are logged by frame number.
 - **Storage** confirms exactly the frames that it has. A write adds just its own frame, and a second
   write of that frame stores nothing.
-- **Pauses.** A panel's late status never replaces a newer one. At each new status, new round and
-  heartbeat, the manager decides on a pause if a panel is silent or at `--pause-at`, unless it has
-  heard that every frame that it knows to be due is exposed. It changes back only when no panel is
-  silent or above `--resume-at`. In both, a panel that it has gone on without counts only once it
+- **Pauses.** The manager decides at each new status, new round and heartbeat, and a panel's late
+  status never replaces a newer one. It decides on a pause if a panel is silent or at `--pause-at`,
+  unless it has heard that no exposure is left to take. It changes back only when no panel is silent
+  or above `--resume-at`. A panel that it has gone on without counts for neither, until the manager
   knows that a round is due, or can't rule that out after a restart. It sends its decision at each
-  heartbeat. The instrument obeys the newest one, takes no exposure once the lag is over, and skips
-  no frame number. A pause that stands when a round arrives has no lag.
+  heartbeat.
+- **The instrument** obeys the newest decision that reaches it, takes no exposure once a pause's lag
+  is over, and skips no frame number. A pause that stands when a round arrives has no lag.
 - **Going on without a panel.** A manager or an assembler starts out waiting for every panel. The
   manager goes on without one only at a heartbeat, and just if `--panel-wait` is given, that panel
   is silent and has gone unheard for longer, and another isn't silent. The panel counts again at its
   next new status. Each message that the manager sends an assembler names exactly the panels that
-  it's going without. That it sends those at once, and that the assembler then does write the
-  pictures, are only tested.
+  it's going without. That it sends those at once is only tested. If the first manager has never
+  heard a panel, the wait counts from `--delay` into the run, which isn't proved.
 - **Retakes.** Storage makes a round due only once it has every earlier frame, and within
   `--retakes`. The round has exactly the planned frames whose pictures in the round before were
   stored incomplete, each once and lowest first. The manager passes on only a round that storage
-  told it of. The instrument takes up only a round that's newer than its last, and logs each retake
-  with the planned frame that has its place in the round. The summary counts a frame as recovered
-  just if an exposure that was logged as its retake has a complete picture. It counts a planned
-  frame as lacking just if it was never exposed, or is neither complete nor recovered. That these
-  steps add up to no needless exposure in a whole run, and that every round gets done, are only
-  tested.
+  told it of. The instrument takes up only a round that's newer than its last, and logs which
+  planned frame each retake is of. That a whole run has no needless exposure, and that every round
+  gets done, are only tested.
 - **The summary** has each piece that was logged as lost on the line for its panel and cause, unless
-  its frame was stored already or a picture has since been stored with that piece. Any other piece that
-  a stored picture lacks is listed as not waited for. Each piece that a panel still holds, of a
-  frame that storage lacks, is on that panel's line. These proofs stop at the set of frames that a
-  line is worded from. Printing it as `0-7, 9` is only tested, and so are the counts and the lists
-  of incomplete pictures, unfinished pictures and pauses.
+  its frame was stored already or a picture has since been stored with that piece. Any other piece
+  that a stored picture lacks is listed as not waited for. Each piece that a panel still holds, of a
+  frame that storage lacks, is on that panel's line. A frame is recovered just if an exposure that
+  was logged as its retake has a complete picture. A planned frame is lacking just if it was never
+  exposed, or is neither complete nor recovered. Printing a set of frames as `0-7, 9` is only
+  tested, and so are the counts and the lists of incomplete pictures, unfinished pictures and
+  pauses.
 
 The whole system is only tested. That includes carrying messages between the nodes, passing events
 to the summary, and that every frame is stored in the end. Runs with random sizes, networks, faults,
