@@ -476,6 +476,74 @@ test "a restarted manager waits for a dead panel afresh" with scenarios {
     """)
 }
 
+test "the manager's own outage spoils no picture of a healthy panel" with scenarios {
+  arguments = "-q --frames 50 --loss 20 --seed 9 --panel-wait 1s --fault cut:manager@200ms..2s"
+  expect_run(arguments, 0, """
+    Run ended at 2.381491s.
+    Complete pictures: 50 (frames 0-49)
+    Incomplete pictures: 0
+    Missing pieces: 0
+    Pauses requested: 1
+      0.300000s to 2.241210s: panel0 has gone silent
+    """)
+}
+
+test "a panel that returns within a fresh wait is never left out" with scenarios {
+  arguments = "-q --frames 5 --panels 2 --rate 10 --jitter 0s --panel-wait 300ms"
+    + " --fault cut:manager@250ms..1s --fault cut:panel1@250ms..1130ms"
+  expect_run(arguments, 0, """
+    Run ended at 1.201000s.
+    Complete pictures: 5 (frames 0-4)
+    Incomplete pictures: 0
+    Missing pieces: 0
+    Pauses requested: 1
+      0.360000s to 1.141000s: panel0 has gone silent
+    """)
+}
+
+test "the wait for a dead panel starts afresh after the manager's outage" with scenarios {
+  arguments = "--frames 5 --panels 2 --rate 10 --jitter 0s --panel-wait 300ms"
+    + " --fault cut:manager@250ms..1s --fault crash:panel1@250ms"
+  expect_run(arguments, 1, """
+      0.003000s  frames 0-4 routed to assembler0
+      0.121000s  frame 0 complete, stored by assembler0
+      0.221000s  frame 1 complete, stored by assembler0
+      0.250000s  fault cut:manager begins
+      0.250000s  fault crash:panel1 begins
+      0.300000s  frame 2 lost by panel1: crash
+      0.360000s  manager asks the instrument to pause: panel0 has gone silent
+      0.400000s  frame 3 lost by panel1: crash
+      0.500000s  frame 4 lost by panel1: crash
+      1.000000s  fault cut:manager ends
+      1.320000s  manager goes on without panel1
+      1.320000s  manager asks the instrument to run
+      1.341000s  frame 2 incomplete, stored by assembler0 without panel1
+      1.361000s  frame 3 incomplete, stored by assembler0 without panel1
+      1.381000s  frame 4 incomplete, stored by assembler0 without panel1
+    Run ended at 1.381000s.
+    Complete pictures: 2 (frames 0-1)
+    Incomplete pictures: 3 (frames 2-4)
+    Missing pieces: 3
+      panel1, crash: frames 2-4
+    Pauses requested: 1
+      0.360000s to 1.320000s: panel0 has gone silent
+    """)
+}
+
+test "a fresh wait lasts for the timeout, if that's longer than --panel-wait" with scenarios {
+  arguments = "-q --frames 5 --panels 2 --rate 10 --jitter 0s --panel-wait 10ms"
+    + " --fault cut:manager@250ms..1s --fault crash:panel1@250ms"
+  expect_run(arguments, 1, """
+    Run ended at 1.181000s.
+    Complete pictures: 2 (frames 0-1)
+    Incomplete pictures: 3 (frames 2-4)
+    Missing pieces: 3
+      panel1, crash: frames 2-4
+    Pauses requested: 1
+      0.360000s to 1.120000s: panel0 has gone silent
+    """)
+}
+
 fn expect_refusal(arguments: Str, reason: Str) {
   result = run_command(arguments)
   expect result.exit_code == 2 and result.stdout == ""
