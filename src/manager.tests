@@ -1,3 +1,4 @@
+import random
 import ./helpers { confirmation, first_round, sent_to, small_layout }
 import ./protocol { Event }
 
@@ -498,4 +499,54 @@ test "a restarted manager ends no pause that may be holding a round back" {
   bench.hear(confirmation([]))
   bench.heartbeat()
   expect bench.out.events.last() == :run_requested
+}
+
+// A slow model of the wait for one panel. Its stopwatch, `waited`, is held at 0s for as long as
+// every panel is silent.
+data PanelWait {
+  unheard: Duration = 0s,
+  waited: Duration = 0s,
+  timeout: Duration = policy.timeout,
+  is_left_out: Bool = false,
+}
+
+fn PanelWait.is_silent(self) -> Bool { @unheard > @timeout }
+
+test "only time in which some panel isn't silent counts toward going on without one" (seed: Int) {
+  var rng = random.new(seed)
+  (wait, started) = ([1us, 120ms, 300ms][rng.below(3)], [0s, restart][rng.below(2)])
+  layout = Layout { ..small_layout, panels: 3 }
+  manager = Manager(layout, Policy { ..policy, panel_wait: wait }, started)
+  var bench = Bench { manager, now: started }, stored = List<Frame>()
+  var panels = List.filled(3, PanelWait {}), is_up = List.filled_by(3, _ => rng.chance(0.5))
+  for _ in 0..300 {
+    bench.now += 20ms
+    for edit panel in panels {
+      panel.unheard += 20ms
+      panel.waited += 20ms
+    }
+
+    if stored.size < layout.frames and rng.chance(0.05) {
+      stored.push(stored.size)
+      bench.hear(confirmation(stored))
+      for edit panel in panels { panel.timeout = policy.timeout }
+    }
+
+    if panels.all(panel => panel.is_silent()) {
+      for edit panel in panels { panel.waited = 0s }
+    }
+
+    for id, edit panel in panels {
+      if rng.chance(if is_up[id] { 0.15 } else { 0.04 }) { is_up[id] = not is_up[id] }
+      if not is_up[id] { continue }
+      bench.report(id, 0)
+      panel = PanelWait { timeout: panel.timeout * if panel.is_silent() { 2 } else { 1 } }
+    }
+
+    bench.heartbeat()
+    for id, edit panel in panels {
+      if panel.is_silent() and panel.waited > max(wait, panel.timeout) { panel.is_left_out = true }
+      expect bench.manager.left_out.has(id) == panel.is_left_out
+    }
+  }
 }

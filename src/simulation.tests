@@ -1067,6 +1067,22 @@ test "no assembler is blamed for a panel that's left out or heard again" (seed: 
   expect not events_of(setup).any(event => event is :recalled(_, _, _))
 }
 
+test "an outage of every panel, however long, drops none that's back within the wait" (seed: Int) {
+  set_time_limit(120s)
+  var setup = Setup { ..random_setup(seed), faults: [], loss: 0.0 }, rng = random.new(seed)
+  spread = setup.timeout * rng.between(1, 3)
+  wait = spread + (setup.heartbeat + setup.jitter) * 2 + setup.policy().timeout
+  from = rng.below(20) * 5ms
+  end = from + wait * rng.between(10, 30) / 10
+  setup.panel_wait = wait
+  for id in 0..setup.panels {
+    until = end + spread * rng.below(11) / 10
+    setup.faults.push(Fault { trouble: random_silence(edit rng, id), from, until })
+  }
+
+  expect not events_of(setup).any(event => event is :left_out(_))
+}
+
 test "--panel-wait changes nothing until the manager goes on without a panel" (seed: Int) {
   set_time_limit(120s)
   setup = with_restarts(with_outages(random_setup(seed)))
