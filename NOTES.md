@@ -28,6 +28,7 @@
 10. With `--panel-wait`, panels that die for good don't keep any planned frame from being exposed
     and stored, as long as one panel and the other nodes work.
 11. An assembler stops waiting for a panel only if the manager has gone on without it.
+12. Time during which the manager found every panel silent never counts toward going on without one.
 
 ## Other rules
 - Frames, panels and assemblers are numbered from 0. Groups begin at multiples of `--group`, and a
@@ -39,6 +40,9 @@
   manager goes on without it. With no `--panel-wait`, it never does.
 - It does so at the first heartbeat at which that panel is silent, has gone unheard for longer than
   `--panel-wait`, and another panel isn't silent. The panel counts again as soon as it's heard.
+- When it hears a panel while every panel is silent, its wait for each of the others starts afresh,
+  and has to outlast both `--panel-wait` and that one's timeout. One that it has already gone on
+  without stays out until it's heard.
 - Whether to wait for a panel is settled when a picture is assembled. A piece that arrives before
   then is used, and a picture that's still queued when the panel is heard again waits for it again.
 - A panel that the manager has gone on without is no excuse for an assembler that stores nothing.

@@ -54,6 +54,7 @@ pub type Manager {
   command: Command?,  // none after a restart, until it knows whether the instrument should run
   pub readonly round: Frozen<Round>,  // the latest that it knows to be due
   panels: List<PanelView>,
+  waits_from: Duration,  // no earlier time counts toward going on without a panel
   left_out: LeftOut = Frozen.of(Set()),
   assemblers: List<AssemblerView>,
   stored: Frozen<FrameSet> = Frozen.of(FrameSet()),
@@ -64,7 +65,7 @@ pub type Manager {
 }
 
 pub fn Manager.new(layout: Layout, policy: Policy, now: Duration) -> Manager {
-  claim result.left_out.is_empty() and result.stamp.started == now
+  claim result.left_out.is_empty() and result.stamp.started == now and result.waits_from == now
 
   // At the start of a run, a node's silence doesn't count until it could have been heard.
   contact = Contact { heard_at: max(now, policy.delay), timeout: policy.timeout }
@@ -76,6 +77,7 @@ pub fn Manager.new(layout: Layout, policy: Policy, now: Duration) -> Manager {
     command: if now == 0s { :run } else { none },
     round: Frozen.of(Round.planned(layout.frames)),
     panels: List.filled(layout.panels, PanelView { contact }),
+    waits_from: now,
     assemblers: List.filled(layout.assemblers, AssemblerView { contact, healthy_at: now }),
   }
 }
@@ -159,17 +161,18 @@ spec fn Manager.is_news_from(self, panel: Int, message: Message) -> Bool {
     and not (@panels.get(panel)?.status is some(latest) and status.stamp <= latest.stamp)
 }
 
-// The panel is silent, has gone unheard for longer than the wait, and some other panel isn't
-// silent.
+// The panel is silent, some other panel isn't, and since the waits last began afresh, it has gone
+// unheard for longer than both the wait and its timeout.
 spec fn Manager.has_waited_out(self, view: PanelView, now: Duration) -> Bool {
   since = if @stamp.started > 0s and view.status is none {
-    @stamp.started
+    @waits_from
   } else {
-    view.contact.heard_at
+    max(view.contact.heard_at, @waits_from)
   }
 
   @policy.panel_wait is some(wait)
     and now - since > wait
+    and now - since > view.contact.timeout
     and now - view.contact.heard_at > view.contact.timeout
     and any other in @panels { now - other.contact.heard_at <= other.contact.timeout }
 }
@@ -207,6 +210,15 @@ pub fn Manager.receive(edit self, message: Message, now: Duration, edit out: Out
   // No message makes it go on without a panel, and one counts again as soon as it's heard.
   claim every id: PanelId {
     @left_out.has(id) == ((old @left_out).has(id) and not (old self).is_news_from(id, message))
+  }
+
+  // The waits begin afresh just if it hears a panel when every one is silent.
+  claim if message is :status(id, _)
+      and (old self).is_news_from(id, message)
+      and (old @panels).all(view => now - view.contact.heard_at > view.contact.timeout) {
+    @waits_from == now
+  } else {
+    @waits_from == old @waits_from
   }
 
   // It knows of no round but those that storage says are due, and never goes back to an earlier
@@ -266,7 +278,7 @@ pub fn Manager.heartbeat(edit self, now: Duration, edit out: Outbox) {
   }
 
   claim @policy == old @policy and @layout == old @layout and @exposed == old @exposed
-  claim identical(@round, old @round)
+  claim identical(@round, old @round) and @waits_from == old @waits_from
   claim @panels == old @panels and @now == now and @is_paced(old @command)
   claim if @command is some(command) {
     out.sent_since(old out).last() is some(sent)
@@ -296,8 +308,12 @@ pub fn Manager.heartbeat(edit self, now: Duration, edit out: Outbox) {
 }
 
 fn Manager.hear_panel(edit self, id: PanelId, status: Status, edit out: Outbox) {
+  if @panels[id].status is some(latest) and status.stamp <= latest.stamp { return }
+
+  // It may have been the manager that was cut off, so the others' silence has shown nothing yet.
+  if @panels[id].contact.is_silent(@now) and not @hears_any_panel() { @waits_from = @now }
+
   edit view = @panels[id]
-  if view.status is some(latest) and status.stamp <= latest.stamp { return }
   is_first = view.status is none
   view.status = status
   view.contact.hear(@now)
@@ -325,7 +341,7 @@ fn Manager.watch_panels(edit self, edit out: Outbox) {
   if not @hears_any_panel() { return }
   for id, view in @panels {
     if @left_out.has(id) or not view.contact.is_silent(@now) { continue }
-    if @now - @unheard_since(view) <= wait { continue }
+    if @now - @unheard_since(view) <= max(wait, view.contact.timeout) { continue }
     _ = @left_out.edit_value(panels => panels.add(id))
     out.log(:left_out(id))
   }
@@ -334,7 +350,8 @@ fn Manager.watch_panels(edit self, edit out: Outbox) {
 fn Manager.hears_any_panel(self) -> Bool { @panels.any(view => not view.contact.is_silent(@now)) }
 
 fn Manager.unheard_since(self, view: PanelView) -> Duration {
-  if view.status is none and @has_restarted() { @stamp.started } else { view.contact.heard_at }
+  if view.status is none and @has_restarted() { return @waits_from }
+  max(view.contact.heard_at, @waits_from)
 }
 
 // Whether a panel is silent that it hasn't gone on without.

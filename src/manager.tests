@@ -414,10 +414,13 @@ fn Bench.waiting(panel_wait: Duration, started: Duration = 0s, delay: Duration =
   Bench { manager: Manager(layout, Policy { ..policy, panel_wait, delay }, started), now: started }
 }
 
-// A heartbeat at this time, when it has just heard panel0.
+// A heartbeat at this time, when it has kept hearing panel0.
 fn Bench.beat_with_panel_0(edit self, now: Duration, exposed: Size = 3) {
-  @now = now
-  @report(0, 0, exposed)
+  while @now < now {
+    @now = min(@now + policy.timeout, now)
+    @report(0, 0, exposed)
+  }
+
   @heartbeat()
 }
 
@@ -452,14 +455,21 @@ test "however short the wait is, it only goes on without a panel that's silent" 
   expect bench.out.events == [:left_out(1)]
 }
 
-test "it doesn't go on without the last panel, until another is heard" {
+test "it doesn't go on without the last panel, until another has been heard for a whole wait" {
   var bench = Bench.waiting(300ms)
   bench.beat_with_panel_0(301ms)
   bench.now = 1s
   bench.heartbeat()
   expect bench.out.events == going_on + [:pause_requested(:silent(0))]
   bench.out = Outbox {}
-  bench.report(1, 0, exposed: 3)
+  for beat in 0..=3 {
+    bench.now = 1s + beat * 100ms
+    bench.report(1, 0, exposed: 3)
+    bench.heartbeat()
+  }
+
+  expect bench.out.events == [:heard_again(1)]
+  bench.now += 1us
   bench.heartbeat()
   expect bench.out.events == [:heard_again(1), :left_out(0), :run_requested]
 }

@@ -1071,7 +1071,9 @@ test "an outage of every panel, however long, drops none that's back within the 
   set_time_limit(120s)
   var setup = Setup { ..random_setup(seed), faults: [], loss: 0.0 }, rng = random.new(seed)
   spread = setup.timeout * rng.between(1, 3)
-  wait = spread + (setup.heartbeat + setup.jitter) * 2 + setup.policy().timeout
+
+  // A crashed panel is heard for --delay longer than one that's cut off.
+  wait = spread + setup.delay + (setup.heartbeat + setup.jitter) * 2 + setup.policy().timeout
   from = rng.below(20) * 5ms
   end = from + wait * rng.between(10, 30) / 10
   setup.panel_wait = wait
