@@ -1011,6 +1011,12 @@ test "a run with dead panels isn't given up for restarts or stuck assemblers eit
   expect finishes(with_deaths(Setup { ..setup, retakes: 0 }))
 }
 
+test "lost statuses that put off the wait for a dead panel don't get the run given up" {
+  base = Setup { frames: 8, panels: 2, timeout: 21ms, panel_wait: 1s, give_up: 100ms }
+  (loss, seed) = each((30.0, 279), (50.0, 215))
+  expect finishes(with_faults(["crash:panel1@100ms"], Setup { ..base, loss, seed }))
+}
+
 fn end_time(setup: Setup) -> Duration {
   var run = Simulation(setup)
   while not run.is_over() { _ = run.step() }
