@@ -1017,6 +1017,29 @@ test "lost statuses that put off the wait for a dead panel don't get the run giv
   expect finishes(with_faults(["crash:panel1@100ms"], Setup { ..base, loss, seed }))
 }
 
+// Here one lost status looks like silence, so the waits often start afresh, and outlast --give-up.
+test "dead panels keep no planned frame from being stored on a lossy network" (seed: Int) {
+  set_time_limit(120s)
+  var rng = random.new(seed)
+  for _ in 0..50 {
+    faults = List.filled_by(rng.between(1, 3), id => {
+      Fault { trouble: random_silence(edit rng, id), from: rng.below(40) * 1ms }
+    })
+
+    expect finishes(Setup {
+      seed: rng.below(1_000_000),
+      frames: 4,
+      panels: faults.size + 1,
+      assemblers: Buffers { sizes: [8] },
+      timeout: rng.between(21, 39) * 1ms,
+      panel_wait: rng.between(1000, 5000) * 1ms,
+      loss: F64(rng.between(2, 20)),
+      faults,
+      give_up: 100ms,
+    })
+  }
+}
+
 fn end_time(setup: Setup) -> Duration {
   var run = Simulation(setup)
   while not run.is_over() { _ = run.step() }
