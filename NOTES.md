@@ -1,12 +1,7 @@
 # Notes
 
 ## Open questions
-- **How is a piece listed that its panel still had when the picture was stored without it?** That
-  happens when the manager goes on without a panel that's only cut off. By rule 4 it can't just
-  vanish, so here the summary lists it as missing, with the cause "not waited for".
-- **Is adding `--panel-wait` to `--give-up` once enough?** Not if a second panel dies during the
-  wait for the first, as the run would be given up against rule 10. So here a run also isn't given
-  up while the manager is waiting to go on without a panel, or for `--give-up` after it has.
+There are none.
 
 ## Rules that must always hold
 1. A picture that's listed as complete has exactly one piece from each panel, all from the same
@@ -84,7 +79,9 @@
   The summary then lists what's unfinished, and which of those pieces each panel still holds.
   That can happen just because the network is very lossy, as with `--loss 99`.
 - `--panel-wait` is added to that time. Nor is a run given up while the manager is waiting to go on
-  without a panel, or within `--give-up` of its doing so.
+  without a panel, or within `--give-up` of its doing so. The wait for a dead panel still counts
+  when lost messages make the working ones look silent, until they've gone unheard for as long as a
+  run may be stuck.
 - A run is also given up after 10^12 simulated seconds, where the clock ends.
 - A round of retakes is due once storage has every planned frame and all of any earlier round. It
   retakes each planned frame with no complete picture, lowest first, under the next frame numbers.

@@ -354,10 +354,19 @@ fn Manager.unheard_since(self, view: PanelView) -> Duration {
   max(view.contact.heard_at, @waits_from)
 }
 
-// Whether a panel is silent that it hasn't gone on without.
+// When it last heard the panel, if it ever has.
+pub fn Manager.heard_at(self, id: PanelId) -> Duration? {
+  if @panels[id].status is none { none } else { @panels[id].contact.heard_at }
+}
+
+// Whether the panel is silent, and it hasn't gone on without it.
+pub fn Manager.misses(self, id: PanelId) -> Bool {
+  @panels[id].contact.is_silent(@now) and not @left_out.has(id)
+}
+
 fn Manager.misses_panel(self) -> Bool {
-  for id, view in @panels {
-    if view.contact.is_silent(@now) and not @left_out.has(id) { return true }
+  for id in 0..@panels.size {
+    if @misses(id) { return true }
   }
 
   false

@@ -136,8 +136,27 @@ pub fn Simulation.is_over(self) -> Bool {
   roll_call = if @manager?.has_restarted() == true { trip } else { 0s }
   reaction = trip + max(policy.timeout, roll_call) + @setup.heartbeat * 2
   patience = @manager?.longest_wait() else policy.patience
-  overdue >= time_for(1, @setup.rate) + reaction + patience
+  allowance = time_for(1, @setup.rate) + reaction + patience
+  overdue >= allowance
     and not @setup.faults.any(fault => fault.is_active(@now) and fault.until is not none)
+    and not @is_wait_put_off(@setup.give_up + allowance)
+}
+
+// Lost messages can make the working panels look silent too, which only puts off the end of the
+// wait for a dead one. That's so for as long as a working one has been heard within `time`.
+fn Simulation.is_wait_put_off(self, time: Duration) -> Bool {
+  if @setup.panel_wait is none { return false }
+  node = @manager else return false
+  var misses_dead_panel = false, hears_working_panel = false
+  for id, slot in @panels {
+    if slot is none or @is_cut(:panel(id), :manager) {
+      if node.misses(id) { misses_dead_panel = true }
+    } else if node.heard_at(id) is some(heard) and @now - heard < time {
+      hears_working_panel = true
+    }
+  }
+
+  misses_dead_panel and hears_working_panel
 }
 
 pub fn Simulation.ending(self) -> Ending {
