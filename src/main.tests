@@ -544,6 +544,26 @@ test "a fresh wait lasts for the timeout, if that's longer than --panel-wait" wi
     """)
 }
 
+test "the wait for a panel that's dead from the start counts from 0s" with scenarios {
+  arguments =
+    "--frames 2 --panels 2 --panel-wait 300ms --delay 50ms --jitter 0s" + " --fault crash:panel1@0s"
+  expect_run(arguments, 1, """
+      0.000000s  fault crash:panel1 begins
+      0.010000s  frame 0 lost by panel1: crash
+      0.020000s  frame 1 lost by panel1: crash
+      0.150000s  frames 0-1 routed to assembler0
+      0.320000s  manager goes on without panel1
+      0.430000s  frame 0 incomplete, stored by assembler0 without panel1
+      0.450000s  frame 1 incomplete, stored by assembler0 without panel1
+    Run ended at 0.450000s.
+    Complete pictures: 0
+    Incomplete pictures: 2 (frames 0-1)
+    Missing pieces: 2
+      panel1, crash: frames 0-1
+    Pauses requested: 0
+    """)
+}
+
 fn expect_refusal(arguments: Str, reason: Str) {
   result = run_command(arguments)
   expect result.exit_code == 2 and result.stdout == ""
