@@ -164,12 +164,7 @@ spec fn Manager.is_news_from(self, panel: Int, message: Message) -> Bool {
 // The panel is silent, some other panel isn't, and since the waits last began afresh, it has gone
 // unheard for longer than both the wait and its timeout.
 spec fn Manager.has_waited_out(self, view: PanelView, now: Duration) -> Bool {
-  since = if @stamp.started > 0s and view.status is none {
-    @waits_from
-  } else {
-    max(view.contact.heard_at, @waits_from)
-  }
-
+  since = if view.status is none { @waits_from } else { max(view.contact.heard_at, @waits_from) }
   @policy.panel_wait is some(wait)
     and now - since > wait
     and now - since > view.contact.timeout

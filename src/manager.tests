@@ -525,14 +525,14 @@ fn PanelWait.is_silent(self) -> Bool { @unheard > @timeout }
 test "only time in which some panel isn't silent counts toward going on without one" (seed: Int) {
   var rng = random.new(seed)
   (wait, started) = ([1us, 120ms, 300ms][rng.below(3)], [0s, restart][rng.below(2)])
-  layout = Layout { ..small_layout, panels: 3 }
-  manager = Manager(layout, Policy { ..policy, panel_wait: wait }, started)
+  (layout, delay) = (Layout { ..small_layout, panels: 3 }, [0s, 60ms, 1200ms][rng.below(3)])
+  manager = Manager(layout, Policy { ..policy, panel_wait: wait, delay }, started)
   var bench = Bench { manager, now: started }, stored = List<Frame>()
   var panels = List.filled(3, PanelWait {}), is_up = List.filled_by(3, _ => rng.chance(0.5))
   for _ in 0..300 {
     bench.now += 20ms
     for edit panel in panels {
-      panel.unheard += 20ms
+      if bench.now > delay { panel.unheard += 20ms }
       panel.waited += 20ms
     }
 
@@ -548,7 +548,7 @@ test "only time in which some panel isn't silent counts toward going on without 
 
     for id, edit panel in panels {
       if rng.chance(if is_up[id] { 0.15 } else { 0.04 }) { is_up[id] = not is_up[id] }
-      if not is_up[id] { continue }
+      if not is_up[id] or bench.now < delay { continue }
       bench.report(id, 0)
       panel = PanelWait { timeout: panel.timeout * if panel.is_silent() { 2 } else { 1 } }
     }
