@@ -41,8 +41,10 @@ There are none.
 - Whether to wait for a panel is settled when a picture is assembled. A piece that arrives before
   then is used, and a picture that's still queued when the panel is heard again waits for it again.
 - A panel that the manager has gone on without is no excuse for an assembler that stores nothing.
-- A restarted manager waits for every panel again, and counts `--panel-wait` from its own start. An
-  assembler waits again as soon as it hears from that manager.
+- For a panel that it has never heard, a manager counts `--panel-wait` from its own start, which is
+  0s for the first.
+- A restarted manager waits for every panel again. So does an assembler, as soon as it hears from
+  that manager.
 - Once a round is due, a silent panel pauses the instrument whatever `--panel-wait` is. The manager
   still goes on without it, so that the retakes that were already exposed are stored.
 - If every planned frame is exposed, a restarted manager that hasn't heard from storage doesn't ask

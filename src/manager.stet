@@ -344,9 +344,9 @@ fn Manager.watch_panels(edit self, edit out: Outbox) {
 
 fn Manager.hears_any_panel(self) -> Bool { @panels.any(view => not view.contact.is_silent(@now)) }
 
+// The contact of a panel that was never heard allows for the network's delay, but the wait doesn't.
 fn Manager.unheard_since(self, view: PanelView) -> Duration {
-  if view.status is none and @has_restarted() { return @waits_from }
-  max(view.contact.heard_at, @waits_from)
+  if view.status is none { @waits_from } else { max(view.contact.heard_at, @waits_from) }
 }
 
 // When it last heard the panel, if it ever has.
