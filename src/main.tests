@@ -564,6 +564,18 @@ test "the wait for a panel that's dead from the start counts from 0s" with scena
     """)
 }
 
+test "an assembler stores frames soon after a long stall" with scenarios {
+  arguments = "-q --frames 8 --jitter 0s"
+    + " --fault stall:assembler0@0s..60s --fault stall:assembler1@0s --fault stall:assembler2@0s"
+  expect_run(arguments, 0, """
+    Run ended at 64.781000s.
+    Complete pictures: 8 (frames 0-7)
+    Incomplete pictures: 0
+    Missing pieces: 0
+    Pauses requested: 0
+    """)
+}
+
 fn expect_refusal(arguments: Str, reason: Str) {
   result = run_command(arguments)
   expect result.exit_code == 2 and result.stdout == ""
