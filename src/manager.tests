@@ -201,6 +201,23 @@ test "a stuck assembler gets twice as long the next time, until a frame is store
   expect bench.manager.longest_wait() == 250ms
 }
 
+test "an assembler's time doubles four times at most, and four more after a frame is stored" {
+  var bench = Bench([4, 4]), stored = List<Frame>()
+  for frame in 0..2 {
+    var waits = List<Duration>()
+    for _ in 0..1000 {
+      bench.wait(50ms)
+      for id in 0..2 { bench.grant(id, 4) }
+      bench.heartbeat()
+      waits.push_unique(bench.manager.longest_wait())
+    }
+
+    expect waits == [250ms, 500ms, 1s, 2s, 4s]
+    stored.push(frame)
+    bench.hear(confirmation(stored))
+  }
+}
+
 test "a silent assembler's unfinished frames displace a newer group" {
   var bench = Bench([4, 4], stored: [0])
   bench.now = 101ms

@@ -842,6 +842,27 @@ test "however long an outage was, every assembler soon stores frames again" (see
   }
 }
 
+test "however long it was stuck, the one assembler that recovers waits a turn of each" (seed: Int) {
+  set_time_limit(120s)
+  var rng = random.new(seed)
+  (count, end) = (rng.between(2, 4), rng.between(300, 200_000) * 1ms)
+  lucky = rng.below(count)
+  var run = Simulation(Setup {
+    seed,
+    frames: 1000,
+    panels: 1,
+    assemblers: Buffers { sizes: List.filled_by(count, _ => Size(rng.between(8, 24))) },
+    faults: List.filled_by(count, id => {
+      random_block(edit rng, id, if id == lucky { end } else { none })
+    }),
+  })
+
+  // A turn is about 3.7s at most, so among three assemblers this is under 10s.
+  while not (run.step().any(event => event is :stored(_, _)) and run.now > end) {
+    expect not run.is_over() and run.now < end + 3.7s * (count - 1) + 1s
+  }
+}
+
 // A random run with no lost messages and the shortest --give-up. Every assembler gets stuck, and
 // only the last one may recover.
 fn blocked_setup(seed: Int, recovers: Bool) -> Setup {
