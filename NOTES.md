@@ -72,7 +72,8 @@ There are none.
   unheard for that long. A node's first timeout counts from the manager's start, or from `--delay`
   into the run if that's later.
 - When a silent node speaks again, its timeout doubles. So does the time that an assembler gets to
-  store a frame, whenever it's found stuck. Both go back to normal when the next frame is stored.
+  store a frame, whenever it's found stuck, but four times at most, which makes about 3.6s with the
+  default options. Both go back to normal when the next frame is stored, and can then double again.
 - A frame that every panel has lost is stored as an empty picture, which takes no assembly time.
 - The instrument stops only when it's asked to, so panels can overflow while the manager is down or
   can't reach it. A pause skips no frame numbers.

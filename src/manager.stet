@@ -37,6 +37,10 @@ fn Contact.hear(edit self, now: Duration) {
 // The latest that the manager has heard from a node.
 data PanelView { contact: Contact, status: Status? = none }
 
+// While a stuck assembler has its turn, one that works again may be standing idle. So the turns
+// double only this often, until a frame is stored.
+const max_doublings = 4
+
 data AssemblerView {
   contact: Contact,
   advert: Advert? = none,
@@ -44,6 +48,7 @@ data AssemblerView {
   healthy_at: Duration,             // when it last stored a frame, or had an excuse not to
   resting_since: Duration? = none,  // after it's been stuck, it gets no groups for a while
   extra_time: Duration = 0s,        // what it gets on top of the usual patience
+  doublings: Size = 0,              // how often its time has doubled
 }
 
 pub type Manager {
@@ -432,6 +437,7 @@ fn Manager.restore_timeouts(edit self) {
   for edit view in @assemblers {
     view.contact.timeout = @policy.timeout
     view.extra_time = 0s
+    view.doublings = 0
   }
 }
 
@@ -468,7 +474,10 @@ fn Manager.watch_assembler(edit self, id: AssemblerId, edit out: Outbox) {
     @assemblers[id].resting_since = @now
 
     // Lost messages may only have slowed it, and a recall throws away the pieces that it had.
-    @assemblers[id].extra_time += allowed
+    if @assemblers[id].doublings < max_doublings {
+      @assemblers[id].extra_time += allowed
+      @assemblers[id].doublings += 1
+    }
   }
 }
 

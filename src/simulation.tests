@@ -1120,11 +1120,11 @@ test "no assembler is blamed for a panel that's left out or heard again" (seed: 
 test "an outage of every panel, however long, drops none that's back within the wait" (seed: Int) {
   set_time_limit(120s)
   var setup = Setup { ..random_setup(seed), faults: [], loss: 0.0 }, rng = random.new(seed)
-  spread = setup.timeout * rng.between(1, 3)
+  (spread, from) = (setup.timeout * rng.between(1, 3), rng.below(20) * 5ms)
 
-  // A crashed panel is heard for --delay longer than one that's cut off.
-  wait = spread + setup.delay + (setup.heartbeat + setup.jitter) * 2 + setup.policy().timeout
-  from = rng.below(20) * 5ms
+  // A panel that's cut off may never have been heard, while a crashed one is for --delay longer.
+  lead = from + setup.delay + setup.policy().timeout
+  wait = lead + spread + (setup.heartbeat + setup.jitter) * 2
   end = from + wait * rng.between(10, 30) / 10
   setup.panel_wait = wait
   for id in 0..setup.panels {
