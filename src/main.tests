@@ -587,6 +587,8 @@ test "a setup that makes no sense is refused" with scenarios {
     expect_refusal("--group 0", "--group")
     expect_refusal("--retakes=-1", "can't be negative")
     expect_refusal("--panels 0", "--panels")
+    expect_refusal("--panels 10001 --frames 0", "--panels")
+    expect_refusal("--panels 100000000000", "--panels")
     expect_refusal("--pause-at 25", "below --pause-at")
     expect_refusal("--fault crash:assembler3@1s", "doesn't exist")
     expect_refusal("--fault crash:storage@1s", "has to be like")
