@@ -601,3 +601,32 @@ test "a setup that makes no sense is refused" with scenarios {
     expect_refusal("--assemblers 16,7", "at least one --group")
   })
 }
+
+// Storage is cut off, so that a run of any length ends soon.
+test "an option that's far too large is refused by name, or else the run ends" with scenarios {
+  option = each(
+    "--frames",
+    "--retakes",
+    "--rate",
+    "--group",
+    "--panels",
+    "--panel-buffer",
+    "--assemblers",
+    "--assembly-rate",
+    "--lookahead",
+    "--pause-at",
+    "--resume-at",
+    "--loss",
+    "--duplicates",
+    "--seed",
+  )
+  number = each(100_000_000_000, 1 << 56, Int.max_value())
+  with_tool(() => {
+    result = run_command("-q --give-up 1s --fault cut:storage@0s {option} {number}")
+    if result.exit_code == 2 {
+      expect result.stdout == "" and result.stderr.contains(option)
+    } else {
+      expect result.exit_code == 1 and result.stdout.starts_with("Run ended at ")
+    }
+  })
+}
