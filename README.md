@@ -7,7 +7,8 @@ pictures, missing pieces and the pauses that were requested of the instrument.
 ## Running it
 
 `stet build` writes the program to tmp/main. `--help` lists its options and their defaults, and
-`--quiet` prints only the summary. The same options always give the same log.
+`--quiet` prints only the summary. The same options always give the same log. `--panels` can be at
+most 10,000.
 
     $ tmp/main --frames 8 --rate 50 --panels 2 --panel-buffer 4 --group 4 --assemblers 4,4 \
         --pause-lag 40ms --jitter 0s --fault crash:assembler0@50ms..250ms

@@ -10,6 +10,7 @@ import ./round { RoundNumber }
 // How often something happens in a second. The simulated clock counts microseconds.
 pub type Rate = F64 where 0.000001 <= it <= 1_000_000.0, "has to be from 0.000001 to 1000000"
 
+pub type PanelCount = Int where 1 <= it <= 10_000
 pub type Level = Int where 0 <= it <= 100
 pub type Interval = Duration where it > 0s, "has to be longer than 0s"
 
@@ -19,7 +20,7 @@ pub data Setup {
   retakes: RoundNumber = 0,  // the most rounds of retakes of spoiled pictures
   rate: Rate = 100.0,  // exposures a second
   group: Count = 8,  // frames in a group
-  panels: Count = 4,  // how many panels the detector has
+  panels: PanelCount = 4,  // how many panels the detector has
   panel_buffer: Count = 32,  // pieces that each panel can hold
   assemblers: Buffers = Buffers { sizes: [16, 16, 16] },  // frames that each assembler can hold
   assembly_rate: Rate = 50.0,  // pictures that one assembler makes in a second

@@ -19,6 +19,12 @@ grep -q 'taken back from assembler1: it has gone silent' large
 grep -q 'taken back from assembler3: it is storing nothing' large
 grep -q 'instrument paused' large
 
+# The most panels that are allowed.
+"$PROGRAM" -q --panels 10000 --frames 1 --jitter 0s > widest
+grep -qxF 'Run ended at 0.021000s.' widest
+grep -qxF 'Complete pictures: 1 (frame 0)' widest
+"$PROGRAM" --help | grep -q -e '--panels .*10000'
+
 # The assemblers have the only copies of a panel's pieces for 400 groups, through three restarts.
 "$PROGRAM" -q --frames 20000 --rate 100000 --panel-buffer 40000 --group 50 \
   --assemblers 10000,10000 --lookahead 400 --assembly-rate 5000 --fault crash:panel0@250ms..260ms \
