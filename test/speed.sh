@@ -1,0 +1,26 @@
+#!/bin/sh
+set -e
+# Checks that full assemblers don't slow the built program, $PROGRAM, down.
+
+# Prints the least processor time of three runs with COUNT assemblers that hold SIZE frames each.
+seconds() {
+  sizes=$(yes "$2" | head -n "$1" | paste -sd, -)
+  shift 2
+  for _ in 1 2 3; do
+    ("$PROGRAM" -q --panel-buffer 8192 --assemblers "$sizes" "$@" > summary; times) | sed -n 2p
+    grep -qxF 'Incomplete pictures: 0' summary || return 1
+  done > spent
+  awk -F '[ms]' '{ print $1 * 60 + $2 }' spent | sort -n | head -n 1
+}
+
+# COUNT assemblers of SMALL frames fill up, and may take at most twice as long as those of LARGE.
+compare() {
+  count=$1 small=$2 large=$3
+  shift 3
+  full=$(seconds "$count" "$small" "$@")
+  roomy=$(seconds "$count" "$large" "$@")
+  echo "$count assemblers: ${full}s with $small frames each, and ${roomy}s with $large"
+  awk -v full="$full" -v roomy="$roomy" 'BEGIN { exit !(0 < full && full <= 2 * roomy) }'
+}
+
+compare 100 32 80 --frames 6000 --rate 4000 --panels 16 --assembly-rate 15
