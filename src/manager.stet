@@ -3,6 +3,7 @@
 // restart, it takes over the reservations that the assemblers advertise. It also paces the
 // instrument, asks it for each round of retakes that storage says is due, and may go on without a
 // panel that stays silent.
+import cost
 import ./frame_set { Frame, FrameSet }
 import ./picture { Count, PanelId }
 import ./protocol {
@@ -618,6 +619,9 @@ fn Manager.waiting_group(self, from: Frame) -> Group? {
 data Offer { assembler: AssemblerId, space: Size, booked: Size }
 
 fn Manager.offers(self) -> List<Offer> {
+  // While all the assemblers are full, this and the search below run at every message.
+  claim cost.steps() <= 8 * (@assemblers.size + @placements.size + 1)
+
   var offers = List<Offer>()
   for id, view in @assemblers {
     advert = view.advert else continue
@@ -630,6 +634,8 @@ fn Manager.offers(self) -> List<Offer> {
 }
 
 fn Manager.newest_group_at(self, offers: [Offer]) -> Group? {
+  claim cost.steps() <= 8 * (@placements.size + 1)
+
   @placements.keys()
     .filter(group => offers.any(offer => offer.assembler == @placements[group].assembler))
     .max()

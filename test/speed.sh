@@ -24,3 +24,7 @@ compare() {
 }
 
 compare 100 32 80 --frames 6000 --rate 4000 --panels 16 --assembly-rate 15
+compare 100 2 20 --frames 2000 --group 1 --rate 4000 --panels 8 --assembly-rate 20
+compare 30 64 400 --frames 6000 --group 2 --rate 6000 --panels 8
+compare 200 8 80 --frames 3000 --rate 4000 --panels 8 --assembly-rate 10 --loss 1 \
+  --fault stall:assembler3@0s..1s
