@@ -583,11 +583,10 @@ fn Manager.place_groups(edit self, edit out: Outbox) {
 
   var asked = Set<AssemblerId>(), from: Frame = 0
   while @waiting_group(from) is some(group) {
-    offers = @offers()
-    offer = best_offer(offers, @layout.group_size) else {
+    offer = best_offer(@offers(), @layout.group_size) else {
       // A redirected group mustn't wait for newer ones. Its pieces may be what has paused the
       // instrument, and then those would never finish.
-      newest = @newest_group_at(offers) else break
+      newest = @newest_movable_group() else break
       if newest < group { break }
       @recall(newest, :displaced, edit out)
       continue
@@ -618,27 +617,38 @@ fn Manager.waiting_group(self, from: Frame) -> Group? {
 // An assembler's advertised space, and how much of it the manager has already asked for.
 data Offer { assembler: AssemblerId, space: Size, booked: Size }
 
+fn Manager.takes_groups(self, view: AssemblerView) -> Bool {
+  @is_alive(view) and view.resting_since is none
+}
+
 fn Manager.offers(self) -> List<Offer> {
   // While all the assemblers are full, this and the search below run at every message.
   claim cost.steps() <= 8 * (@assemblers.size + @placements.size + 1)
 
+  var groups = List.filled(@assemblers.size, 0)
+  for _, placement in @placements { groups[placement.assembler] += 1 }
+
   var offers = List<Offer>()
   for id, view in @assemblers {
     advert = view.advert else continue
-    if view.contact.is_silent(@now) or view.resting_since is not none { continue }
-    groups = @placements.count((_, placement) => placement.assembler == id)
-    offers.push(Offer { assembler: id, space: advert.space, booked: groups * @layout.group_size })
+    if not @takes_groups(view) { continue }
+    booked = groups[id] * @layout.group_size
+    offers.push(Offer { assembler: id, space: advert.space, booked })
   }
 
   offers
 }
 
-fn Manager.newest_group_at(self, offers: [Offer]) -> Group? {
+// The newest group at an assembler that could be given another in its place.
+fn Manager.newest_movable_group(self) -> Group? {
   claim cost.steps() <= 8 * (@placements.size + 1)
 
-  @placements.keys()
-    .filter(group => offers.any(offer => offer.assembler == @placements[group].assembler))
-    .max()
+  var newest: Group? = none
+  for group, placement in @placements {
+    if @takes_groups(@assemblers[placement.assembler]) { newest = max(newest else group, group) }
+  }
+
+  newest
 }
 
 // Of the assemblers that have room, picks the least busy, and then the largest. Going by free space

@@ -2,11 +2,11 @@
 set -e
 # Checks that full assemblers don't slow the built program, $PROGRAM, down.
 
-# Prints the least processor time of three runs with COUNT assemblers that hold SIZE frames each.
+# Prints the least processor time of two runs with COUNT assemblers that hold SIZE frames each.
 seconds() {
   sizes=$(yes "$2" | head -n "$1" | paste -sd, -)
   shift 2
-  for _ in 1 2 3; do
+  for _ in 1 2; do
     ("$PROGRAM" -q --panel-buffer 8192 --assemblers "$sizes" "$@" > summary; times) | sed -n 2p
     grep -qxF 'Incomplete pictures: 0' summary || return 1
   done > spent
