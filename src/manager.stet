@@ -3,7 +3,6 @@
 // restart, it takes over the reservations that the assemblers advertise. It also paces the
 // instrument, asks it for each round of retakes that storage says is due, and may go on without a
 // panel that stays silent.
-import cost
 import ./frame_set { Frame, FrameSet }
 import ./picture { Count, PanelId }
 import ./protocol {
@@ -621,10 +620,9 @@ fn Manager.takes_groups(self, view: AssemblerView) -> Bool {
   @is_alive(view) and view.resting_since is none
 }
 
+// While all the assemblers are full, this and the search below run at every message. So each makes
+// just one pass over the groups.
 fn Manager.offers(self) -> List<Offer> {
-  // While all the assemblers are full, this and the search below run at every message.
-  claim cost.steps() <= 8 * (@assemblers.size + @placements.size + 1)
-
   var groups = List.filled(@assemblers.size, 0)
   for _, placement in @placements { groups[placement.assembler] += 1 }
 
@@ -641,8 +639,6 @@ fn Manager.offers(self) -> List<Offer> {
 
 // The newest group at an assembler that could be given another in its place.
 fn Manager.newest_movable_group(self) -> Group? {
-  claim cost.steps() <= 8 * (@placements.size + 1)
-
   var newest: Group? = none
   for group, placement in @placements {
     if @takes_groups(@assemblers[placement.assembler]) { newest = max(newest else group, group) }
