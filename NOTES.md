@@ -12,8 +12,8 @@ There are none.
 4. Nothing is lost silently. Each piece is stored, still held by its panel, or listed as missing by
    its frame number.
 5. No frame is stored twice, however often its group is redirected.
-6. Once the faults are over, and as long as one assembler is left, every exposure is stored, and
-   every planned frame has a complete picture or `--retakes` retakes.
+6. Once the faults are over, and as long as one assembler is left, every exposure is stored, also on
+   a lossy network, and every planned frame has a complete picture or `--retakes` retakes.
 7. A manager's restart never, by itself, makes a working assembler that it can hear discard a piece
    of a group that was last placed there.
 8. A planned frame is retaken only if all its pictures so far are stored incomplete, and just once

@@ -87,6 +87,9 @@ manager then goes on without a panel that's silent and has gone unheard for long
 long as another isn't silent. The assemblers stop waiting for it, but use any piece of it that they
 have. The panel counts again as soon as the manager hears it.
 
+If every panel is silent, it may be the manager that's cut off. So when it next hears one, its wait
+for each of the others starts afresh, and has to outlast both TIME and that panel's timeout.
+
     $ tmp/main --frames 7 --panels 2 --rate 10 --jitter 0s --panel-wait 300ms \
         --fault cut:panel1@250ms..730ms
       ...
@@ -101,8 +104,9 @@ have. The panel counts again as soon as the manager hears it.
       panel1, not waited for: frames 2-4
 
 "Not waited for" lists the pieces that a panel still had when their pictures were stored without
-them. Retakes would be wasted without the panel, so its silence still pauses those. A restarted
-manager counts TIME afresh, and TIME is added to `--give-up`.
+them. Retakes would be wasted without the panel, so its silence still pauses those. For a panel that
+it has never heard, a manager counts TIME from its own start or restart. TIME is added to
+`--give-up`.
 
 ## The nodes' rules
 
@@ -178,10 +182,11 @@ These rules are proved:
   is over, and skips no frame number. A pause that stands when a round arrives has no lag.
 - **Going on without a panel.** A manager or an assembler starts out waiting for every panel. The
   manager goes on without one only at a heartbeat, and just if `--panel-wait` is given, that panel
-  is silent and has gone unheard for longer, and another isn't silent. The panel counts again at its
-  next new status. Each message that the manager sends an assembler names exactly the panels that
-  it's going without. That it sends those at once is only tested. If the first manager has never
-  heard a panel, the wait counts from `--delay` into the run, which isn't proved.
+  is silent, another isn't, and it has gone unheard for longer than both the wait and its timeout.
+  That counts from the manager's start, and afresh each time that it hears a panel while every one
+  is silent. The panel counts again at its next new status. Each message that the manager sends an
+  assembler names exactly the panels that it's going without. That it sends those at once is only
+  tested, and so is that a panel's silence ends only when it's heard.
 - **Retakes.** Storage makes a round due only once it has every earlier frame, and within
   `--retakes`. The round has exactly the planned frames whose pictures in the round before were
   stored incomplete, each once and lowest first. The manager passes on only a round that storage
@@ -209,15 +214,18 @@ lose up to 40% of messages. A run that loses nearly all of them may be given up,
 
 Other random runs lose no messages. They check that `--timeout` changes nothing if there's no fault,
 that a healthy assembler isn't blamed for the others' faults, that every assembler works again soon
-after an outage, that a run isn't given up while there's a working assembler left to try, and that
-restarts of the manager alone move no group and discard no piece.
+after an outage, even if it's the only one to recover, that a run isn't given up while there's a
+working assembler left to try, and that restarts of the manager alone move no group and discard no
+piece.
 
 More runs put their faults and restarts on the rounds of retakes, and compare each round with a slow
 model's. Others check that `--retakes` changes nothing until the first round is due.
 
 Runs with `--panel-wait` have panels die or be cut off, for a while or for good. They check that
 every planned frame is stored, that the manager goes on without a panel only after a real silence,
-that no assembler is blamed for it, and that the option changes nothing until then.
+that no assembler is blamed for it, and that the option changes nothing until then. Some lose
+messages throughout the wait, and some take every panel away at once. The manager's waits are also
+compared with a slow model, which counts no time in which every panel is silent.
 
 The timing of redirects, the growth of timeouts and the log's wording are tested by examples.
 Indexes and arithmetic that the compiler couldn't prove safe are checked at run time.
@@ -225,4 +233,5 @@ Indexes and arithmetic that the compiler couldn't prove safe are checked at run 
 A million frames with the default options take 5 to 10 seconds, and a retake costs about as much as
 a planned frame. The manager's messages list every group in flight, so each frame's cost grows with
 the backlog, to about 2 ms at 9,000 groups. Idle time is simulated too, tick by tick: 100 frames at
-`--rate 1 --assembly-rate 1000000` take 7 s.
+`--rate 1 --assembly-rate 1000000` take 7 s. 100 frames from 10,000 panels take about 35 s. A script
+checks that assemblers that are all full take at most twice as long as ones with room to spare.
