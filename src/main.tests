@@ -3,24 +3,34 @@ import server/scenarios { CommandResult, run_command }
 
 fn with_tool(scene: fn()) { scenarios.run(main, autostart: false, scene) }
 
-test "the log shows each group's destination and each picture" with scenarios {
+// Checks the command's exit code and its whole output.
+fn expect_run(arguments: Str, exit_code: u8, log: Str) {
   with_tool(() => {
-    expect run_command("--frames 3 --group 2 --jitter 0s") == CommandResult {
-      stdout: """
-          0.003000s  frames 0-1 routed to assembler0
-          0.003000s  frame 2 routed to assembler1
-          0.021000s  frame 0 complete, stored by assembler0
-          0.041000s  frame 1 complete, stored by assembler0
-          0.041000s  frame 2 complete, stored by assembler1
-        Run ended at 0.041000s.
-        Complete pictures: 3 (frames 0-2)
-        Incomplete pictures: 0
-        Missing pieces: 0
-        Pauses requested: 0
-
-        """,
-    }
+    expect run_command(arguments) == CommandResult { exit_code, stdout: "{log}\n" }
   })
+}
+
+fn expect_refusal(arguments: Str, reason: Str) {
+  result = run_command(arguments)
+  expect result.exit_code == 2 and result.stdout == ""
+  expect result.stderr.contains(reason)
+}
+
+// The log and the summary
+
+test "the log shows each group's destination and each picture" with scenarios {
+  expect_run("--frames 3 --group 2 --jitter 0s", 0, """
+      0.003000s  frames 0-1 routed to assembler0
+      0.003000s  frame 2 routed to assembler1
+      0.021000s  frame 0 complete, stored by assembler0
+      0.041000s  frame 1 complete, stored by assembler0
+      0.041000s  frame 2 complete, stored by assembler1
+    Run ended at 0.041000s.
+    Complete pictures: 3 (frames 0-2)
+    Incomplete pictures: 0
+    Missing pieces: 0
+    Pauses requested: 0
+    """)
 }
 
 // All ten exposures are over before the first picture is assembled, so only four fit.
@@ -65,7 +75,7 @@ test "a run that's given up lists what each panel holds and has lost" with scena
 test "the README's example logs a crash, a pause, an overflow and a redirect" with scenarios {
   arguments = "--frames 8 --rate 50 --panels 2 --panel-buffer 4 --group 4 --assemblers 4,4"
     + " --pause-lag 40ms --jitter 0s --fault crash:assembler0@50ms..250ms"
-  log = """
+  expect_run(arguments, 1, """
       0.003000s  frames 0-3 routed to assembler0
       0.003000s  frames 4-7 routed to assembler1
       0.041000s  frame 0 complete, stored by assembler0
@@ -96,29 +106,25 @@ test "the README's example logs a crash, a pause, an overflow and a redirect" wi
       panel1, buffer overflow: frame 5
     Pauses requested: 1
       0.081000s to 0.221000s: panel0 holds 3 pieces
-
-    """
-
-  with_tool(() => {
-    expect run_command(arguments) == CommandResult { exit_code: 1, stdout: log }
-  })
+    """)
 }
+
+test "an assembler stores frames soon after a long stall" with scenarios {
+  arguments = "-q --frames 8 --jitter 0s"
+    + " --fault stall:assembler0@0s..60s --fault stall:assembler1@0s --fault stall:assembler2@0s"
+  expect_run(arguments, 0, """
+    Run ended at 64.781000s.
+    Complete pictures: 8 (frames 0-7)
+    Incomplete pictures: 0
+    Missing pieces: 0
+    Pauses requested: 0
+    """)
+}
+
+// Restarts of the manager
 
 // Every exposure is over by 16ms, so the assemblers then have the only copies of panel0's pieces.
 const after_panel_crash = "--frames 16 --rate 1000 --jitter 0s --fault crash:panel0@30ms..40ms"
-
-fn all_complete(frames: Int, ended: Str) -> CommandResult {
-  CommandResult {
-    stdout: """
-      Run ended at {ended}.
-      Complete pictures: {frames} (frames 0-{frames - 1})
-      Incomplete pictures: 0
-      Missing pieces: 0
-      Pauses requested: 0
-
-      """,
-  }
-}
 
 test "a restarted manager spoils no picture that was safe" with scenarios {
   faults = each(
@@ -127,9 +133,13 @@ test "a restarted manager spoils no picture that was safe" with scenarios {
     "crash:manager@50ms..51ms --fault crash:manager@65ms..90ms",
     "crash:manager@50ms..51ms --fault cut:manager/assembler1@45ms..110ms",
   )
-  with_tool(() => {
-    expect run_command("-q {after_panel_crash} --fault {faults}") == all_complete(16, "0.161000s")
-  })
+  expect_run("-q {after_panel_crash} --fault {faults}", 0, """
+    Run ended at 0.161000s.
+    Complete pictures: 16 (frames 0-15)
+    Incomplete pictures: 0
+    Missing pieces: 0
+    Pauses requested: 0
+    """)
 }
 
 test "a restarted manager logs a route for each group that it keeps" with scenarios {
@@ -143,21 +153,15 @@ test "a restarted manager logs a route for each group that it keeps" with scenar
 }
 
 test "a restarted manager moves only the groups of an assembler that stays silent" with scenarios {
-  with_tool(() => {
-    faults = "--fault crash:manager@50ms..65ms --fault crash:assembler1@55ms"
-    expect run_command("-q {after_panel_crash} {faults}") == CommandResult {
-      exit_code: 1,
-      stdout: """
-        Run ended at 0.301000s.
-        Complete pictures: 10 (frames 0-9)
-        Incomplete pictures: 6 (frames 10-15)
-        Missing pieces: 6
-          panel0, crash: frames 10-15
-        Pauses requested: 0
-
-        """,
-    }
-  })
+  faults = "--fault crash:manager@50ms..65ms --fault crash:assembler1@55ms"
+  expect_run("-q {after_panel_crash} {faults}", 1, """
+    Run ended at 0.301000s.
+    Complete pictures: 10 (frames 0-9)
+    Incomplete pictures: 6 (frames 10-15)
+    Missing pieces: 6
+      panel0, crash: frames 10-15
+    Pauses requested: 0
+    """)
 }
 
 // The first assembler to get the group never hears that it was taken back.
@@ -166,16 +170,16 @@ test "of two assemblers that have a group, the one that was asked later keeps it
   arguments = "-q --frames 8 --rate 1000 --jitter 0s --assemblers {sizes}"
     + " --fault stall:{first}@0s --fault cut:manager/{first}@10ms..200ms"
     + " --fault crash:panel0@130ms..135ms --fault crash:manager@190ms..205ms"
-  with_tool(() => {
-    expect run_command(arguments) == all_complete(8, "0.281000s")
-  })
+  expect_run(arguments, 0, """
+    Run ended at 0.281000s.
+    Complete pictures: 8 (frames 0-7)
+    Incomplete pictures: 0
+    Missing pieces: 0
+    Pauses requested: 0
+    """)
 }
 
-fn expect_run(arguments: Str, exit_code: u8, log: Str) {
-  with_tool(() => {
-    expect run_command(arguments) == CommandResult { exit_code, stdout: "{log}\n" }
-  })
-}
+// Retakes
 
 test "the log shows the request for a round, and each retake" with scenarios {
   arguments = "--frames 4 --group 4 --assemblers 8 --rate 10 --jitter 0s --retakes 1"
@@ -336,9 +340,11 @@ test "nothing is retaken if every picture is complete" with scenarios {
     """)
 }
 
+// Going on without a panel
+
 test "the log shows the manager going on without a dead panel" with scenarios {
   arguments =
-    "--frames 5 --panels 2 --rate 10 --jitter 0s --panel-wait 300ms" + " --fault crash:panel1@250ms"
+    "--frames 5 --panels 2 --rate 10 --jitter 0s --panel-wait 300ms --fault crash:panel1@250ms"
   expect_run(arguments, 1, """
       0.003000s  frames 0-4 routed to assembler0
       0.121000s  frame 0 complete, stored by assembler0
@@ -546,7 +552,7 @@ test "a fresh wait lasts for the timeout, if that's longer than --panel-wait" wi
 
 test "the wait for a panel that's dead from the start counts from 0s" with scenarios {
   arguments =
-    "--frames 2 --panels 2 --panel-wait 300ms --delay 50ms --jitter 0s" + " --fault crash:panel1@0s"
+    "--frames 2 --panels 2 --panel-wait 300ms --delay 50ms --jitter 0s --fault crash:panel1@0s"
   expect_run(arguments, 1, """
       0.000000s  fault crash:panel1 begins
       0.010000s  frame 0 lost by panel1: crash
@@ -564,23 +570,7 @@ test "the wait for a panel that's dead from the start counts from 0s" with scena
     """)
 }
 
-test "an assembler stores frames soon after a long stall" with scenarios {
-  arguments = "-q --frames 8 --jitter 0s"
-    + " --fault stall:assembler0@0s..60s --fault stall:assembler1@0s --fault stall:assembler2@0s"
-  expect_run(arguments, 0, """
-    Run ended at 64.781000s.
-    Complete pictures: 8 (frames 0-7)
-    Incomplete pictures: 0
-    Missing pieces: 0
-    Pauses requested: 0
-    """)
-}
-
-fn expect_refusal(arguments: Str, reason: Str) {
-  result = run_command(arguments)
-  expect result.exit_code == 2 and result.stdout == ""
-  expect result.stderr.contains(reason)
-}
+// Wrong options
 
 test "a setup that makes no sense is refused" with scenarios {
   with_tool(() => {
