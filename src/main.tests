@@ -33,6 +33,34 @@ test "the log shows each group's destination and each picture" with scenarios {
     """)
 }
 
+test "groups are shared out among the assemblers" with scenarios {
+  expect_run("--frames 5 --group 2 --rate 10 --jitter 0s", 0, """
+      0.003000s  frames 0-1 routed to assembler0
+      0.003000s  frames 2-3 routed to assembler1
+      0.003000s  frame 4 routed to assembler2
+      0.121000s  frame 0 complete, stored by assembler0
+      0.221000s  frame 1 complete, stored by assembler0
+      0.321000s  frame 2 complete, stored by assembler1
+      0.421000s  frame 3 complete, stored by assembler1
+      0.521000s  frame 4 complete, stored by assembler2
+    Run ended at 0.521000s.
+    Complete pictures: 5 (frames 0-4)
+    Incomplete pictures: 0
+    Missing pieces: 0
+    Pauses requested: 0
+    """)
+}
+
+test "a run with no frames ends at once" with scenarios {
+  expect_run("--frames 0", 0, """
+    Run ended at 0.000000s.
+    Complete pictures: 0
+    Incomplete pictures: 0
+    Missing pieces: 0
+    Pauses requested: 0
+    """)
+}
+
 // All ten exposures are over before the first picture is assembled, so only four fit.
 test "an overflow is listed by frame number" with scenarios {
   with_tool(() => {
@@ -72,6 +100,23 @@ test "a run that's given up lists what each panel holds and has lost" with scena
   })
 }
 
+test "a run that's given up during a pause counts the exposures not taken" with scenarios {
+  arguments = "-q --frames 12 --panels 2 --panel-buffer 4 --rate 10 --jitter 0s --give-up 1s"
+    + " --fault cut:storage@250ms"
+  expect_run(arguments, 1, """
+    Run ended at 1.980000s.
+    Complete pictures: 2 (frames 0-1)
+    Incomplete pictures: 0
+    Unfinished pictures: 3 (frames 2-4)
+      panel0 still holds frames 2-4
+      panel1 still holds frames 2-4
+    Exposures not taken: 7
+    Missing pieces: 0
+    Pauses requested: 1
+      0.501000s to the end: panel0 holds 3 pieces
+    """)
+}
+
 test "the README's example logs a crash, a pause, an overflow and a redirect" with scenarios {
   arguments = "--frames 8 --rate 50 --panels 2 --panel-buffer 4 --group 4 --assemblers 4,4"
     + " --pause-lag 40ms --jitter 0s --fault crash:assembler0@50ms..250ms"
@@ -109,6 +154,23 @@ test "the README's example logs a crash, a pause, an overflow and a redirect" wi
     """)
 }
 
+test "a group is taken back from an assembler that one panel can't reach" with scenarios {
+  arguments = "--frames 2 --panels 2 --rate 10 --jitter 0s --fault cut:panel1/assembler0@0s"
+  expect_run(arguments, 0, """
+      0.000000s  fault cut:panel1/assembler0 begins
+      0.003000s  frames 0-1 routed to assembler0
+      0.340000s  frames 0-1 taken back from assembler0: it is storing nothing
+      0.342000s  frames 0-1 routed to assembler1
+      0.361000s  frame 0 complete, stored by assembler1
+      0.381000s  frame 1 complete, stored by assembler1
+    Run ended at 0.381000s.
+    Complete pictures: 2 (frames 0-1)
+    Incomplete pictures: 0
+    Missing pieces: 0
+    Pauses requested: 0
+    """)
+}
+
 test "an assembler stores frames soon after a long stall" with scenarios {
   arguments = "-q --frames 8 --jitter 0s"
     + " --fault stall:assembler0@0s..60s --fault stall:assembler1@0s --fault stall:assembler2@0s"
@@ -122,6 +184,38 @@ test "an assembler stores frames soon after a long stall" with scenarios {
 }
 
 // Restarts of the manager
+
+test "panels overflow while the manager is down" with scenarios {
+  arguments = "--frames 8 --panels 2 --panel-buffer 4 --group 2 --lookahead 0 --rate 10"
+    + " --jitter 0s --fault crash:manager@50ms..850ms"
+  expect_run(arguments, 1, """
+      0.003000s  frames 0-1 routed to assembler0
+      0.050000s  fault crash:manager begins
+      0.121000s  frame 0 complete, stored by assembler0
+      0.221000s  frame 1 complete, stored by assembler0
+      0.700000s  frame 6 lost by panel0: buffer overflow
+      0.700000s  frame 6 lost by panel1: buffer overflow
+      0.800000s  frame 7 lost by panel0: buffer overflow
+      0.800000s  frame 7 lost by panel1: buffer overflow
+      0.850000s  fault crash:manager ends
+      0.864000s  frames 2-3 routed to assembler0
+      0.864000s  frames 4-5 routed to assembler1
+      0.864000s  frames 6-7 routed to assembler2
+      0.881000s  frame 2 complete, stored by assembler0
+      0.881000s  frame 4 complete, stored by assembler1
+      0.881000s  frame 6 incomplete, stored by assembler2 without panel0, panel1
+      0.881000s  frame 7 incomplete, stored by assembler2 without panel0, panel1
+      0.901000s  frame 3 complete, stored by assembler0
+      0.901000s  frame 5 complete, stored by assembler1
+    Run ended at 0.901000s.
+    Complete pictures: 6 (frames 0-5)
+    Incomplete pictures: 2 (frames 6-7)
+    Missing pieces: 4
+      panel0, buffer overflow: frames 6-7
+      panel1, buffer overflow: frames 6-7
+    Pauses requested: 0
+    """)
+}
 
 // Every exposure is over by 16ms, so the assemblers then have the only copies of panel0's pieces.
 const after_panel_crash = "--frames 16 --rate 1000 --jitter 0s --fault crash:panel0@30ms..40ms"
@@ -342,6 +436,23 @@ test "nothing is retaken if every picture is complete" with scenarios {
 
 // Going on without a panel
 
+test "with no --panel-wait, a dead panel pauses the instrument for good" with scenarios {
+  arguments =
+    "-q --frames 5 --panels 2 --rate 10 --jitter 0s --give-up 1s" + " --fault crash:panel1@250ms"
+  expect_run(arguments, 1, """
+    Run ended at 1.780000s.
+    Complete pictures: 2 (frames 0-1)
+    Incomplete pictures: 0
+    Unfinished pictures: 1 (frame 2)
+      panel0 still holds frame 2
+    Exposures not taken: 2
+    Missing pieces: 1
+      panel1, crash: frame 2
+    Pauses requested: 1
+      0.360000s to the end: panel1 has gone silent
+    """)
+}
+
 test "the log shows the manager going on without a dead panel" with scenarios {
   arguments =
     "--frames 5 --panels 2 --rate 10 --jitter 0s --panel-wait 300ms --fault crash:panel1@250ms"
@@ -399,6 +510,20 @@ test "a panel that's heard again is waited for again" with scenarios {
     Incomplete pictures: 3 (frames 2-4)
     Missing pieces: 3
       panel1, crash: frames 2-4
+    Pauses requested: 1
+      0.360000s to 0.560000s: panel1 has gone silent
+    """)
+}
+
+test "a cut-off panel's pieces are listed as not waited for" with scenarios {
+  arguments = "-q --frames 7 --panels 2 --rate 10 --jitter 0s --panel-wait 300ms"
+    + " --fault cut:panel1@250ms..730ms"
+  expect_run(arguments, 1, """
+    Run ended at 0.921000s.
+    Complete pictures: 4 (frames 0-1, 5-6)
+    Incomplete pictures: 3 (frames 2-4)
+    Missing pieces: 3
+      panel1, not waited for: frames 2-4
     Pauses requested: 1
       0.360000s to 0.560000s: panel1 has gone silent
     """)
@@ -581,6 +706,7 @@ test "a setup that makes no sense is refused" with scenarios {
     expect_refusal("--panels 100000000000", "--panels")
     expect_refusal("--pause-at 25", "below --pause-at")
     expect_refusal("--fault crash:assembler3@1s", "doesn't exist")
+    expect_refusal("--panels 2 --fault blind:panel2@1s", "--fault")
     expect_refusal("--fault crash:storage@1s", "has to be like")
     expect_refusal("--rate 0", "--rate")
     expect_refusal("--loss 101", "a percentage")
