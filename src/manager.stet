@@ -4,6 +4,8 @@
 // instrument, asks it for each round of retakes that storage says is due, and may go on without a
 // panel that stays silent.
 import ./frame_set { Frame, FrameSet }
+import ./manager/contact { Contact }
+import ./manager/panel_watch { PanelWatch }
 import ./picture { Count, PanelId }
 import ./protocol {
   Advert, AssemblerId, Command, Envelope, Group, Layout, LeftOut, Message, Orders, Outbox,
@@ -22,25 +24,11 @@ pub data Policy {
   panel_wait: Duration? = none,  // how long to wait for a silent panel, if not for good
 }
 
-// When a node was last heard, and how long it may go unheard.
-data Contact { heard_at: Duration, timeout: Duration }
-
-fn Contact.is_silent(self, now: Duration) -> Bool { now - @heard_at > @timeout }
-
-// A lossy network can make healthy nodes look silent so often that no group stays anywhere for long
-// enough, or the instrument never runs. So one that speaks again gets twice as long the next time.
-fn Contact.hear(edit self, now: Duration) {
-  if @is_silent(now) { @timeout = @timeout * 2 }
-  @heard_at = now
-}
-
-// The latest that the manager has heard from a node.
-data PanelView { contact: Contact, status: Status? = none }
-
 // While a stuck assembler has its turn, one that works again may be standing idle. So the turns
 // double only this often, until a frame is stored.
 const max_doublings = 4
 
+// The latest that the manager has heard from an assembler, and how it has judged it.
 data AssemblerView {
   contact: Contact,
   advert: Advert? = none,
@@ -58,9 +46,7 @@ pub type Manager {
   stamp: Stamp,
   command: Command?,  // none after a restart, until it knows whether the instrument should run
   pub readonly round: Frozen<Round>,  // the latest that it knows to be due
-  panels: List<PanelView>,
-  waits_from: Duration,  // no earlier time counts toward going on without a panel
-  left_out: LeftOut = Frozen.of(Set()),
+  panels: PanelWatch,
   assemblers: List<AssemblerView>,
   stored: Frozen<FrameSet> = Frozen.of(FrameSet()),
   storage: Contact? = none,
@@ -70,10 +56,12 @@ pub type Manager {
 }
 
 pub fn Manager.new(layout: Layout, policy: Policy, now: Duration) -> Manager {
-  claim result.left_out.is_empty() and result.stamp.started == now and result.waits_from == now
+  claim result.panels.left_out.is_empty()
+    and result.stamp.started == now
+    and result.panels.waits_from == now
 
   // At the start of a run, a node's silence doesn't count until it could have been heard.
-  contact = Contact { heard_at: max(now, policy.delay), timeout: policy.timeout }
+  contact = Contact { timed_from: max(now, policy.delay), timeout: policy.timeout }
   Manager {
     layout,
     policy,
@@ -81,8 +69,7 @@ pub fn Manager.new(layout: Layout, policy: Policy, now: Duration) -> Manager {
     stamp: Stamp { started: now },
     command: if now == 0s { :run } else { none },
     round: Frozen.of(Round.planned(layout.frames)),
-    panels: List.filled(layout.panels, PanelView { contact }),
-    waits_from: now,
+    panels: PanelWatch(layout.panels, contact, now),
     assemblers: List.filled(layout.assemblers, AssemblerView { contact, healthy_at: now }),
   }
 }
@@ -110,7 +97,7 @@ spec fn Manager.may_send(self, message: Message) -> Bool {
     :routes(routes) => routes.end == @round.end
       and every group, placement in routes.groups { is_granted(@assemblers, group, placement) }
     :orders(orders) => @command == orders.command and identical(orders.round, @round)
-    :reserve(_) | :roll_call(_, _) => leaves_out(message, @left_out)
+    :reserve(_) | :roll_call(_, _) => leaves_out(message, @panels.left_out)
     else => false
   }
 }
@@ -141,14 +128,14 @@ spec fn Manager.is_paced(self, earlier: Command?) -> Bool {
   counts_all =
     @round.number > 0 or (@stamp.started > 0s and @storage is none and @exposed >= @layout.frames)
 
-  is_needed = any id, view in @panels {
-    (counts_all or not @left_out.has(id))
-      and (@now - view.contact.heard_at > view.contact.timeout
+  is_needed = any id, view in @panels.views {
+    (counts_all or not @panels.left_out.has(id))
+      and (@now - view.contact.timed_from > view.contact.timeout
         or (view.status is some(status) and status.held >= @policy.pause_at))
   }
 
-  has_drained = every id, view in @panels {
-    (@left_out.has(id) and not counts_all)
+  has_drained = every id, view in @panels.views {
+    (@panels.left_out.has(id) and not counts_all)
       or (view.status is some(status) and status.held <= @policy.resume_at)
   }
 
@@ -157,24 +144,6 @@ spec fn Manager.is_paced(self, earlier: Command?) -> Bool {
   } else {
     if has_drained { @command == :run } else { @command == earlier }
   }
-}
-
-// Whether the message is a status from this panel that's newer than any that it has heard.
-spec fn Manager.is_news_from(self, panel: Int, message: Message) -> Bool {
-  message is :status(sender, status)
-    and sender == panel
-    and not (@panels.get(panel)?.status is some(latest) and status.stamp <= latest.stamp)
-}
-
-// The panel is silent, some other panel isn't, and since the waits last began afresh, it has gone
-// unheard for longer than both the wait and its timeout.
-spec fn Manager.has_waited_out(self, view: PanelView, now: Duration) -> Bool {
-  since = if view.status is none { @waits_from } else { max(view.contact.heard_at, @waits_from) }
-  @policy.panel_wait is some(wait)
-    and now - since > wait
-    and now - since > view.contact.timeout
-    and now - view.contact.heard_at > view.contact.timeout
-    and any other in @panels { now - other.contact.heard_at <= other.contact.timeout }
 }
 
 pub fn Manager.receive(edit self, message: Message, now: Duration, edit out: Outbox) {
@@ -195,30 +164,33 @@ pub fn Manager.receive(edit self, message: Message, now: Duration, edit out: Out
 
   // A late status never replaces a newer one, makes a silent panel look alive or changes the
   // command.
-  claim @panels.size == old @panels.size
-  claim every id, earlier in old @panels {
-    if (old self).is_news_from(id, message) {
+  claim @panels.views.size == old @panels.views.size
+  claim every id, earlier in old @panels.views {
+    if (old @panels).is_news_from(id, message) {
       message is :status(_, status)
-        and @panels[id].status == status
-        and @panels[id].contact.heard_at == now
+        and @panels.views[id].status == status
+        and @panels.heard_at[id] == now
+        and @panels.views[id].contact.timed_from == now
     } else {
-      @panels[id].status == earlier.status
-        and @panels[id].contact.heard_at == earlier.contact.heard_at
+      @panels.views[id].status == earlier.status
+        and @panels.heard_at[id] == (old @panels.heard_at)[id]
+        and @panels.views[id].contact.timed_from == earlier.contact.timed_from
     }
   }
 
   // No message makes it go on without a panel, and one counts again as soon as it's heard.
   claim every id: PanelId {
-    @left_out.has(id) == ((old @left_out).has(id) and not (old self).is_news_from(id, message))
+    @panels.left_out.has(id)
+      == ((old @panels.left_out).has(id) and not (old @panels).is_news_from(id, message))
   }
 
   // The waits begin afresh just if it hears a panel when every one is silent.
   claim if message is :status(id, _)
-      and (old self).is_news_from(id, message)
-      and (old @panels).all(view => now - view.contact.heard_at > view.contact.timeout) {
-    @waits_from == now
+      and (old @panels).is_news_from(id, message)
+      and (old @panels.views).all(view => now - view.contact.timed_from > view.contact.timeout) {
+    @panels.waits_from == now
   } else {
-    @waits_from == old @waits_from
+    @panels.waits_from == old @panels.waits_from
   }
 
   // It knows of no round but those that storage says are due, and never goes back to an earlier
@@ -229,7 +201,7 @@ pub fn Manager.receive(edit self, message: Message, now: Duration, edit out: Out
   // Its decision goes by the real time and policy, and by the exposures that panels have reported.
   claim @now == now and @policy == old @policy and @layout == old @layout
   claim @exposed == old @exposed or (message is :status(_, status) and @exposed == status.exposed)
-  claim if (message is :status(id, _) and (old self).is_news_from(id, message))
+  claim if (message is :status(id, _) and (old @panels).is_news_from(id, message))
       or @round.number > old @round.number {
     @is_paced(old @command)
   } else {
@@ -237,7 +209,7 @@ pub fn Manager.receive(edit self, message: Message, now: Duration, edit out: Out
   }
 
   @now = now
-  were_left_out = @left_out.size
+  left_out_count = @panels.left_out.size
   match message {
     :advert(id, advert) => @hear_assembler(id, advert, edit out)
     :status(id, status) => @hear_panel(id, status, edit out)
@@ -247,7 +219,7 @@ pub fn Manager.receive(edit self, message: Message, now: Duration, edit out: Out
 
   has_kept_groups = @take_over()
   @place_groups(edit out)
-  if @left_out.size < were_left_out { @send_all_requests(edit out) }
+  if @panels.left_out.size < left_out_count { @send_all_requests(edit out) }
   if has_kept_groups { @send_routes(edit out) }
 }
 
@@ -268,18 +240,20 @@ pub fn Manager.heartbeat(edit self, now: Duration, edit out: Outbox) {
   }
 
   // It goes on without just the panels that it has waited out.
-  claim every id, view in @panels {
-    @left_out.has(id) == ((old @left_out).has(id) or (old self).has_waited_out(view, now))
+  claim every id in 0..@panels.views.size {
+    @panels.left_out.has(id)
+      == ((old @panels.left_out).has(id)
+        or (old @panels).has_waited_out(id, @policy.panel_wait, now))
   }
 
   // Whichever those are, it never lets retakes be spent while a panel is silent.
   claim if @round.number > 0 and @exposed < @round.end {
-    every view in @panels { @command == :pause or not view.contact.is_silent(now) }
+    every view in @panels.views { @command == :pause or not view.contact.is_silent(now) }
   }
 
   claim @policy == old @policy and @layout == old @layout and @exposed == old @exposed
-  claim identical(@round, old @round) and @waits_from == old @waits_from
-  claim @panels == old @panels and @now == now and @is_paced(old @command)
+  claim identical(@round, old @round) and @panels.waits_from == old @panels.waits_from
+  claim @panels.views == old @panels.views and @now == now and @is_paced(old @command)
   claim if @command is some(command) {
     out.sent_since(old out).last() is some(sent)
       and sent.to == :instrument
@@ -290,14 +264,14 @@ pub fn Manager.heartbeat(edit self, now: Duration, edit out: Outbox) {
   @now = now
   for id in 0..@assemblers.size { @watch_assembler(id, edit out) }
   @end_rests()
-  @watch_panels(edit out)
+  @panels.end_waits(@policy.panel_wait, now, edit out)
   _ = @take_over()
   @place_groups(edit out)
   @pace_instrument(edit out)
 
   @send_all_requests(edit out)
   prove every sent in out.sent_since(old out) {
-    leaves_out(sent.message, @left_out)
+    leaves_out(sent.message, @panels.left_out)
       or (sent.message is :orders(told) and @command == told.command)
   }
 
@@ -308,73 +282,25 @@ pub fn Manager.heartbeat(edit self, now: Duration, edit out: Outbox) {
 }
 
 fn Manager.hear_panel(edit self, id: PanelId, status: Status, edit out: Outbox) {
-  if @panels[id].status is some(latest) and status.stamp <= latest.stamp { return }
-
-  // It may have been the manager that was cut off, so the others' silence has shown nothing yet.
-  if @panels[id].contact.is_silent(@now) and not @hears_any_panel() { @waits_from = @now }
-
-  edit view = @panels[id]
-  is_first = view.status is none
-  view.status = status
-  view.contact.hear(@now)
+  is_first = @panels.views[id].status is none
+  is_news = @panels.hear(id, status, @now, edit out)
+  if not is_news { return }
   @exposed = max(@exposed, status.exposed)
-  if @left_out.has(id) {
-    _ = @left_out.edit_value(panels => panels.swap_remove(id))
-    out.log(:heard_again(id))
-  }
-
   @pace_instrument(edit out)
 
   // After a restart, a round may have been waiting just for this panel.
   if is_first and @command is none { @send_orders(edit out) }
 }
 
-// Goes on without each panel that it has waited long enough for. If all are silent, there'd be no
-// pictures, or it may be the manager that's cut off.
-fn Manager.watch_panels(edit self, edit out: Outbox) {
-  claim identical(out.envelopes, old out.envelopes)
-  claim every id, view in @panels {
-    @left_out.has(id) == ((old @left_out).has(id) or @has_waited_out(view, @now))
-  }
-
-  wait = @policy.panel_wait else return
-  if not @hears_any_panel() { return }
-  for id, view in @panels {
-    if @left_out.has(id) or not view.contact.is_silent(@now) { continue }
-    if @now - @unheard_since(view) <= max(wait, view.contact.timeout) { continue }
-    _ = @left_out.edit_value(panels => panels.add(id))
-    out.log(:left_out(id))
-  }
-}
-
-fn Manager.hears_any_panel(self) -> Bool { @panels.any(view => not view.contact.is_silent(@now)) }
-
-// The contact of a panel that was never heard allows for the network's delay, but the wait doesn't.
-fn Manager.unheard_since(self, view: PanelView) -> Duration {
-  if view.status is none { @waits_from } else { max(view.contact.heard_at, @waits_from) }
-}
-
 // When it last heard the panel, if it ever has.
-pub fn Manager.heard_at(self, id: PanelId) -> Duration? {
-  if @panels[id].status is none { none } else { @panels[id].contact.heard_at }
-}
+pub fn Manager.heard_at(self, id: PanelId) -> Duration? { @panels.heard_at[id] }
 
 // Whether the panel is silent, and it hasn't gone on without it.
-pub fn Manager.misses(self, id: PanelId) -> Bool {
-  @panels[id].contact.is_silent(@now) and not @left_out.has(id)
-}
-
-fn Manager.misses_panel(self) -> Bool {
-  for id in 0..@panels.size {
-    if @misses(id) { return true }
-  }
-
-  false
-}
+pub fn Manager.misses(self, id: PanelId) -> Bool { @panels.is_waiting_for(id, @now) }
 
 // Whether it will go on without another panel, if nothing changes but the time.
 pub fn Manager.is_waiting_out_panel(self) -> Bool {
-  @policy.panel_wait is not none and @misses_panel() and @hears_any_panel()
+  @policy.panel_wait is not none and @panels.is_waiting_for_any(@now) and @panels.hears_any(@now)
 }
 
 fn Manager.hear_assembler(edit self, id: AssemblerId, advert: Advert, edit out: Outbox) {
@@ -396,7 +322,7 @@ fn Manager.hear_storage(
   // waiting, and could displace a kept one.
   if @has_restarted() and now < @stamp.started + @policy.jitter { return }
 
-  var contact = @storage else Contact { heard_at: now, timeout: @policy.timeout }
+  var contact = @storage else Contact { timed_from: now, timeout: @policy.timeout }
   contact.hear(now)
   @storage = contact
 
@@ -432,7 +358,7 @@ fn Manager.is_finished(self, group: Group) -> Bool {
 
 // Timeouts only grow while nothing is being stored, so an old outage doesn't hide the next one.
 fn Manager.restore_timeouts(edit self) {
-  for edit view in @panels { view.contact.timeout = @policy.timeout }
+  @panels.restore_timeouts(@policy.timeout)
   if edit @storage is some(contact) { contact.timeout = @policy.timeout }
   for edit view in @assemblers {
     view.contact.timeout = @policy.timeout
@@ -444,7 +370,7 @@ fn Manager.restore_timeouts(edit self) {
 // The policy's patience allows for two timeouts, so it grows with the longest of them.
 fn Manager.patience(self) -> Duration {
   var longest = @storage?.timeout else @policy.timeout
-  for view in @panels { longest = max(longest, view.contact.timeout) }
+  for view in @panels.views { longest = max(longest, view.contact.timeout) }
   for view in @assemblers { longest = max(longest, view.contact.timeout) }
   @policy.patience + (longest - @policy.timeout) * 2
 }
@@ -483,7 +409,7 @@ fn Manager.watch_assembler(edit self, id: AssemblerId, edit out: Outbox) {
 
 // Whether the assembler has an exposed frame to store, and nobody else is known to hold it up.
 fn Manager.owes_picture(self, id: AssemblerId) -> Bool {
-  if @misses_panel() { return false }
+  if @panels.is_waiting_for_any(@now) { return false }
   if @storage is some(contact) and contact.is_silent(@now) { return false }
   @placements.any((group, placement) => {
     placement.assembler == id and @stored.first_absent(@layout.start_of(group)) < @exposed
@@ -575,7 +501,7 @@ fn Manager.take_over(edit self) -> Bool {
 // Asks for space for as many waiting groups as fit, oldest first.
 fn Manager.place_groups(edit self, edit out: Outbox) {
   claim out.extends(old out)
-  claim every sent in out.sent_since(old out) { leaves_out(sent.message, @left_out) }
+  claim every sent in out.sent_since(old out) { leaves_out(sent.message, @panels.left_out) }
   claim every sent in out.sent_since(old out) { @spares_groups(sent) }
 
   if not @knows_enough() { return }
@@ -664,12 +590,12 @@ fn Manager.send_requests(edit self, id: AssemblerId, edit out: Outbox) {
   claim identical(self, Manager { ..old self, stamp: @stamp })
   claim out.extends(old out) and out.envelopes.size == old out.envelopes.size + 1
   claim out.envelopes.last() is some(sent)
-    and leaves_out(sent.message, @left_out)
+    and leaves_out(sent.message, @panels.left_out)
     and @spares_groups(sent)
 
   // An assembler gives up whatever a request leaves out.
   if not @assemblers[id].is_taken_over {
-    out.send(:assembler(id), :roll_call(@stamp.next(), @left_out))
+    out.send(:assembler(id), :roll_call(@stamp.next(), @panels.left_out))
     return
   }
 
@@ -678,13 +604,19 @@ fn Manager.send_requests(edit self, id: AssemblerId, edit out: Outbox) {
     if placement.assembler == id { groups[group] = placement.ticket }
   }
 
-  requests = Requests { stamp: @stamp.next(), groups, exposed: @exposed, left_out: @left_out }
+  requests = Requests {
+    stamp: @stamp.next(),
+    groups,
+    exposed: @exposed,
+    left_out: @panels.left_out,
+  }
+
   out.send(:assembler(id), :reserve(requests))
 }
 
 fn Manager.send_all_requests(edit self, edit out: Outbox) {
   claim identical(self, Manager { ..old self, stamp: @stamp }) and out.extends(old out)
-  claim every sent in out.sent_since(old out) { leaves_out(sent.message, @left_out) }
+  claim every sent in out.sent_since(old out) { leaves_out(sent.message, @panels.left_out) }
   claim every sent in out.sent_since(old out) { @spares_groups(sent) }
 
   for id in 0..@assemblers.size { @send_requests(id, edit out) }
@@ -745,7 +677,9 @@ fn Manager.pace_instrument(edit self, edit out: Outbox) {
 }
 
 // Retakes would be wasted without a panel, so one that's left out still holds those back.
-fn Manager.paces_by(self, id: PanelId) -> Bool { not @left_out.has(id) or @may_be_retaking() }
+fn Manager.paces_by(self, id: PanelId) -> Bool {
+  not @panels.left_out.has(id) or @may_be_retaking()
+}
 
 // Until a restarted manager hears from storage, the instrument may have a round that it doesn't.
 fn Manager.may_be_retaking(self) -> Bool {
@@ -753,7 +687,7 @@ fn Manager.may_be_retaking(self) -> Bool {
 }
 
 fn Manager.pause_reason(self) -> PauseReason? {
-  for id, view in @panels {
+  for id, view in @panels.views {
     if view.contact.is_silent(@now) and @paces_by(id) { return :silent(id) }
     if view.status is some(status) and status.held >= @policy.pause_at and @paces_by(id) {
       return :filling(id, status.held)
@@ -764,7 +698,7 @@ fn Manager.pause_reason(self) -> PauseReason? {
 }
 
 fn Manager.have_panels_drained(self) -> Bool {
-  for id, view in @panels {
+  for id, view in @panels.views {
     has_drained = view.status is some(status) and status.held <= @policy.resume_at
     if not has_drained and @paces_by(id) { return false }
   }
@@ -775,7 +709,7 @@ fn Manager.have_panels_drained(self) -> Bool {
 // After a restart, a round needn't wait for a command, but it does wait for each panel to be heard,
 // since one may be full or down.
 fn Manager.has_orders(self) -> Bool {
-  @command is not none or (@round.number > 0 and @panels.all(view => view.status is not none))
+  @command is not none or (@round.number > 0 and @panels.views.all(view => view.status is not none))
 }
 
 fn Manager.send_orders(edit self, edit out: Outbox) {

@@ -573,7 +573,7 @@ test "only time in which some panel isn't silent counts toward going on without 
     bench.heartbeat()
     for id, edit panel in panels {
       if panel.is_silent() and panel.waited > max(wait, panel.timeout) { panel.is_left_out = true }
-      expect bench.manager.left_out.has(id) == panel.is_left_out
+      expect bench.manager.panels.left_out.has(id) == panel.is_left_out
     }
   }
 }
