@@ -13,6 +13,8 @@ import ./protocol {
 }
 import ./round { Round }
 
+part manager/judging, manager/pacing
+
 pub data Policy {
   lookahead: Size,               // how many groups to place beyond the one that's being exposed
   pause_at: Size,                // pause when any panel holds this many pieces
@@ -22,21 +24,6 @@ pub data Policy {
   timeout: Duration,             // how long a node may go unheard before it counts as silent
   patience: Duration,            // how long an assembler may have work and store nothing
   panel_wait: Duration? = none,  // how long to wait for a silent panel, if not for good
-}
-
-// While a stuck assembler has its turn, one that works again may be standing idle. So the turns
-// double only this often, until a frame is stored.
-const max_doublings = 4
-
-// The latest that the manager has heard from an assembler, and how it has judged it.
-data AssemblerView {
-  contact: Contact,
-  advert: Advert? = none,
-  is_taken_over: Bool = false,      // whether the placements allow for what it had reserved
-  healthy_at: Duration,             // when it last stored a frame, or had an excuse not to
-  resting_since: Duration? = none,  // after it's been stuck, it gets no groups for a while
-  extra_time: Duration = 0s,        // what it gets on top of the usual patience
-  doublings: Size = 0,              // how often its time has doubled
 }
 
 pub type Manager {
@@ -119,31 +106,6 @@ spec fn Manager.tells_routes(self, sent: Envelope, panel: Int) -> Bool {
     and sent.message is :routes(routes)
     and identical(routes.groups, @routes)
     and routes.end == @round.end
-}
-
-// A full or silent panel means a pause, unless all the frames have been exposed. Otherwise the
-// earlier command stands, until every panel has drained. One that's left out counts only for
-// retakes.
-spec fn Manager.is_paced(self, earlier: Command?) -> Bool {
-  counts_all =
-    @round.number > 0 or (@stamp.started > 0s and @storage is none and @exposed >= @layout.frames)
-
-  is_needed = any id, view in @panels.views {
-    (counts_all or not @panels.left_out.has(id))
-      and (@now - view.contact.timed_from > view.contact.timeout
-        or (view.status is some(status) and status.held >= @policy.pause_at))
-  }
-
-  has_drained = every id, view in @panels.views {
-    (@panels.left_out.has(id) and not counts_all)
-      or (view.status is some(status) and status.held <= @policy.resume_at)
-  }
-
-  if is_needed {
-    if @exposed == @round.end { @command == earlier } else { @command == :pause }
-  } else {
-    if has_drained { @command == :run } else { @command == earlier }
-  }
 }
 
 pub fn Manager.receive(edit self, message: Message, now: Duration, edit out: Outbox) {
@@ -341,13 +303,6 @@ fn Manager.hear_storage(
   if due.number > @round.number { @ask_for_round(due, edit out) }
 }
 
-fn Manager.ask_for_round(edit self, due: Frozen<Round>, edit out: Outbox) {
-  @round = due
-  out.log(:retake_requested(FrameSet.of(due.originals)))
-  @pace_instrument(edit out)
-  @send_orders(edit out)
-}
-
 fn Manager.end_of(self, group: Group) -> Frame { @layout.end_of(group, @round.end) }
 
 fn Manager.is_finished(self, group: Group) -> Bool {
@@ -365,73 +320,6 @@ fn Manager.restore_timeouts(edit self) {
     view.extra_time = 0s
     view.doublings = 0
   }
-}
-
-// The policy's patience allows for two timeouts, so it grows with the longest of them.
-fn Manager.patience(self) -> Duration {
-  var longest = @storage?.timeout else @policy.timeout
-  for view in @panels.views { longest = max(longest, view.contact.timeout) }
-  for view in @assemblers { longest = max(longest, view.contact.timeout) }
-  @policy.patience + (longest - @policy.timeout) * 2
-}
-
-// The longest that it would now wait for any assembler to store a frame.
-pub fn Manager.longest_wait(self) -> Duration {
-  @patience() + (@assemblers.map(view => view.extra_time).max() else 0s)
-}
-
-fn Manager.is_alive(self, view: AssemblerView) -> Bool {
-  view.advert is not none and not view.contact.is_silent(@now)
-}
-
-// Takes back the groups of an assembler that has failed. If there's nowhere else for them to go,
-// they stay, since it may be the manager that's cut off.
-fn Manager.watch_assembler(edit self, id: AssemblerId, edit out: Outbox) {
-  claim identical(out.envelopes, old out.envelopes)
-
-  if not @owes_picture(id) { @assemblers[id].healthy_at = @now }
-
-  alive = @assemblers.count(view => @is_alive(view))
-  allowed = @patience() + @assemblers[id].extra_time
-  if @assemblers[id].contact.is_silent(@now) {
-    if alive > 0 { @recall_all(id, :silent, edit out) }
-  } else if @now - @assemblers[id].healthy_at > allowed and alive > 1 {
-    @recall_all(id, :stuck, edit out)
-    @assemblers[id].resting_since = @now
-
-    // Lost messages may only have slowed it, and a recall throws away the pieces that it had.
-    if @assemblers[id].doublings < max_doublings {
-      @assemblers[id].extra_time += allowed
-      @assemblers[id].doublings += 1
-    }
-  }
-}
-
-// Whether the assembler has an exposed frame to store, and nobody else is known to hold it up.
-fn Manager.owes_picture(self, id: AssemblerId) -> Bool {
-  if @panels.is_waiting_for_any(@now) { return false }
-  if @storage is some(contact) and contact.is_silent(@now) { return false }
-  @placements.any((group, placement) => {
-    placement.assembler == id and @stored.first_absent(@layout.start_of(group)) < @exposed
-  })
-}
-
-fn Manager.end_rests(edit self) {
-  // That's long enough for each of the others to have a turn, even if most are stuck too. Like the
-  // turns, it shrinks again when a frame is stored.
-  rest = @longest_wait() * (4 * @assemblers.size)
-  for edit view in @assemblers {
-    if view.resting_since is some(since) and @now - since >= rest { view.resting_since = none }
-  }
-
-  // If every assembler that's alive is resting, the one that has rested longest goes back to work.
-  next = @assemblers.find_min_by(view => (not @is_alive(view), view.resting_since else 0s))
-  if next is some(id) { @assemblers[id].resting_since = none }
-}
-
-fn Manager.recall_all(edit self, id: AssemblerId, recall: Recall, edit out: Outbox) {
-  groups = @placements.filter((_, placement) => placement.assembler == id).keys()
-  for group in groups.sorted() { @recall(group, recall, edit out) }
 }
 
 fn Manager.recall(edit self, group: Group, recall: Recall, edit out: Outbox) {
@@ -541,10 +429,6 @@ fn Manager.waiting_group(self, from: Frame) -> Group? {
 
 // An assembler's advertised space, and how much of it the manager has already asked for.
 data Offer { assembler: AssemblerId, space: Size, booked: Size }
-
-fn Manager.takes_groups(self, view: AssemblerView) -> Bool {
-  @is_alive(view) and view.resting_since is none
-}
 
 // While all the assemblers are full, this and the search below run at every message. So each makes
 // just one pass over the groups.
@@ -657,62 +541,4 @@ fn Manager.send_routes(edit self, edit out: Outbox) {
 
 fn Manager.unfinished_frames(self, group: Group) -> FrameSet {
   FrameSet.of(@stored.absent_in(@layout.start_of(group), @end_of(group)))
-}
-
-// Between the two levels the last command stands, so the instrument doesn't stop at every frame.
-fn Manager.pace_instrument(edit self, edit out: Outbox) {
-  claim @is_paced(old @command)
-
-  if @pause_reason() is some(reason) {
-    if @command == :pause or @exposed == @round.end { return }
-    @command = :pause
-    out.log(:pause_requested(reason))
-  } else {
-    if @command == :run or not @have_panels_drained() { return }
-    @command = :run
-    out.log(:run_requested)
-  }
-
-  @send_orders(edit out)
-}
-
-// Retakes would be wasted without a panel, so one that's left out still holds those back.
-fn Manager.paces_by(self, id: PanelId) -> Bool {
-  not @panels.left_out.has(id) or @may_be_retaking()
-}
-
-// Until a restarted manager hears from storage, the instrument may have a round that it doesn't.
-fn Manager.may_be_retaking(self) -> Bool {
-  @round.number > 0 or (@has_restarted() and @storage is none and @exposed >= @layout.frames)
-}
-
-fn Manager.pause_reason(self) -> PauseReason? {
-  for id, view in @panels.views {
-    if view.contact.is_silent(@now) and @paces_by(id) { return :silent(id) }
-    if view.status is some(status) and status.held >= @policy.pause_at and @paces_by(id) {
-      return :filling(id, status.held)
-    }
-  }
-
-  none
-}
-
-fn Manager.have_panels_drained(self) -> Bool {
-  for id, view in @panels.views {
-    has_drained = view.status is some(status) and status.held <= @policy.resume_at
-    if not has_drained and @paces_by(id) { return false }
-  }
-
-  true
-}
-
-// After a restart, a round needn't wait for a command, but it does wait for each panel to be heard,
-// since one may be full or down.
-fn Manager.has_orders(self) -> Bool {
-  @command is not none or (@round.number > 0 and @panels.views.all(view => view.status is not none))
-}
-
-fn Manager.send_orders(edit self, edit out: Outbox) {
-  if not @has_orders() { return }
-  out.send(:instrument, :orders(Orders { stamp: @stamp.next(), command: @command, round: @round }))
 }
