@@ -13,7 +13,7 @@ import ./protocol {
 }
 import ./round { Round }
 
-part manager/judging, manager/pacing
+part manager/judging, manager/pacing, manager/placing, manager/routing, manager/takeover
 
 pub data Policy {
   lookahead: Size,               // how many groups to place beyond the one that's being exposed
@@ -61,23 +61,6 @@ pub fn Manager.new(layout: Layout, policy: Policy, now: Duration) -> Manager {
   }
 }
 
-pub fn Manager.has_restarted(self) -> Bool { @stamp.started > 0s }
-
-// The assembler's latest advert has the group reserved, for this very request.
-spec fn is_granted(assemblers: [AssemblerView], group: Group, placement: Placement) -> Bool {
-  assemblers.get(placement.assembler)?.advert is some(advert)
-    and advert.reserved.get(group) == placement.ticket
-}
-
-// The message tells an assembler to wait for all the panels but these.
-spec fn leaves_out(message: Message, panels: LeftOut) -> Bool {
-  match message {
-    :reserve(requests) => identical(requests.left_out, panels)
-    :roll_call(_, left_out) => identical(left_out, panels)
-    else => false
-  }
-}
-
 // It routes only groups whose space has been granted, and sends only the orders that stand.
 spec fn Manager.may_send(self, message: Message) -> Bool {
   match message {
@@ -87,25 +70,6 @@ spec fn Manager.may_send(self, message: Message) -> Bool {
     :reserve(_) | :roll_call(_, _) => leaves_out(message, @panels.left_out)
     else => false
   }
-}
-
-// A request goes only to an assembler that's been taken over, and leaves out no group placed there.
-spec fn Manager.spares_groups(self, sent: Envelope) -> Bool {
-  if sent.message is :reserve(requests) {
-    sent.to is :assembler(id)
-      and @assemblers.get(id)?.is_taken_over == true
-      and every group, placement in @placements {
-        if placement.assembler == id { requests.groups.get(group) == placement.ticket }
-      }
-  }
-}
-
-spec fn Manager.tells_routes(self, sent: Envelope, panel: Int) -> Bool {
-  sent.to is :panel(id)
-    and id == panel
-    and sent.message is :routes(routes)
-    and identical(routes.groups, @routes)
-    and routes.end == @round.end
 }
 
 pub fn Manager.receive(edit self, message: Message, now: Duration, edit out: Outbox) {
@@ -303,14 +267,6 @@ fn Manager.hear_storage(
   if due.number > @round.number { @ask_for_round(due, edit out) }
 }
 
-fn Manager.end_of(self, group: Group) -> Frame { @layout.end_of(group, @round.end) }
-
-fn Manager.is_finished(self, group: Group) -> Bool {
-  claim result == every frame in @layout.start_of(group)..@end_of(group) { @stored.includes(frame) }
-
-  @stored.first_absent(@layout.start_of(group)) >= @end_of(group)
-}
-
 // Timeouts only grow while nothing is being stored, so an old outage doesn't hide the next one.
 fn Manager.restore_timeouts(edit self) {
   @panels.restore_timeouts(@policy.timeout)
@@ -320,225 +276,4 @@ fn Manager.restore_timeouts(edit self) {
     view.extra_time = 0s
     view.doublings = 0
   }
-}
-
-fn Manager.recall(edit self, group: Group, recall: Recall, edit out: Outbox) {
-  placement = @placements.swap_remove(group) else panic("only a placed group is recalled")
-  out.log(:recalled(@unfinished_frames(group), placement.assembler, recall))
-
-  // Its work on the group is thrown away, so the time that it has spent can't count against it.
-  @assemblers[placement.assembler].healthy_at = @now
-}
-
-// Whether it knows what's stored, and what each assembler has reserved unless that one is silent.
-// Any sooner, the first assembler to speak would get every group, even one that's finished or that
-// another has. An advert from before the roll call won't do, since it may have been overtaken, or
-// an earlier manager's request may still be on its way.
-fn Manager.knows_enough(self) -> Bool {
-  @storage is not none and @assemblers.all(view => {
-    view.is_taken_over
-      or view.contact.is_silent(@now)
-      or view.advert?.manager_started == @stamp.started
-  })
-}
-
-// Keeps each unfinished group where an earlier manager had it reserved, and returns whether there
-// were any. It does so once for each assembler, or a group that's taken back would return.
-fn Manager.take_over(edit self) -> Bool {
-  // It goes only by an answer to its own roll call. Each unfinished group in that is then placed
-  // there, unless a reservation that was asked for no earlier has it.
-  claim @assemblers.size == old @assemblers.size
-  claim every id, view in @assemblers {
-    if view.is_taken_over and not (old @assemblers)[id].is_taken_over {
-      view.advert is some(advert)
-        and advert.manager_started == @stamp.started
-        and every group, ticket in advert.reserved {
-          @is_finished(group) or (@placements.get(group) is some(kept) and kept.ticket >= ticket)
-        }
-    }
-  }
-
-  // It adds nothing but advertised reservations for unfinished groups, and an earlier request never
-  // replaces a later one.
-  claim every group, earlier in old @placements {
-    @placements.get(group) is some(kept) and kept.ticket >= earlier.ticket
-  }
-
-  claim every group, placement in @placements {
-    (old @placements).get(group) == placement
-      or (is_granted(@assemblers, group, placement) and not @is_finished(group))
-  }
-
-  if @assemblers.all(view => view.is_taken_over) or not @knows_enough() { return false }
-  var has_kept_groups = false
-  for id in 0..@assemblers.size {
-    if @assemblers[id].is_taken_over or @assemblers[id].contact.is_silent(@now) { continue }
-    @assemblers[id].is_taken_over = true
-    advert = @assemblers[id].advert else panic("it has answered the roll call")
-    for group, ticket in advert.reserved {
-      if @is_finished(group) { continue }
-      if @placements.get(group) is some(rival) and rival.ticket > ticket { continue }
-      @placements[group] = Placement { assembler: id, ticket }
-      has_kept_groups = true
-    }
-  }
-
-  has_kept_groups
-}
-
-// Asks for space for as many waiting groups as fit, oldest first.
-fn Manager.place_groups(edit self, edit out: Outbox) {
-  claim out.extends(old out)
-  claim every sent in out.sent_since(old out) { leaves_out(sent.message, @panels.left_out) }
-  claim every sent in out.sent_since(old out) { @spares_groups(sent) }
-
-  if not @knows_enough() { return }
-
-  var asked = Set<AssemblerId>(), from: Frame = 0
-  while @waiting_group(from) is some(group) {
-    offer = best_offer(@offers(), @layout.group_size) else {
-      // A redirected group mustn't wait for newer ones. Its pieces may be what has paused the
-      // instrument, and then those would never finish.
-      newest = @newest_movable_group() else break
-      if newest < group { break }
-      @recall(newest, :displaced, edit out)
-      continue
-    }
-
-    @placements[group] = Placement { assembler: offer.assembler, ticket: @stamp.next() }
-    asked.add(offer.assembler)
-    from = @end_of(group)
-  }
-
-  for id in asked { @send_requests(id, edit out) }
-}
-
-// The oldest group from this frame on that's unfinished, has no place and is within the lookahead.
-fn Manager.waiting_group(self, from: Frame) -> Group? {
-  horizon = Int(@layout.group_of(@exposed)) + @policy.lookahead
-  var frame = @stored.first_absent(from)
-  while frame < @round.end {
-    group = @layout.group_of(frame)
-    if Int(group) > horizon { break }
-    if not @placements.has(group) { return group }
-    frame = @stored.first_absent(@end_of(group))
-  }
-
-  none
-}
-
-// An assembler's advertised space, and how much of it the manager has already asked for.
-data Offer { assembler: AssemblerId, space: Size, booked: Size }
-
-// While all the assemblers are full, this and the search below run at every message. So each makes
-// just one pass over the groups.
-fn Manager.offers(self) -> List<Offer> {
-  var groups = List.filled(@assemblers.size, 0)
-  for _, placement in @placements { groups[placement.assembler] += 1 }
-
-  var offers = List<Offer>()
-  for id, view in @assemblers {
-    advert = view.advert else continue
-    if not @takes_groups(view) { continue }
-    booked = groups[id] * @layout.group_size
-    offers.push(Offer { assembler: id, space: advert.space, booked })
-  }
-
-  offers
-}
-
-// The newest group at an assembler that could be given another in its place.
-fn Manager.newest_movable_group(self) -> Group? {
-  var newest: Group? = none
-  for group, placement in @placements {
-    if @takes_groups(@assemblers[placement.assembler]) { newest = max(newest else group, group) }
-  }
-
-  newest
-}
-
-// Of the assemblers that have room, picks the least busy, and then the largest. Going by free space
-// alone would queue everything at one large assembler while the small ones stood idle.
-fn best_offer(offers: [Offer], needed: Count) -> Offer? {
-  claim if result is some(best) { offers.has(best) and best.booked + needed <= best.space }
-  claim if result is none {
-    every offer in offers { offer.booked + needed > offer.space }
-  }
-
-  offers
-    .filter(offer => offer.space - offer.booked >= needed)
-    .min_by(offer => (offer.booked, -offer.space))
-}
-
-fn Manager.send_requests(edit self, id: AssemblerId, edit out: Outbox) {
-  claim identical(self, Manager { ..old self, stamp: @stamp })
-  claim out.extends(old out) and out.envelopes.size == old out.envelopes.size + 1
-  claim out.envelopes.last() is some(sent)
-    and leaves_out(sent.message, @panels.left_out)
-    and @spares_groups(sent)
-
-  // An assembler gives up whatever a request leaves out.
-  if not @assemblers[id].is_taken_over {
-    out.send(:assembler(id), :roll_call(@stamp.next(), @panels.left_out))
-    return
-  }
-
-  var groups = Map<Group, Ticket>()
-  for group, placement in @placements {
-    if placement.assembler == id { groups[group] = placement.ticket }
-  }
-
-  requests = Requests {
-    stamp: @stamp.next(),
-    groups,
-    exposed: @exposed,
-    left_out: @panels.left_out,
-  }
-
-  out.send(:assembler(id), :reserve(requests))
-}
-
-fn Manager.send_all_requests(edit self, edit out: Outbox) {
-  claim identical(self, Manager { ..old self, stamp: @stamp }) and out.extends(old out)
-  claim every sent in out.sent_since(old out) { leaves_out(sent.message, @panels.left_out) }
-  claim every sent in out.sent_since(old out) { @spares_groups(sent) }
-
-  for id in 0..@assemblers.size { @send_requests(id, edit out) }
-}
-
-// The placements that panels may use.
-fn Manager.granted(self) -> Map<Group, Placement> {
-  claim every group, placement in result { is_granted(@assemblers, group, placement) }
-  claim every group, placement in @placements {
-    if is_granted(@assemblers, group, placement) { result.get(group) == placement }
-  }
-
-  @placements.filter(
-    (group, placement) => @assemblers[placement.assembler].advert?.reserved.get(group)
-      == placement.ticket
-  )
-}
-
-fn Manager.send_routes(edit self, edit out: Outbox) {
-  claim out.extends(old out) and out.sent_since(old out).size == @layout.panels
-  claim every id, sent in out.sent_since(old out) {
-    @may_send(sent.message) and @tells_routes(sent, id)
-  }
-
-  claim every group, placement in @placements {
-    if is_granted(@assemblers, group, placement) { @routes.get(group) == placement }
-  }
-
-  previous = replace(edit @routes, @granted())
-  changed = @routes.filter((group, placement) => previous.get(group) != placement)
-  for group in changed.keys().sorted() {
-    out.log(:routed(@unfinished_frames(group), changed[group].assembler))
-  }
-
-  routes = Routes { stamp: @stamp.next(), groups: @routes, end: @round.end }
-  out.send_to_panels(@layout, :routes(Frozen.of(routes)))
-}
-
-fn Manager.unfinished_frames(self, group: Group) -> FrameSet {
-  FrameSet.of(@stored.absent_in(@layout.start_of(group), @end_of(group)))
 }
