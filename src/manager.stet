@@ -1,8 +1,11 @@
-// The rules of the manager. It asks assemblers to reserve space for groups, and routes a group once
-// its space is granted. It saves nothing, since the other nodes tell it all it needs. After a
-// restart, it takes over the reservations that the assemblers advertise. It also paces the
-// instrument, asks it for each round of retakes that storage says is due, and may go on without a
-// panel that stays silent.
+// The rules of the manager. This file has its state and its two steps, `receive` and `heartbeat`,
+// with what's proved of them. Each job that they call on has a file in manager/:
+// - panel_watch.stet watches the panels, and may go on without one that stays silent.
+// - judging.stet takes groups back from assemblers that have failed.
+// - takeover.stet finds out after a restart where the groups are.
+// - placing.stet asks assemblers to reserve space for groups.
+// - routing.stet tells the panels of the space that has been granted.
+// - pacing.stet asks the instrument for pauses and retakes.
 import ./frame_set { Frame, FrameSet }
 import ./manager/contact { Contact }
 import ./manager/panel_watch { PanelWatch }
@@ -139,7 +142,7 @@ pub fn Manager.receive(edit self, message: Message, now: Duration, edit out: Out
   match message {
     :advert(id, advert) => @hear_assembler(id, advert, edit out)
     :status(id, status) => @hear_panel(id, status, edit out)
-    :stored(stored, due) => @hear_storage(stored, due, now, edit out)
+    :stored(stored, due) => @hear_storage(stored, due, edit out)
     else => panic("the manager was sent another node's message")
   }
 
@@ -188,8 +191,7 @@ pub fn Manager.heartbeat(edit self, now: Duration, edit out: Outbox) {
   }
 
   @now = now
-  for id in 0..@assemblers.size { @watch_assembler(id, edit out) }
-  @end_rests()
+  @judge_assemblers(edit out)
   @panels.end_waits(@policy.panel_wait, now, edit out)
   _ = @take_over()
   @place_groups(edit out)
@@ -237,31 +239,17 @@ fn Manager.hear_assembler(edit self, id: AssemblerId, advert: Advert, edit out: 
   if @granted() != @routes { @send_routes(edit out) }
 }
 
-fn Manager.hear_storage(
-  edit self,
-  stored: Frozen<FrameSet>,
-  due: Frozen<Round>,
-  now: Duration,
-  edit out: Outbox,
-) {
-  // This may be older than one that the last manager heard. A finished group would then seem to be
-  // waiting, and could displace a kept one.
-  if @has_restarted() and now < @stamp.started + @policy.jitter { return }
-
-  var contact = @storage else Contact { timed_from: now, timeout: @policy.timeout }
-  contact.hear(now)
+fn Manager.hear_storage(edit self, stored: Frozen<FrameSet>, due: Frozen<Round>, edit out: Outbox) {
+  if @is_too_soon_to_trust_storage() { return }
+  var contact = @storage else Contact { timed_from: @now, timeout: @policy.timeout }
+  contact.hear(@now)
   @storage = contact
 
   confirmed = stored.without(@stored)
   if confirmed.is_empty() { return }
   @stored = stored
   @restore_timeouts()
-  for frame in confirmed {
-    group = @layout.group_of(frame)
-    placement = @placements.get(group) else continue
-    @assemblers[placement.assembler].healthy_at = @now
-    if @is_finished(group) { @placements.swap_remove(group) }
-  }
+  for frame in confirmed { @finish_frame(frame) }
 
   // This comes last, so that a short group finishes, and is then placed again for its retakes.
   if due.number > @round.number { @ask_for_round(due, edit out) }
@@ -271,9 +259,5 @@ fn Manager.hear_storage(
 fn Manager.restore_timeouts(edit self) {
   @panels.restore_timeouts(@policy.timeout)
   if edit @storage is some(contact) { contact.timeout = @policy.timeout }
-  for edit view in @assemblers {
-    view.contact.timeout = @policy.timeout
-    view.extra_time = 0s
-    view.doublings = 0
-  }
+  for edit view in @assemblers { view.restore_times(@policy.timeout) }
 }

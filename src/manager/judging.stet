@@ -17,6 +17,12 @@ data AssemblerView {
   doublings: Size = 0,              // how often its time has doubled
 }
 
+fn AssemblerView.restore_times(edit self, timeout: Duration) {
+  @contact.timeout = timeout
+  @extra_time = 0s
+  @doublings = 0
+}
+
 fn Manager.is_alive(self, view: AssemblerView) -> Bool {
   view.advert is not none and not view.contact.is_silent(@now)
 }
@@ -25,9 +31,14 @@ fn Manager.takes_groups(self, view: AssemblerView) -> Bool {
   @is_alive(view) and view.resting_since is none
 }
 
+fn Manager.judge_assemblers(edit self, edit out: Outbox) {
+  for id in 0..@assemblers.size { @judge_assembler(id, edit out) }
+  @end_rests()
+}
+
 // Takes back the groups of an assembler that has failed. If there's nowhere else for them to go,
 // they stay, since it may be the manager that's cut off.
-fn Manager.watch_assembler(edit self, id: AssemblerId, edit out: Outbox) {
+fn Manager.judge_assembler(edit self, id: AssemblerId, edit out: Outbox) {
   claim identical(out.envelopes, old out.envelopes)
 
   if not @owes_picture(id) { @assemblers[id].healthy_at = @now }

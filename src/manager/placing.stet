@@ -97,6 +97,14 @@ fn best_offer(offers: [Offer], needed: Count) -> Offer? {
     .min_by(offer => (offer.booked, -offer.space))
 }
 
+// A stored frame is to the credit of its group's assembler, and a group's last one frees its space.
+fn Manager.finish_frame(edit self, frame: Frame) {
+  group = @layout.group_of(frame)
+  placement = @placements.get(group) else return
+  @assemblers[placement.assembler].healthy_at = @now
+  if @is_finished(group) { @placements.swap_remove(group) }
+}
+
 fn Manager.recall(edit self, group: Group, recall: Recall, edit out: Outbox) {
   placement = @placements.swap_remove(group) else panic("only a placed group is recalled")
   out.log(:recalled(@unfinished_frames(group), placement.assembler, recall))

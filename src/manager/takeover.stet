@@ -4,6 +4,12 @@ part of manager
 
 pub fn Manager.has_restarted(self) -> Bool { @stamp.started > 0s }
 
+// A message that arrives this soon may be older than one that the last manager heard. A finished
+// group would then seem to be waiting, and could displace a kept one.
+fn Manager.is_too_soon_to_trust_storage(self) -> Bool {
+  @has_restarted() and @now < @stamp.started + @policy.jitter
+}
+
 // Whether it knows what's stored, and what each assembler has reserved unless that one is silent.
 // Any sooner, the first assembler to speak would get every group, even one that's finished or that
 // another has. An advert from before the roll call won't do, since it may have been overtaken, or
