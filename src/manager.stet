@@ -32,11 +32,11 @@ pub data Policy {
 pub type Manager {
   layout: Layout,
   policy: Policy,
-  now: Duration,
+  pub readonly now: Duration,  // the time of its latest step
   stamp: Stamp,
   command: Command?,  // none after a restart, until it knows whether the instrument should run
   pub readonly round: Frozen<Round>,  // the latest that it knows to be due
-  panels: PanelWatch,
+  pub readonly panels: PanelWatch,
   assemblers: List<AssemblerView>,
   stored: Frozen<FrameSet> = Frozen.of(FrameSet()),
   storage: Contact? = none,
@@ -182,7 +182,8 @@ pub fn Manager.heartbeat(edit self, now: Duration, edit out: Outbox) {
 
   claim @policy == old @policy and @layout == old @layout and @exposed == old @exposed
   claim identical(@round, old @round) and @panels.waits_from == old @panels.waits_from
-  claim @panels.views == old @panels.views and @now == now and @is_paced(old @command)
+  claim @panels.views == old @panels.views and @panels.heard_at == old @panels.heard_at
+  claim @now == now and @is_paced(old @command)
   claim if @command is some(command) {
     out.sent_since(old out).last() is some(sent)
       and sent.to == :instrument
@@ -218,17 +219,6 @@ fn Manager.hear_panel(edit self, id: PanelId, status: Status, edit out: Outbox) 
 
   // After a restart, a round may have been waiting just for this panel.
   if is_first and @command is none { @send_orders(edit out) }
-}
-
-// When it last heard the panel, if it ever has.
-pub fn Manager.heard_at(self, id: PanelId) -> Duration? { @panels.heard_at[id] }
-
-// Whether the panel is silent, and it hasn't gone on without it.
-pub fn Manager.misses(self, id: PanelId) -> Bool { @panels.is_waiting_for(id, @now) }
-
-// Whether it will go on without another panel, if nothing changes but the time.
-pub fn Manager.is_waiting_out_panel(self) -> Bool {
-  @policy.panel_wait is not none and @panels.is_waiting_for_any(@now) and @panels.hears_any(@now)
 }
 
 fn Manager.hear_assembler(edit self, id: AssemblerId, advert: Advert, edit out: Outbox) {

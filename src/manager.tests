@@ -179,15 +179,15 @@ test "patience grows with any node's timeout, until a frame is stored" {
   var bench = Bench([4, 4])
   bench.now = 1s
   if each(true, false) { bench.grant(0, 4) } else { bench.hear(confirmation([])) }
-  expect bench.manager.longest_wait() == 450ms
+  expect bench.manager.longest_turn() == 450ms
   bench.hear(confirmation([0]))
-  expect bench.manager.longest_wait() == 250ms
+  expect bench.manager.longest_turn() == 250ms
 }
 
 test "a stuck assembler gets twice as long the next time, until a frame is stored" {
   var bench = Bench([4, 4])
   for beat in 0..=6 {
-    expect bench.manager.longest_wait() == 250ms
+    expect bench.manager.longest_turn() == 250ms
     bench.now = beat * 50ms
     bench.hear(confirmation([]))
     for id in 0..2 { bench.report(id, 0) }
@@ -196,9 +196,9 @@ test "a stuck assembler gets twice as long the next time, until a frame is store
   }
 
   expect bench.out.events.has(:recalled(FrameSet.of([0, 1, 2, 3]), 0, :stuck))
-  expect bench.manager.longest_wait() == 500ms
+  expect bench.manager.longest_turn() == 500ms
   bench.hear(confirmation([0]))
-  expect bench.manager.longest_wait() == 250ms
+  expect bench.manager.longest_turn() == 250ms
 }
 
 test "an assembler's time doubles four times at most, and four more after a frame is stored" {
@@ -209,7 +209,7 @@ test "an assembler's time doubles four times at most, and four more after a fram
       bench.wait(50ms)
       for id in 0..2 { bench.grant(id, 4) }
       bench.heartbeat()
-      waits.push_unique(bench.manager.longest_wait())
+      waits.push_unique(bench.manager.longest_turn())
     }
 
     expect waits == [250ms, 500ms, 1s, 2s, 4s]

@@ -3,41 +3,26 @@ import splitmix
 import ./assembler { Assembler }
 import ./fault { Trouble }
 import ./frame_set { Frame }
+import ./give_up { Watchdog }
 import ./instrument { Instrument }
 import ./manager { Manager }
 import ./network { Network, Packet }
 import ./panel { Panel }
 import ./picture { PanelId }
-import ./protocol { AssemblerId, Event, Node, Outbox, Recall }
+import ./protocol { AssemblerId, Event, Node, Outbox }
 import ./run_log { Ending }
 import ./setup { Setup, time_for }
 import ./storage { Storage }
 
-// About 31,000 years. A Duration holds 36,000, which leaves room for the slowest timer's next tick.
-const end_of_time = 1_000_000_000_000s
-
 // The things that happen at a steady rate.
 type Timer = heartbeat | pulse | assembly
-
-// When the run last got somewhere: a frame was exposed or stored, or a fault ended.
-data Progress { at: Duration, recalls: Map<(AssemblerId, Recall), Set<Duration>> = Map() }
-
-// The manager may then have to try every assembler, so the end of each one's turn counts too. Its
-// first turn may have begun while a fault held it up, but if it fails twice, it has really failed.
-fn Progress.note_recall(edit self, id: AssemblerId, recall: Recall, now: Duration) {
-  edit times = @recalls.get_or_insert((id, recall), Set())
-  if times.size == 2 { return }
-  times.add(now)
-  @at = now
-}
 
 pub type Simulation {
   setup: Setup,
   pub readonly now: Duration = 0s,
   ticks: [Int; 3] = [0; 3],      // how many times each Timer has fired
   fault_times: Deque<Duration>,  // when faults have yet to begin or end, in order
-  progress: Progress = Progress { at: 0s },
-  left_out_at: Duration = 0s,  // when the manager last went on without a panel
+  watchdog: Watchdog,
   network: Network,
   instrument: Instrument,
   storage: Storage,
@@ -57,6 +42,7 @@ pub fn Simulation.new(setup: Setup) -> Simulation {
   var simulation = Simulation {
     setup,
     fault_times: Deque.of(fault_times),
+    watchdog: Watchdog(setup),
     network: Network(setup.quality(), setup.seed),
     instrument: Instrument(setup.frames, setup.pause_lag),
     storage: Storage(setup.layout()),
@@ -111,52 +97,13 @@ fn Simulation.apply_faults(edit self) {
       if fault.trouble is :crash(node) { @stop(node) }
     } else if fault.until == @now {
       @events.push(:fault_ended(fault.trouble))
-      @progress = Progress { at: @now }
       if fault.trouble is :crash(node) and not @suffers(fault.trouble) { @start(node) }
     }
   }
 }
 
-// A run is over when every frame that's due is stored, when the clock runs out, or when it has been
-// stuck for too long and isn't just waiting for a fault to end or for a panel to be left out.
 pub fn Simulation.is_over(self) -> Bool {
-  if @storage.has_whole_round() { return true }
-  if @now >= end_of_time { return true }
-  if @now - @progress.at < @setup.give_up { return false }  // Nearly every step stops here.
-
-  // A panel can die during the wait for another, so allowing for one wait isn't always enough.
-  stuck_since = max(@progress.at + (@setup.panel_wait else 0s), @left_out_at)
-  overdue = @now - stuck_since - @setup.give_up
-  if overdue < 0s or @manager?.is_waiting_out_panel() == true { return false }
-
-  // The manager's wait begins once it knows how things stand, and it only acts at heartbeats. After
-  // a restart, its roll call has to reach the assemblers first, which can outlast a timeout.
-  policy = @setup.policy()
-  trip = @setup.delay + @setup.jitter
-  roll_call = if @manager?.has_restarted() == true { trip } else { 0s }
-  reaction = trip + max(policy.timeout, roll_call) + @setup.heartbeat * 2
-  patience = @manager?.longest_wait() else policy.patience
-  allowance = time_for(1, @setup.rate) + reaction + patience
-  overdue >= allowance
-    and not @setup.faults.any(fault => fault.is_active(@now) and fault.until is not none)
-    and not @is_wait_put_off(@setup.give_up + allowance)
-}
-
-// Lost messages can make the working panels look silent too, which only puts off the end of the
-// wait for a dead one. That's so for as long as a working one has been heard within `time`.
-fn Simulation.is_wait_put_off(self, time: Duration) -> Bool {
-  if @setup.panel_wait is none { return false }
-  node = @manager else return false
-  var misses_dead_panel = false, hears_working_panel = false
-  for id, slot in @panels {
-    if slot is none or @is_cut(:panel(id), :manager) {
-      if node.misses(id) { misses_dead_panel = true }
-    } else if node.heard_at(id) is some(heard) and @now - heard < time {
-      hears_working_panel = true
-    }
-  }
-
-  misses_dead_panel and hears_working_panel
+  @storage.has_whole_round() or @watchdog.gives_up(@manager, @now)
 }
 
 pub fn Simulation.ending(self) -> Ending {
@@ -197,15 +144,7 @@ pub fn Simulation.step(edit self) -> List<Event> {
     @fire(timer)
   }
 
-  for event in @events {
-    match event {
-      :stored(_, _) => @progress = Progress { at: @now }
-      :recalled(_, id, recall) => @progress.note_recall(id, recall, @now)
-      :left_out(_) => @left_out_at = @now
-      else => {}
-    }
-  }
-
+  for event in @events { @watchdog.note_event(event, @now) }
   replace(edit @events, [])
 }
 
@@ -262,7 +201,7 @@ fn Simulation.pulse(edit self) {
 }
 
 fn Simulation.expose(edit self, frame: Frame) {
-  @progress = Progress { at: @now }
+  @watchdog.note_progress(@now)
   for id in 0..@panels.size {
     if @panels[id] is none { @events.push(:lost(id, frame, :crash)) }
     pixels: u64? = if @suffers(:blind(id)) { none } else { diffraction(frame, id) }

@@ -76,7 +76,7 @@ fn Manager.recall_all(edit self, id: AssemblerId, recall: Recall, edit out: Outb
 fn Manager.end_rests(edit self) {
   // That's long enough for each of the others to have a turn, even if most are stuck too. Like the
   // turns, it shrinks again when a frame is stored.
-  rest = @longest_wait() * (4 * @assemblers.size)
+  rest = @longest_turn() * (4 * @assemblers.size)
   for edit view in @assemblers {
     if view.resting_since is some(since) and @now - since >= rest { view.resting_since = none }
   }
@@ -95,6 +95,6 @@ fn Manager.patience(self) -> Duration {
 }
 
 // The longest that it would now wait for any assembler to store a frame.
-pub fn Manager.longest_wait(self) -> Duration {
+pub fn Manager.longest_turn(self) -> Duration {
   @patience() + (@assemblers.map(view => view.extra_time).max() else 0s)
 }

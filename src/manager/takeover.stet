@@ -2,7 +2,7 @@
 // assemblers, and keeps each unfinished group where they say that it's reserved.
 part of manager
 
-pub fn Manager.has_restarted(self) -> Bool { @stamp.started > 0s }
+fn Manager.has_restarted(self) -> Bool { @stamp.started > 0s }
 
 // A message that arrives this soon may be older than one that the last manager heard. A finished
 // group would then seem to be waiting, and could displace a kept one.
