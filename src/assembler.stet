@@ -232,21 +232,21 @@ pub fn Assembler.heartbeat(edit self, edit out: Outbox) {
 
   @advertise(edit out)
   for frame in @written { out.send(:storage, :write(@id, @pictures[frame])) }
-  due = @due_frames()
+  unstored = @unstored_frames()
   for panel in 0..@layout.panels {
-    awaited = due.filter(frame => @pictures.get(frame)?.awaits(panel) else true)
+    awaited = unstored.filter(frame => @pictures.get(frame)?.awaits(panel) else true)
     if not awaited.is_empty() { out.send(:panel(panel), :resend(@id, awaited)) }
   }
 }
 
 // The frames of its groups that have been exposed, and aren't stored yet.
-fn Assembler.due_frames(self) -> List<Frame> {
-  var due = List<Frame>()
+fn Assembler.unstored_frames(self) -> List<Frame> {
+  var unstored = List<Frame>()
   for group, _ in @reserved {
-    due.append(@stored.absent_in(@layout.start_of(group), @layout.end_of(group, @exposed)))
+    unstored.append(@stored.absent_in(@layout.start_of(group), @layout.end_of(group, @exposed)))
   }
 
-  due
+  unstored
 }
 
 fn Assembler.advertise(edit self, edit out: Outbox) {

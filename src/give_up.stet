@@ -43,7 +43,7 @@ pub fn Watchdog.gives_up(self, running: Manager?, now: Duration) -> Bool {
 
 pub fn Watchdog.note_event(edit self, event: Event, now: Duration) {
   match event {
-    :stored(_, _) => @note_progress(now)
+    :picture_stored(_, _) => @note_progress(now)
     :fault_ended(trouble) => {
       @note_progress(now)
       if trouble == :crash(:manager) { @has_manager_restarted = true }

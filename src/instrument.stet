@@ -40,8 +40,8 @@ pub fn Instrument.receive(edit self, message: Message, now: Duration) {
   claim message is :orders(given)
     and @latest_command == if (old self).is_new(given) { given.stamp } else { old @latest_command }
   claim message is :orders(given) and match (old self).stop_after(given, now) {
-    some(due) if @round.number > old @round.number => @stops_at == min(due, now)
-    some(due) => @stops_at == due
+    some(stop) if @round.number > old @round.number => @stops_at == min(stop, now)
+    some(stop) => @stops_at == stop
     none => @stops_at is none
   }
 
@@ -75,7 +75,8 @@ fn Instrument.obey(edit self, stamp: Stamp, command: Command, now: Duration) {
 // Called at the frame rate. Returns the frame's number if it takes an exposure.
 pub fn Instrument.pulse(edit self, now: Duration, edit out: Outbox) -> Frame? {
   // It takes an exposure unless it's finished or a pause is due, and skips no frame number.
-  claim (result is none) == (old @exposed == @round.end or (@stops_at is some(due) and due <= now))
+  claim (result is none)
+    == (old @exposed == @round.end or (@stops_at is some(stop) and stop <= now))
   claim if result is some(taken) {
     taken == old @exposed and @exposed == taken + 1
   } else {

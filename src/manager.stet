@@ -125,7 +125,9 @@ pub fn Manager.receive(edit self, message: Message, now: Duration, edit out: Out
   // It knows of no round but those that storage says are due, and never goes back to an earlier
   // one.
   claim identical(@round, old @round)
-    or (message is :stored(_, due) and identical(@round, due) and due.number > old @round.number)
+    or (message is :stored(_, round)
+      and identical(@round, round)
+      and round.number > old @round.number)
 
   // Its decision goes by the real time and policy, and by the exposures that panels have reported.
   claim @now == now and @policy == old @policy and @layout == old @layout
@@ -142,7 +144,7 @@ pub fn Manager.receive(edit self, message: Message, now: Duration, edit out: Out
   match message {
     :advert(id, advert) => @hear_assembler(id, advert, edit out)
     :status(id, status) => @hear_panel(id, status, edit out)
-    :stored(stored, due) => @hear_storage(stored, due, edit out)
+    :stored(stored, round) => @hear_storage(stored, round, edit out)
     else => panic("the manager was sent another node's message")
   }
 
@@ -229,7 +231,12 @@ fn Manager.hear_assembler(edit self, id: AssemblerId, advert: Advert, edit out: 
   if @granted() != @routes { @send_routes(edit out) }
 }
 
-fn Manager.hear_storage(edit self, stored: Frozen<FrameSet>, due: Frozen<Round>, edit out: Outbox) {
+fn Manager.hear_storage(
+  edit self,
+  stored: Frozen<FrameSet>,
+  round: Frozen<Round>,
+  edit out: Outbox,
+) {
   if @is_too_soon_to_trust_storage() { return }
   var contact = @storage else Contact { timed_from: @now, timeout: @policy.timeout }
   contact.hear(@now)
@@ -242,7 +249,7 @@ fn Manager.hear_storage(edit self, stored: Frozen<FrameSet>, due: Frozen<Round>,
   for frame in confirmed { @finish_frame(frame) }
 
   // This comes last, so that a short group finishes, and is then placed again for its retakes.
-  if due.number > @round.number { @ask_for_round(due, edit out) }
+  if round.number > @round.number { @ask_for_round(round, edit out) }
 }
 
 // Timeouts only grow while nothing is being stored, so an old outage doesn't hide the next one.

@@ -140,10 +140,10 @@ pub table Recall | reason: Str {
 pub type Event =
   | routed(FrameSet, AssemblerId)  // the panels have been told where to send these frames
   | recalled(FrameSet, AssemblerId, Recall)
-  | lost(PanelId, Frame, Loss)    // a panel has lost its piece
-  | stored(AssemblerId, Picture)  // storage has this assembler's picture
-  | left_out(PanelId)             // the manager goes on without this panel
-  | heard_again(PanelId)          // it counts again
+  | lost(PanelId, Frame, Loss)            // a panel has lost its piece
+  | picture_stored(AssemblerId, Picture)  // storage has this assembler's picture
+  | left_out(PanelId)                     // the manager goes on without this panel
+  | heard_again(PanelId)                  // it counts again
   | pause_requested(PauseReason)
   | run_requested
   | paused(Frame)   // the instrument has stopped before this frame

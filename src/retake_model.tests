@@ -5,32 +5,32 @@ import ./setup { Setup }
 // A frame that's due, with the planned frame that it's a picture of. Those are round 0.
 pub data Exposure { frame: Int, original: Int, round: Int, is_complete: Bool? = none }
 
-pub data RetakeModel { setup: Setup, due: List<Exposure>, rounds: Int = 0, retaken: Int = 0 }
+pub data RetakeModel { setup: Setup, exposures: List<Exposure>, rounds: Int = 0, retaken: Int = 0 }
 
 pub fn RetakeModel.new(setup: Setup) -> RetakeModel {
-  due = List.filled_by(setup.frames, frame => Exposure { frame, original: frame, round: 0 })
-  RetakeModel { setup, due }
+  exposures = List.filled_by(setup.frames, frame => Exposure { frame, original: frame, round: 0 })
+  RetakeModel { setup, exposures }
 }
 
 pub fn RetakeModel.check_event(edit self, event: Event) {
   match event {
-    :stored(_, stored) => {
-      expect @due[stored.frame].is_complete is none
-      @due[stored.frame].is_complete = not stored.tiles.has(:missing)
+    :picture_stored(_, picture) => {
+      expect @exposures[picture.frame].is_complete is none
+      @exposures[picture.frame].is_complete = not picture.tiles.has(:missing)
       if @is_all_stored() and @rounds < @setup.retakes { @add_round() }
     }
-    :retake_requested(frames) => expect @due.chunks_by(each => each.round).any(round => {
+    :retake_requested(frames) => expect @exposures.chunks_by(each => each.round).any(round => {
       round[0].round > 0
         and frames.count() == round.size
         and round.all(each => frames.has(each.original))
     })
     :retaken(retake) => {
-      expect @due[@setup.frames + @retaken]
+      expect @exposures[@setup.frames + @retaken]
         == Exposure { frame: retake.frame, original: retake.original, round: retake.round }
       @retaken += 1
 
       // Whatever the rounds are, no exposure is needless.
-      earlier = @due[..retake.frame].filter(each => each.original == retake.original)
+      earlier = @exposures[..retake.frame].filter(each => each.original == retake.original)
       expect earlier.all(each => each.is_complete == false)
     }
     else => {}
@@ -40,17 +40,21 @@ pub fn RetakeModel.check_event(edit self, event: Event) {
 fn RetakeModel.add_round(edit self) {
   @rounds += 1
   for original in @lacking() {
-    @due.push(Exposure { frame: @due.size, original, round: @rounds })
+    @exposures.push(Exposure { frame: @exposures.size, original, round: @rounds })
   }
 }
 
-pub fn RetakeModel.is_all_stored(self) -> Bool { @due.all(each => each.is_complete is not none) }
+pub fn RetakeModel.is_all_stored(self) -> Bool {
+  @exposures.all(each => each.is_complete is not none)
+}
 
 // Those that have been exposed.
-pub fn RetakeModel.retakes(self) -> [Exposure] { @due[@setup.frames..@setup.frames + @retaken] }
+pub fn RetakeModel.retakes(self) -> [Exposure] {
+  @exposures[@setup.frames..@setup.frames + @retaken]
+}
 
 pub fn RetakeModel.lacking(self) -> List<Int> {
-  pictured = Set.of(@due.filter(each => each.is_complete == true).map(each => each.original))
+  pictured = Set.of(@exposures.filter(each => each.is_complete == true).map(each => each.original))
   List.filled_by(@setup.frames, frame => frame).filter(frame => not pictured.has(frame))
 }
 

@@ -15,11 +15,11 @@ fn describe(event: Event) -> Text {
     :recalled(frames, id, recall) =>
       "{name_frames(frames)} taken back from {Node.assembler(id)}: {recall.reason}"
     :lost(id, frame, loss) => "frame {frame} lost by {Node.panel(id)}: {loss.reason}"
-    :stored(id, stored) if stored.is_complete() =>
-      "frame {stored.frame} complete, stored by {Node.assembler(id)}"
-    :stored(id, stored) => {
-      panels = stored.missing_panels().map(panel => "{Node.panel(panel)}").join(", ")
-      "frame {stored.frame} incomplete, stored by {Node.assembler(id)} without {panels}"
+    :picture_stored(id, picture) if picture.is_complete() =>
+      "frame {picture.frame} complete, stored by {Node.assembler(id)}"
+    :picture_stored(id, picture) => {
+      panels = picture.missing_panels().map(panel => "{Node.panel(panel)}").join(", ")
+      "frame {picture.frame} incomplete, stored by {Node.assembler(id)} without {panels}"
     }
     :left_out(id) => "manager goes on without {Node.panel(id)}"
     :heard_again(id) => "manager hears {Node.panel(id)} again"
@@ -49,7 +49,7 @@ fn name_frames(frames: FrameSet) -> Text {
 pub data Ending {
   at: Duration,
   planned: Size,
-  due: Size,  // the planned frames, and all the retakes that fell due
+  wanted: Size,  // the planned frames, and all the retakes that fell due
   exposed: Size,
   held: List<List<Frame>>,  // the frames in each panel's buffer
   allows_retakes: Bool = false,
@@ -74,19 +74,21 @@ pub fn Summary.record(edit self, now: Duration, event: Event) {
     match event {
       :lost(panel, frame, loss) if key == (panel, frame) and not (old @stored).includes(frame) =>
         @missing.get(key) == loss
-      :stored(_, stored) if stored.frame == key.1 and stored.tiles.get(key.0) is some(:filled(_)) =>
-        not @missing.has(key)
-      :stored(_, stored) if stored.frame == key.1 and stored.tiles.get(key.0) is some(:missing) =>
-        @missing.get(key) == ((old @missing).get(key) else :left_out)
+      :picture_stored(_, picture)
+        if picture.frame == key.1 and picture.tiles.get(key.0) is some(:filled(_)) =>
+          not @missing.has(key)
+      :picture_stored(_, picture)
+        if picture.frame == key.1 and picture.tiles.get(key.0) is some(:missing) =>
+          @missing.get(key) == ((old @missing).get(key) else :left_out)
       else => @missing.get(key) == (old @missing).get(key)
     }
   }
 
   // Only a stored picture counts, and it's complete only if it has every piece.
   claim every frame: Frame {
-    if event is :stored(_, stored) and stored.frame == frame {
+    if event is :picture_stored(_, picture) and picture.frame == frame {
       @stored.includes(frame)
-        and @complete.includes(frame) == (stored.is_complete() or (old @complete).includes(frame))
+        and @complete.includes(frame) == (picture.is_complete() or (old @complete).includes(frame))
     } else {
       @stored.includes(frame) == (old @stored).includes(frame)
         and @complete.includes(frame) == (old @complete).includes(frame)
@@ -97,7 +99,7 @@ pub fn Summary.record(edit self, now: Duration, event: Event) {
 
   match event {
     :lost(panel, frame, loss) => if not @stored.has(frame) { @missing[(panel, frame)] = loss }
-    :stored(_, stored) => @record_picture(stored)
+    :picture_stored(_, picture) => @record_picture(picture)
     // A manager that has restarted may repeat its last request.
     :pause_requested(reason) => if not @is_pausing() { @pauses.push(Pause { from: now, reason }) }
     :run_requested => if @is_pausing() { @pauses[@pauses.size - 1].until = now }
@@ -109,23 +111,25 @@ pub fn Summary.record(edit self, now: Duration, event: Event) {
 
 fn Summary.is_pausing(self) -> Bool { @pauses.last() is some(pause) and pause.until is none }
 
-fn Summary.record_picture(edit self, stored: Picture) {
+fn Summary.record_picture(edit self, picture: Picture) {
   claim every key: (PanelId, Frame) {
-    match stored.tiles.get(key.0) {
-      some(:filled(_)) if stored.frame == key.1 => not @missing.has(key)
-      some(:missing) if stored.frame == key.1 =>
+    match picture.tiles.get(key.0) {
+      some(:filled(_)) if picture.frame == key.1 => not @missing.has(key)
+      some(:missing) if picture.frame == key.1 =>
         @missing.get(key) == ((old @missing).get(key) else :left_out)
       else => @missing.get(key) == (old @missing).get(key)
     }
   }
 
-  @stored.add(stored.frame)
-  if stored.is_complete() { @complete.add(stored.frame) }
+  @stored.add(picture.frame)
+  if picture.is_complete() { @complete.add(picture.frame) }
 
-  for panel, tile in stored.tiles {
+  for panel, tile in picture.tiles {
     // A piece outlives its panel's crash if an assembler already had it.
-    if tile is :filled(_) { @missing.swap_remove((panel, stored.frame)) }
-    if tile is :missing { _ = @missing.get_or_insert((panel, stored.frame), :left_out) }
+    if tile is :filled(_) { @missing.swap_remove((panel, picture.frame)) }
+    if tile is :missing {
+      _ = @missing.get_or_insert((panel, picture.frame), :left_out)
+    }
   }
 }
 
@@ -146,7 +150,7 @@ pub fn Summary.lines(self, ending: Ending) -> List<Text> {
   // Each piece that a panel holds and storage lacks is on that panel's line.
   claim every panel, buffer in ending.held {
     every frame in buffer {
-      if frame < ending.due and not @stored.includes(frame) {
+      if frame < ending.wanted and not @stored.includes(frame) {
         @unstored(buffer).includes(frame) and result.has(held_line(panel, @unstored(buffer)))
       }
     }
@@ -155,7 +159,7 @@ pub fn Summary.lines(self, ending: Ending) -> List<Text> {
   var lines: List<Text> = ["Run ended at {clock(ending.at)}."]
   lines.push(tally("Complete pictures", @complete))
   lines.push(tally("Incomplete pictures", FrameSet.of(@stored.without(@complete))))
-  if @stored.first_absent(0) < ending.due { lines.append(@unfinished_lines(ending)) }
+  if @stored.first_absent(0) < ending.wanted { lines.append(@unfinished_lines(ending)) }
   lines + @missing_lines() + @pause_lines() + @retake_lines(ending)
 }
 
@@ -176,7 +180,7 @@ fn Summary.unfinished_lines(self, ending: Ending) -> List<Text> {
     if not held.is_empty() { lines.push(held_line(panel, held)) }
   }
 
-  lines.push("Exposures not taken: {ending.due - ending.exposed}")
+  lines.push("Exposures not taken: {ending.wanted - ending.exposed}")
   lines
 }
 

@@ -7,20 +7,20 @@ fn summary_of(events: [Event], ending: Ending) -> Text {
 }
 
 test line {
-  1500us, :routed(FrameSet.of([4, 5]), 1) => "  0.001500s  frames 4-5 routed to assembler1"
-  2s, :lost(1, 4, :overflow)              => "  2.000000s  frame 4 lost by panel1: buffer overflow"
-  3s, :stored(0, whole_picture(5))        => "  3.000000s  frame 5 complete, stored by assembler0"
-  4s, :stored(0, without_panel_1(4))      => "  4.000000s  frame 4 incomplete, stored by assembler0 without panel1"
+  1500us, :routed(FrameSet.of([4, 5]), 1)    => "  0.001500s  frames 4-5 routed to assembler1"
+  2s, :lost(1, 4, :overflow)                 => "  2.000000s  frame 4 lost by panel1: buffer overflow"
+  3s, :picture_stored(0, whole_picture(5))   => "  3.000000s  frame 5 complete, stored by assembler0"
+  4s, :picture_stored(0, without_panel_1(4)) => "  4.000000s  frame 4 incomplete, stored by assembler0 without panel1"
 }
 
 test "the summary accounts for every frame, even if the run was stuck" {
   events: List<Event> = [
-    :stored(0, whole_picture(0)),
+    :picture_stored(0, whole_picture(0)),
     :lost(1, 1, :overflow),
     :lost(1, 2, :overflow),
-    :stored(0, without_panel_1(1)),
+    :picture_stored(0, without_panel_1(1)),
   ]
-  ending = Ending { at: 1s, planned: 5, due: 5, exposed: 3, held: [[1, 2], []] }
+  ending = Ending { at: 1s, planned: 5, wanted: 5, exposed: 3, held: [[1, 2], []] }
   expect summary_of(events, ending) == """
     Run ended at 1.000000s.
     Complete pictures: 1 (frame 0)
@@ -36,23 +36,23 @@ test "the summary accounts for every frame, even if the run was stuck" {
 
 test "a piece that's stored isn't missing, whether its panel crashed before or after" {
   events: List<Event> = [
-    :stored(0, whole_picture(0)),
+    :picture_stored(0, whole_picture(0)),
     :lost(1, 0, :crash),
     :lost(1, 1, :crash),
-    :stored(0, whole_picture(1)),
+    :picture_stored(0, whole_picture(1)),
   ]
-  ending = Ending { at: 1s, planned: 2, due: 2, exposed: 2, held: [] }
+  ending = Ending { at: 1s, planned: 2, wanted: 2, exposed: 2, held: [] }
   expect summary_of(events, ending).contains("Missing pieces: 0")
 }
 
 test "a piece that its picture was stored without is missing, though its panel never lost it" {
   events: List<Event> = [
     :lost(1, 1, :overflow),
-    :stored(0, without_panel_1(0)),
-    :stored(0, without_panel_1(1)),
+    :picture_stored(0, without_panel_1(0)),
+    :picture_stored(0, without_panel_1(1)),
     :lost(1, 0, :crash),
   ]
-  ending = Ending { at: 1s, planned: 2, due: 2, exposed: 2, held: [] }
+  ending = Ending { at: 1s, planned: 2, wanted: 2, exposed: 2, held: [] }
   expect summary_of(events, ending).contains("""
     Missing pieces: 2
       panel1, buffer overflow: frame 1
@@ -63,7 +63,7 @@ test "a piece that its picture was stored without is missing, though its panel n
 test "a pause lasts from its first request until the instrument is asked to run" {
   pause = Event.pause_requested(:filling(1, 24))
   events: List<Event> = [:run_requested, pause, pause, :run_requested, :run_requested, pause]
-  ending = Ending { at: 9s, planned: 0, due: 0, exposed: 0, held: [] }
+  ending = Ending { at: 9s, planned: 0, wanted: 0, exposed: 0, held: [] }
   expect summary_of(events, ending).ends_with("""
     Pauses requested: 2
       1.000000s to 3.000000s: panel1 holds 24 pieces
@@ -73,14 +73,16 @@ test "a pause lasts from its first request until the instrument is asked to run"
 
 test "a round that's cut short shows what was exposed, and an unfinished retake recovers nothing" {
   var events = List<Event>()
-  for frame in 0..3 { events.push(:stored(0, without_panel_1(frame))) }
+  for frame in 0..3 { events.push(:picture_stored(0, without_panel_1(frame))) }
   for frame in 3..6 {
     events.push(:retaken(Retake { round: 1, frame, original: frame - 3 }))
-    events.push(:stored(0, if frame == 4 { whole_picture(frame) } else { without_panel_1(frame) }))
+    events.push(
+      :picture_stored(0, if frame == 4 { whole_picture(frame) } else { without_panel_1(frame) })
+    )
   }
 
   events.push(:retaken(Retake { round: 2, frame: 6, original: 0 }))
-  ending = Ending { at: 1s, planned: 3, due: 8, exposed: 7, held: [[6]], allows_retakes: true }
+  ending = Ending { at: 1s, planned: 3, wanted: 8, exposed: 7, held: [[6]], allows_retakes: true }
   expect summary_of(events, ending).ends_with("""
     Unfinished pictures: 1 (frame 6)
       panel0 still holds frame 6
@@ -98,7 +100,7 @@ test "a round that's cut short shows what was exposed, and an unfinished retake 
 
 test "frames that are unfinished or were never exposed are lacking, however many there are" {
   planned = 1_000_000_000_000
-  ending = Ending { at: 1s, planned, due: planned, exposed: 3, held: [], allows_retakes: true }
-  expect summary_of([:stored(0, whole_picture(1))], ending)
+  ending = Ending { at: 1s, planned, wanted: planned, exposed: 3, held: [], allows_retakes: true }
+  expect summary_of([:picture_stored(0, whole_picture(1))], ending)
     .ends_with("Still lacking: 999999999999 (frames 0, 2-999999999999)")
 }

@@ -107,7 +107,7 @@ pub fn Simulation.is_over(self) -> Bool {
 }
 
 pub fn Simulation.ending(self) -> Ending {
-  claim result.due == @storage.round.end and result.exposed == @instrument.exposed
+  claim result.wanted == @storage.round.end and result.exposed == @instrument.exposed
 
   // The summary is told of every piece that any panel holds.
   claim result.planned == @setup.frames and result.held.size == @panels.size
@@ -121,7 +121,7 @@ pub fn Simulation.ending(self) -> Ending {
   Ending {
     at: @now,
     planned: @setup.frames,
-    due: @storage.round.end,
+    wanted: @storage.round.end,
     exposed: @instrument.exposed,
     held,
     allows_retakes: @setup.retakes > 0,
@@ -130,10 +130,10 @@ pub fn Simulation.ending(self) -> Ending {
 
 // Moves the clock to the next thing that happens, and returns what the nodes logged.
 pub fn Simulation.step(edit self) -> List<Event> {
-  timer = Timer.all.min_by(each => @due(each)) else panic("there are timers")
-  timer_due = @due(timer)
+  timer = Timer.all.min_by(each => @next_tick(each)) else panic("there are timers")
+  tick = @next_tick(timer)
   arrival = @network.next_arrival()
-  @now = min(timer_due, arrival else timer_due)
+  @now = min(tick, arrival else tick)
   if @fault_times.first() is some(time) and time <= @now {
     @now = time
     @fault_times.pop_front()
@@ -148,7 +148,7 @@ pub fn Simulation.step(edit self) -> List<Event> {
   replace(edit @events, [])
 }
 
-fn Simulation.due(self, timer: Timer) -> Duration {
+fn Simulation.next_tick(self, timer: Timer) -> Duration {
   ticks = @ticks[Int(timer)]
   match timer {
     :heartbeat => @setup.heartbeat * ticks

@@ -16,7 +16,7 @@ fn events_of(setup: Setup) -> List<Event> {
 fn complete_frames(events: [Event]) -> Text {
   var frames = FrameSet()
   for event in events {
-    if event is :stored(_, stored) and stored.is_complete() { frames.add(stored.frame) }
+    if event is :picture_stored(_, picture) and picture.is_complete() { frames.add(picture.frame) }
   }
 
   "{frames}"
@@ -66,7 +66,7 @@ test "no piece is lost to an outage that ends" {
 test "nothing is stored by an assembler that's down, stalled or cut off from a panel" {
   outage = each("crash:assembler0@0s", "stall:assembler0@0s", "cut:panel3/assembler0@0s")
   setup = with_faults([outage], Setup { assemblers: Buffers { sizes: [16] }, give_up: 1s })
-  expect not events_of(setup).any(event => event is :stored(_, _))
+  expect not events_of(setup).any(event => event is :picture_stored(_, _))
 }
 
 test "a failed readout spoils only its own frame" {
@@ -290,22 +290,22 @@ fn Audit.check_event(edit self, run: Simulation, event: Event) {
       }
     }
     :routed(frames, id) => for frame in frames.without(FrameSet()) { @routed.add((id, frame)) }
-    :stored(id, stored) => {
-      expect @routed.has((id, stored.frame))
-      @check_picture(run, stored)
+    :picture_stored(id, picture) => {
+      expect @routed.has((id, picture.frame))
+      @check_picture(run, picture)
     }
     :recalled(_, _, :silent | :stuck) => expect not is_reliable(run.setup)
     else => {}
   }
 }
 
-fn Audit.check_picture(edit self, run: Simulation, stored: Picture) {
-  frame = stored.frame
+fn Audit.check_picture(edit self, run: Simulation, picture: Picture) {
+  frame = picture.frame
   expect frame < run.instrument.exposed and not @pictures.has(frame)
-  @pictures[frame] = stored
-  expect stored.tiles.size == run.setup.panels
-  expect stored.is_complete() == not stored.tiles.has(:missing)
-  for id, tile in stored.tiles {
+  @pictures[frame] = picture
+  expect picture.tiles.size == run.setup.panels
+  expect picture.is_complete() == not picture.tiles.has(:missing)
+  for id, tile in picture.tiles {
     if tile == :missing and not @lost.has((id, frame)) {
       expect @waits.ever_left_out.has(id)
       @unawaited.add((id, frame))
@@ -388,7 +388,7 @@ fn Audit.unfinished_lines(self, run: Simulation) -> List<Text> {
     if not held.is_empty() { lines.push("  panel{id} still holds {worded(held)}") }
   }
 
-  lines + ["Exposures not taken: {@model.due.size - run.instrument.exposed}"]
+  lines + ["Exposures not taken: {@model.exposures.size - run.instrument.exposed}"]
 }
 
 fn Audit.cause(self, id: Int, frame: Int) -> Loss? {
@@ -835,7 +835,7 @@ test "however long an outage was, every assembler soon stores frames again" (see
   var working = Set<Size>()
   while working.size < count {
     for event in run.step() {
-      if event is :stored(id, _) and run.now > end { working.add(id) }
+      if event is :picture_stored(id, _) and run.now > end { working.add(id) }
     }
 
     expect run.now < end + 5s  // Among four assemblers, the usual rest is nearly 4s.
@@ -858,7 +858,7 @@ test "however long it was stuck, the one assembler that recovers waits a turn of
   })
 
   // A turn is about 3.7s at most, so among three assemblers this is under 10s.
-  while not (run.step().any(event => event is :stored(_, _)) and run.now > end) {
+  while not (run.step().any(event => event is :picture_stored(_, _)) and run.now > end) {
     expect not run.is_over() and run.now < end + 3.7s * (count - 1) + 1s
   }
 }

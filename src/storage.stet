@@ -25,8 +25,8 @@ pub fn Storage.new(layout: Layout) -> Storage {
 
 // Panels drop their pieces on its word, so it confirms exactly the frames that it has.
 spec fn Storage.is_true_confirmation(self, message: Message) -> Bool {
-  message is :stored(confirmed, due)
-    and identical(due, @round)
+  message is :stored(confirmed, round)
+    and identical(round, @round)
     and every frame: Int { confirmed.includes(frame) == @stored.includes(frame) }
 }
 
@@ -40,7 +40,7 @@ pub fn Storage.receive(edit self, message: Message, edit out: Outbox) {
     and if (old @stored).includes(written.frame) {
       out.events == old out.events
     } else {
-      out.events == old out.events + [:stored(sender, written)]
+      out.events == old out.events + [:picture_stored(sender, written)]
     }
 
   // Only a frame's first picture decides whether it counts as complete.
@@ -76,7 +76,7 @@ fn Storage.write(edit self, writer: AssemblerId, picture: Picture, edit out: Out
   if @stored.has(picture.frame) { return }
   @stored.add(picture.frame)
   if picture.is_complete() { @complete.add(picture.frame) }
-  out.log(:stored(writer, picture))
+  out.log(:picture_stored(writer, picture))
 
   if @round.number < @layout.retakes and @has_whole_round() {
     if @round.next(@complete) is some(next) { @round = Frozen.of(next) }

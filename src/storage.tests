@@ -12,15 +12,15 @@ test "a frame that two assemblers write is stored once" {
   var storage = Storage(small_layout), out = Outbox {}
   storage.receive(:write(1, whole_picture(5)), edit out)
   storage.receive(:write(0, whole_picture(5)), edit out)
-  expect out.events == [:stored(1, whole_picture(5))]
+  expect out.events == [:picture_stored(1, whole_picture(5))]
 }
 
 // Writes the pictures, and describes the round that the manager was last told of.
 fn Storage.round_after(edit self, pictures: [Picture]) -> Text {
   var out = Outbox {}
   for written in pictures { @receive(:write(0, written), edit out) }
-  some(:stored(_, due)) = sent_to(out, :manager).last() else panic("each write is confirmed")
-  "round {due.number}: {due.originals} from {due.first}"
+  some(:stored(_, round)) = sent_to(out, :manager).last() else panic("each write is confirmed")
+  "round {round.number}: {round.originals} from {round.first}"
 }
 
 test "a round is due once all of the last is stored, until there have been enough" {

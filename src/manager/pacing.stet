@@ -74,9 +74,9 @@ fn Manager.may_be_retaking(self) -> Bool {
   @round.number > 0 or (@has_restarted() and @storage is none and @exposed >= @layout.frames)
 }
 
-fn Manager.ask_for_round(edit self, due: Frozen<Round>, edit out: Outbox) {
-  @round = due
-  out.log(:retake_requested(FrameSet.of(due.originals)))
+fn Manager.ask_for_round(edit self, round: Frozen<Round>, edit out: Outbox) {
+  @round = round
+  out.log(:retake_requested(FrameSet.of(round.originals)))
   @pace_instrument(edit out)
   @send_orders(edit out)
 }
