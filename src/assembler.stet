@@ -11,7 +11,7 @@ pub type Assembler {
   layout: Layout,
   space: Size,
   stamp: Stamp,
-  latest_requests: Stamp = Stamp {},
+  manager_stamp: Stamp = Stamp {},  // that of the newest request or roll call
   exposed: Size = 0,
   left_out: LeftOut = Frozen.of(Set()),
   stored: FrameSet = FrameSet(),
@@ -42,7 +42,7 @@ spec fn Assembler.may_send(self, message: Message) -> Bool {
     :advert(id, advert) => id == @id
       and advert.space == @space
       and identical(advert.reserved, @reserved)
-      and advert.manager_started == @latest_requests.started
+      and advert.manager_started == @manager_stamp.started
     :write(id, written) => id == @id
       and @pictures.get(written.frame) == written
       and every panel in 0..@layout.panels {
@@ -54,7 +54,7 @@ spec fn Assembler.may_send(self, message: Message) -> Bool {
 }
 
 // A timer never gives up a reservation, or changes which panels are waited for.
-spec fn Assembler.has_same_orders_as(self, earlier: Assembler) -> Bool {
+spec fn Assembler.has_same_space_and_waits_as(self, earlier: Assembler) -> Bool {
   identical(@left_out, earlier.left_out)
     and identical(@reserved, earlier.reserved)
     and @space == earlier.space
@@ -74,7 +74,7 @@ pub fn Assembler.receive(edit self, message: Message, edit out: Outbox) {
   claim every group, _ in old @reserved {
     @reserved.has(group)
       or (message is :reserve(requests)
-        and requests.stamp > old @latest_requests
+        and requests.stamp > old @manager_stamp
         and not requests.groups.has(group))
   }
 
@@ -89,19 +89,19 @@ pub fn Assembler.receive(edit self, message: Message, edit out: Outbox) {
   }
 
   // Once it has heard from a new manager, an earlier one can't change what's reserved.
-  claim @latest_requests >= old @latest_requests
-  claim if message is :roll_call(stamp, _) { @latest_requests >= stamp }
+  claim @manager_stamp >= old @manager_stamp
+  claim if message is :roll_call(stamp, _) { @manager_stamp >= stamp }
   claim identical(@reserved, old @reserved)
-    or (message is :reserve(requests) and requests.stamp > old @latest_requests)
+    or (message is :reserve(requests) and requests.stamp > old @manager_stamp)
 
   // It waits for every panel but those that the manager's newest message leaves out.
   claim identical(@left_out, match message {
-    :reserve(requests) if requests.stamp > old @latest_requests => requests.left_out
-    :roll_call(stamp, left_out) if stamp > old @latest_requests => left_out
+    :reserve(requests) if requests.stamp > old @manager_stamp => requests.left_out
+    :roll_call(stamp, left_out) if stamp > old @manager_stamp => left_out
     else => old @left_out
   })
 
-  claim if message is :reserve(requests) { @latest_requests >= requests.stamp }
+  claim if message is :reserve(requests) { @manager_stamp >= requests.stamp }
 
   // A panel's place in a picture has nothing but that panel's own answer for that frame.
   claim every frame, held in @pictures {
@@ -126,8 +126,8 @@ pub fn Assembler.receive(edit self, message: Message, edit out: Outbox) {
 }
 
 fn Assembler.follow(edit self, requests: Requests, edit out: Outbox) {
-  if requests.stamp <= @latest_requests { return }
-  @latest_requests = requests.stamp
+  if requests.stamp <= @manager_stamp { return }
+  @manager_stamp = requests.stamp
   @exposed = requests.exposed
   @leave_out(requests.left_out)
   if requests.groups == @reserved { return }
@@ -137,8 +137,8 @@ fn Assembler.follow(edit self, requests: Requests, edit out: Outbox) {
 
 // Tells a new manager what it has. From then on, no request from an earlier one can change that.
 fn Assembler.answer_roll_call(edit self, stamp: Stamp, left_out: LeftOut, edit out: Outbox) {
-  if stamp <= @latest_requests { return }
-  previous = replace(edit @latest_requests, stamp)
+  if stamp <= @manager_stamp { return }
+  previous = replace(edit @manager_stamp, stamp)
   @leave_out(left_out)
   if stamp.started > previous.started { @advertise(edit out) }
 }
@@ -194,7 +194,7 @@ fn is_older(a: Frame, b: Frame) -> Bool { a < b }
 // Assembles the oldest picture that's ready, if there is one. A picture with no pieces takes no
 // work. Otherwise the frames that overflowed would hold up those that didn't.
 pub fn Assembler.assemble(edit self, edit out: Outbox) {
-  claim @has_same_orders_as(old self)
+  claim @has_same_space_and_waits_as(old self)
   claim every sent in out.sent_since(old out) { @may_send(sent.message) }
 
   // It gives up no piece, and answers in a panel's place only if the manager has left that one out.
@@ -227,7 +227,7 @@ pub fn Assembler.assemble(edit self, edit out: Outbox) {
 }
 
 pub fn Assembler.heartbeat(edit self, edit out: Outbox) {
-  claim @has_same_orders_as(old self) and identical(@pictures, old @pictures)
+  claim @has_same_space_and_waits_as(old self) and identical(@pictures, old @pictures)
   claim every sent in out.sent_since(old out) { @may_send(sent.message) }
 
   @advertise(edit out)
@@ -254,6 +254,6 @@ fn Assembler.advertise(edit self, edit out: Outbox) {
     stamp: @stamp.next(),
     space: @space,
     reserved: @reserved,
-    manager_started: @latest_requests.started,
+    manager_started: @manager_stamp.started,
   }))
 }

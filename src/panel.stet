@@ -89,7 +89,7 @@ pub fn Panel.expose(edit self, frame: Frame, pixels: u64?, edit out: Outbox) {
   }
 
   @answer(frame, edit out)
-  @heartbeat(edit out)  // At a high frame rate, the buffer could fill before the next one is due.
+  @send_status(edit out)  // At a high frame rate, the buffer could fill before the next heartbeat.
 }
 
 pub fn Panel.receive(edit self, message: Message, edit out: Outbox) {
@@ -125,6 +125,10 @@ pub fn Panel.heartbeat(edit self, edit out: Outbox) {
   claim identical(self, Panel { ..old self, stamp: @stamp })
   claim every sent in out.sent_since(old out) { @may_send(sent) }
 
+  @send_status(edit out)
+}
+
+fn Panel.send_status(edit self, edit out: Outbox) {
   status = Status { stamp: @stamp.next(), exposed: @exposed, held: @buffer.size }
   out.send(:manager, :status(@id, status))
 }
