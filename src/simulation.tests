@@ -5,22 +5,12 @@ import ./picture { Picture, Piece }
 import ./protocol { Group, Loss, Stamp, Ticket }
 import ./retake_model { RetakeModel }
 import ./run_log { Summary }
+import ./runs/random_setups {
+  blocked_setup, endless_faults_setup, eve_of_retakes, random_block, random_setup, random_silence,
+  trouble_free_setup, troubled_retakes, with_deaths, with_outages, with_restarts, with_retakes,
+}
+import ./runs/run_helpers { complete_frames, end_time, events_of, finishes, with_faults }
 import ./setup { Buffers }
-
-fn events_of(setup: Setup) -> List<Event> {
-  var simulation = Simulation(setup), events = List<Event>()
-  while not simulation.is_over() { events.append(simulation.step()) }
-  events
-}
-
-fn complete_frames(events: [Event]) -> Text {
-  var frames = FrameSet()
-  for event in events {
-    if event is :picture_stored(_, picture) and picture.is_complete() { frames.add(picture.frame) }
-  }
-
-  "{frames}"
-}
 
 test "a quiet run completes every frame, including those of a short last group" {
   expect complete_frames(events_of(Setup { frames: 43 })) == "0-42"
@@ -51,10 +41,6 @@ test "pauses let slow assemblers keep up without losing a piece" {
   events = events_of(Setup { assembly_rate: 10.0 })
   expect events.any(event => event is :paused(_))
   expect complete_frames(events) == "0-99"
-}
-
-fn with_faults(texts: [Str], base: Setup = Setup {}) -> Setup {
-  Setup { ..base, faults: texts.map(text => Fault.read(text) else panic("not a fault")) }
 }
 
 test "no piece is lost to an outage that ends" {
@@ -640,65 +626,6 @@ fn WaitAudit.check_packet(edit self, run: Simulation, packet: Packet) {
   }
 }
 
-fn random_node(edit rng: random.Rng, panels: Int, assemblers: Int) -> Node {
-  match rng.below(8) {
-    0 => :instrument
-    1 => :storage
-    2 => :manager
-    3 | 4 => :panel(rng.below(panels))
-    else => :assembler(rng.below(assemblers))
-  }
-}
-
-// Every fault ends, except that assemblers other than the last one may fail for good.
-fn random_fault(edit rng: random.Rng, panels: Int, assemblers: Int) -> Fault {
-  node = random_node(edit rng, panels, assemblers)
-  peer = random_node(edit rng, panels, assemblers)
-  trouble: Trouble = match (rng.below(4), node) {
-    (0, :manager | :panel(_) | :assembler(_)) | (1, :manager) => :crash(node)
-    (1, :panel(id)) => :blind(id)
-    (1, :assembler(id)) => :stall(id)
-    (2, _) => :cut(node, peer)
-    else => :cut(node, none)
-  }
-
-  from = rng.below(80) * 5ms
-  is_permanent = node is :assembler(id) and id < assemblers - 1 and rng.chance(0.5)
-  Fault { trouble, from, until: if is_permanent { none } else { from + rng.between(1, 400) * 1ms } }
-}
-
-fn random_setup(seed: Int) -> Setup {
-  var rng = random.new(seed)
-  (panels, assemblers, group) = (rng.between(1, 4), rng.between(1, 4), rng.between(1, 6))
-  heartbeat = [5ms, 20ms, 20ms, 100ms, 700ms][rng.below(5)]
-  pause_at = [1, 100, rng.between(1, 100), rng.between(1, 100)][rng.below(4)]
-  Setup {
-    seed,
-    panels,
-    group,
-    frames: rng.below(40),
-    rate: F64(rng.between(40, 300)),
-    panel_buffer: rng.between(1, 16),
-    assemblers: Buffers {
-      sizes: List.filled_by(assemblers, _ => Size(rng.between(group, group * 3))),
-    },
-    assembly_rate: F64(rng.between(20, 200)),
-    lookahead: rng.below(4),
-    pause_lag: rng.below(30) * 1ms,
-    pause_at,
-    resume_at: [0, pause_at - 1, rng.below(pause_at)][rng.below(3)],
-    heartbeat,
-    timeout: heartbeat + [1us, heartbeat, heartbeat * 4, 500ms][rng.below(4)],
-    delay: rng.below([5, 5, 50, 250][rng.below(4)]) * 1ms,
-    jitter: [0ms, 2ms, 30ms, 150ms][rng.below(4)],
-    loss: [0.0, 0.0, 10.0, 40.0][rng.below(4)],
-    duplicates: [0.0, 30.0][rng.below(2)],
-    faults: List.filled_by(rng.below(7), _ => random_fault(edit rng, panels, assemblers)),
-    give_up: 10m,
-    retakes: rng.below(4),
-  }
-}
-
 // Checks a run at every step.
 fn audit_run(setup: Setup) -> Audit {
   var run = Simulation(setup), audit = Audit { model: RetakeModel(setup) }
@@ -721,19 +648,6 @@ test "the rules hold at every step of a run with random faults" (seed: Int) {
   set_time_limit(120s)
   setup = random_setup(seed)
   expect audit_run(setup).model.is_finished()
-}
-
-// Adds up to six crashes of the manager, often so close together that messages outlive several.
-fn with_restarts(take setup: Setup, after: Duration = 0s) -> Setup {
-  var rng = random.new(setup.seed), time = after
-  trip = setup.heartbeat + setup.delay + setup.jitter
-  for _ in 0..rng.between(1, 6) {
-    from = time + trip * rng.below([10, 40, 100][rng.below(3)]) / 10
-    time = from + [1us, 1ms, trip, trip * 5][rng.below(4)]
-    setup.faults.push(Fault { trouble: :crash(:manager), from, until: time })
-  }
-
-  setup
 }
 
 test "the rules hold at every step, however often the manager restarts" (seed: Int) {
@@ -775,38 +689,29 @@ fn expect_groups_to_stay(setup: Setup) {
 
 test "with nothing else wrong, restarts move no group and discard no piece" (seed: Int) {
   set_time_limit(120s)
-  expect_groups_to_stay(with_restarts(Setup { ..random_setup(seed), faults: [], loss: 0.0 }))
+  expect_groups_to_stay(with_restarts(trouble_free_setup(seed)))
 }
 
 test "the rules hold with no faults, and no assembler is blamed, whatever the timing" (seed: Int) {
   set_time_limit(120s)
-  setup = Setup { ..random_setup(seed), faults: [], loss: 0.0 }
+  setup = trouble_free_setup(seed)
   expect audit_run(setup).model.is_finished()
 }
 
 test "with nothing wrong, the timeout makes no difference to a run" (seed: Int) {
   set_time_limit(120s)
-  setup = Setup { ..random_setup(seed), faults: [], loss: 0.0 }
+  setup = trouble_free_setup(seed)
   expect events_of(setup) == events_of(Setup { ..setup, timeout: 1h })
 }
 
 test "the rules hold at every step of a run whose faults never end" (seed: Int) {
   set_time_limit(120s)
-  setup = random_setup(seed)
-  faults = setup.faults.map(fault => Fault { ..fault, until: none })
-  _ = audit_run(Setup { ..setup, faults, give_up: 200ms })
-}
-
-// Keeps an assembler from storing anything, while it still answers the manager.
-fn random_block(edit rng: random.Rng, id: Size, until: Duration?) -> Fault {
-  node = Node.assembler(id)
-  troubles: List<Trouble> = [:stall(id), :cut(:storage, node), :cut(:panel(0), node)]
-  Fault { trouble: troubles[rng.below(3)], from: rng.below(300) * 1ms, until }
+  _ = audit_run(endless_faults_setup(seed))
 }
 
 test "a healthy assembler is never blamed, whatever goes wrong with the others" (seed: Int) {
   set_time_limit(120s)
-  var setup = Setup { ..random_setup(seed), faults: [], loss: 0.0 }, rng = random.new(seed)
+  var setup = trouble_free_setup(seed), rng = random.new(seed)
   count = setup.assemblers.sizes.size
   healthy = rng.below(count)
   for id in 0..count {
@@ -863,27 +768,6 @@ test "however long it was stuck, the one assembler that recovers waits a turn of
   }
 }
 
-// A random run with no lost messages and the shortest --give-up. Every assembler gets stuck, and
-// only the last one may recover.
-fn blocked_setup(seed: Int, recovers: Bool) -> Setup {
-  var setup = Setup { ..random_setup(seed), loss: 0.0, give_up: 1us }, rng = random.new(seed)
-  setup.assemblers.sizes.grow_by(rng.below(5), Size(setup.group))
-  count = setup.assemblers.sizes.size
-  end = 300ms + setup.heartbeat * rng.below(200)
-  for id in 0..count {
-    until: Duration? = if recovers and id == count - 1 { end } else { none }
-    setup.faults.push(random_block(edit rng, id, until))
-  }
-
-  setup
-}
-
-fn finishes(setup: Setup) -> Bool {
-  var model = RetakeModel(setup)
-  for event in events_of(setup) { model.check_event(event) }
-  model.is_finished()
-}
-
 test "a run that can finish isn't given up, however short --give-up is" (seed: Int) {
   set_time_limit(120s)
   setup = blocked_setup(seed, recovers: true)
@@ -915,34 +799,6 @@ test "a run that's given up accounts for every panel's pieces" {
   expect 0 < audit_run(with_faults(faults, Setup { give_up: 200ms })).pictures.size < 100
 }
 
-// Spoils a run's first frames, and allows retakes.
-fn with_retakes(take setup: Setup) -> Setup {
-  var rng = random.new(setup.seed)
-  setup.retakes = rng.between(1, 3)
-  setup.faults.push(Fault { trouble: :blind(0), from: 0s, until: rng.between(30, 200) * 1ms })
-  setup
-}
-
-// A little before the first round is due.
-fn eve_of_retakes(setup: Setup) -> Duration {
-  max(end_time(Setup { ..setup, retakes: 0 }) - setup.heartbeat, 0s)
-}
-
-fn troubled_retakes(seed: Int) -> Setup {
-  var setup = with_retakes(random_setup(seed)), rng = random.new(seed)
-  eve = eve_of_retakes(setup)
-  for _ in 0..rng.below(7) {
-    late = random_fault(edit rng, setup.panels, setup.assemblers.sizes.size)
-    setup.faults.push(Fault {
-      ..late,
-      from: eve + late.from,
-      until: late.until.map(end => eve + end),
-    })
-  }
-
-  with_restarts(setup, eve)
-}
-
 test "the rules hold at every step when faults and restarts fall on the retakes" (seed: Int) {
   set_time_limit(120s)
   expect audit_run(troubled_retakes(seed)).model.is_finished()
@@ -954,7 +810,7 @@ test "a short group's new reservation wins, though a restarted manager first kep
 
 test "restarts around a round of retakes move no group and discard no piece" (seed: Int) {
   set_time_limit(120s)
-  setup = with_retakes(Setup { ..random_setup(seed), faults: [], loss: 0.0, give_up: 1us })
+  setup = with_retakes(Setup { ..trouble_free_setup(seed), give_up: 1us })
   expect_groups_to_stay(with_restarts(setup, eve_of_retakes(setup)))
 }
 
@@ -995,34 +851,9 @@ test "a dead panel doesn't excuse a stalled assembler for ever" {
   expect finishes(with_faults(["crash:panel1@0s", "stall:assembler0@0s"], Setup { panel_wait: 1s }))
 }
 
-// Keeps the manager from hearing a panel.
-fn random_silence(edit rng: random.Rng, id: PanelId) -> Trouble {
-  node = Node.panel(id)
-  troubles: List<Trouble> = [:crash(node), :cut(node, none), :cut(:manager, node)]
-  troubles[rng.below(3)]
-}
-
-fn random_wait(edit rng: random.Rng) -> Duration {
-  [1us, 30ms, 150ms, 3s][rng.below(4)] * rng.between(1, 3)
-}
-
-// Kills panels for good, all but one, often while the manager is still waiting for the last.
-fn with_deaths(take setup: Setup) -> Setup {
-  var rng = random.new(setup.seed), time = 0s
-  (wait, survivor) = (random_wait(edit rng), rng.below(setup.panels))
-  setup.panel_wait = wait
-  for id in 0..setup.panels {
-    if id == survivor { continue }
-    time += (wait + setup.timeout) * rng.below(15) / 10
-    setup.faults.push(Fault { trouble: random_silence(edit rng, id), from: time })
-  }
-
-  setup
-}
-
 test "dead panels keep no planned frame from being stored, however short --give-up is" (seed: Int) {
   set_time_limit(120s)
-  setup = Setup { ..random_setup(seed), faults: [], loss: 0.0, retakes: 0, give_up: 1us }
+  setup = Setup { ..trouble_free_setup(seed), retakes: 0, give_up: 1us }
   expect finishes(with_deaths(setup))
 }
 
@@ -1061,12 +892,6 @@ test "dead panels keep no planned frame from being stored on a lossy network" (s
   }
 }
 
-fn end_time(setup: Setup) -> Duration {
-  var run = Simulation(setup)
-  while not run.is_over() { _ = run.step() }
-  run.now
-}
-
 test "a run that's stuck is given up just --panel-wait later" {
   faults: List<Str> = each(
     ["cut:storage@50ms"],
@@ -1076,21 +901,6 @@ test "a run that's stuck is given up just --panel-wait later" {
   )
   setup = with_faults(faults, Setup { panels: 2, jitter: 0s, give_up: 1s })
   expect end_time(Setup { ..setup, panel_wait: 2s }) == end_time(setup) + 2s
-}
-
-// Adds outages of panels that end, some before the wait is over and some after.
-fn with_outages(take setup: Setup) -> Setup {
-  var rng = random.new(setup.seed)
-  wait = random_wait(edit rng)
-  setup.panel_wait = wait
-  for _ in 0..rng.between(1, 4) {
-    id = rng.below(setup.panels)
-    from = (wait + setup.timeout) * rng.below(30) / 10
-    until = from + (wait + setup.timeout) * rng.between(5, 30) / 10
-    setup.faults.push(Fault { trouble: random_silence(edit rng, id), from, until })
-  }
-
-  setup
 }
 
 test "the rules hold at every step as panels are left out and heard again" (seed: Int) {
@@ -1106,20 +916,18 @@ test "the rules hold at every step as panels die, and each planned frame is stor
 
 test "the rules hold at every step with dead panels, retakes and endless faults" (seed: Int) {
   set_time_limit(120s)
-  setup = random_setup(seed)
-  faults = setup.faults.map(fault => Fault { ..fault, until: none })
-  _ = audit_run(with_deaths(Setup { ..setup, faults, give_up: 200ms }))
+  _ = audit_run(with_deaths(endless_faults_setup(seed)))
 }
 
 test "no assembler is blamed for a panel that's left out or heard again" (seed: Int) {
   set_time_limit(120s)
-  setup = with_outages(Setup { ..random_setup(seed), faults: [], loss: 0.0 })
+  setup = with_outages(trouble_free_setup(seed))
   expect not events_of(setup).any(event => event is :recalled(_, _, _))
 }
 
 test "an outage of every panel, however long, drops none that's back within the wait" (seed: Int) {
   set_time_limit(120s)
-  var setup = Setup { ..random_setup(seed), faults: [], loss: 0.0 }, rng = random.new(seed)
+  var setup = trouble_free_setup(seed), rng = random.new(seed)
   (spread, from) = (setup.timeout * rng.between(1, 3), rng.below(20) * 5ms)
 
   // A panel that's cut off may never have been heard, while a crashed one is for --delay longer.
