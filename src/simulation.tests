@@ -1,8 +1,9 @@
 import random
+import ./audit/arrivals { Arrivals }
 import ./fault { Fault }
 import ./frame_set { FrameSet }
 import ./picture { Picture, Piece }
-import ./protocol { Group, Loss, Stamp, Ticket }
+import ./protocol { Group, Loss, Ticket }
 import ./retake_model { RetakeModel }
 import ./run_log { Summary }
 import ./runs/random_setups {
@@ -251,9 +252,33 @@ data Audit {
   routed: Set<(Int, Int)> = Set(),         // by assembler and frame
   pictures: Map<Int, Picture> = Map(),
   summary: Summary = Summary(),
+  arrivals: Arrivals = Arrivals(),
   pauses: PauseAudit = PauseAudit {},
   groups: GroupAudit = GroupAudit {},
   waits: WaitAudit = WaitAudit {},
+}
+
+// Checks a run at every step.
+fn audit_run(setup: Setup) -> Audit {
+  var run = Simulation(setup), audit = Audit { model: RetakeModel(setup) }
+  while not run.is_over() {
+    events = run.step()
+    audit.check_step(run, events)
+    if not events.is_empty() { audit.check_summary(run) }
+  }
+
+  audit.check_summary(run)
+  audit
+}
+
+fn Audit.check_step(edit self, run: Simulation, events: [Event]) {
+  for event in events { @check_event(run, event) }
+  @check_space(run)
+  @check_new_packets(run)
+  @check_buffers(run)
+  @groups.note_placements(run, @arrivals)
+  @groups.check_reservations(run)
+  @pauses.check_exposures(run)
 }
 
 fn is_reliable(setup: Setup) -> Bool { setup.faults.is_empty() and setup.loss == 0.0 }
@@ -261,9 +286,10 @@ fn is_reliable(setup: Setup) -> Bool { setup.faults.is_empty() and setup.loss ==
 fn Audit.check_event(edit self, run: Simulation, event: Event) {
   @summary.record(run.now, event)
   @model.check_event(event)
+  @arrivals.note_event(event, run.now)
   @pauses.check_event(run, event)
-  @groups.note_event(run, event)
-  @waits.check_event(run, event)
+  @groups.note_event(run, @arrivals, event)
+  @waits.check_event(run, @arrivals, event)
   match event {
     :lost(id, frame, loss) => {
       expect not @lost.has((id, frame))
@@ -310,12 +336,15 @@ fn Audit.check_space(edit self, run: Simulation) {
       <= run.setup.assemblers.sizes[id]
     for group, _ in node.reserved { @reservations.add((Node.assembler(id), Int(group))) }
   }
+}
 
+// Looks once at each packet that's sent. A piece may go only where space has been reserved for it.
+fn Audit.check_new_packets(edit self, run: Simulation) {
   if run.network.packet_count == @packets_seen { return }
   for packet in run.network.in_flight() {
     if packet.number < @packets_seen { continue }
-    @groups.note_packet(run, packet)
-    @waits.check_packet(run, packet)
+    @arrivals.note_packet(packet, run.setup.faults)
+    @waits.check_packet(packet)
     if packet.message is :piece(piece) {
       expect @reservations.has((packet.to, piece.frame / run.setup.group))
     }
@@ -483,15 +512,6 @@ fn PauseAudit.lines(self) -> List<Text> {
   ["Pauses requested: {lines.size}"] + lines
 }
 
-// An assembler's advert or a panel's status, and when it reaches the manager.
-data Arrival { from: Int, stamp: Stamp, at: Duration }
-
-fn is_cut_on_arrival(run: Simulation, packet: Packet) -> Bool {
-  run.setup.faults.any(
-    fault => fault.is_active(packet.arrival) and fault.separates(packet.from, packet.to)
-  )
-}
-
 // A request for space, and the end of the last round that it was used for. It's replaced if its
 // group finishes, and is then placed anew for retakes.
 data Booking { group: Group, end: Int, is_replaced: Bool = false }
@@ -499,25 +519,22 @@ data Booking { group: Group, end: Int, is_replaced: Bool = false }
 // Checks that an assembler gives up an unfinished group only if it was taken back, or was placed
 // elsewhere while the manager couldn't hear that assembler. A manager's restart is no reason.
 data GroupAudit {
-  manager_started: Duration = 0s,
-  adverts: List<Arrival> = [],
   tickets: Map<Ticket, Booking> = Map(),       // every request for space so far
   taken_back: Set<(Int, Group)> = Set(),       // by assembler
   held: Map<Int, Map<Group, Ticket>> = Map(),  // each one's reservations after the last step
 }
 
-fn GroupAudit.note_event(edit self, run: Simulation, event: Event) {
+fn GroupAudit.note_event(edit self, run: Simulation, arrivals: Arrivals, event: Event) {
   match event {
     :recalled(frames, id, _) => for frame in frames.without(FrameSet()) {
       @taken_back.add((id, Group(frame / run.setup.group)))
     }
-    :fault_ended(:crash(:manager)) => @manager_started = run.now
     // An assembler that restarts can't tell that a request comes from a manager that's been
     // replaced.
     :fault_began(:crash(:assembler(id))) => for packet in run.network.in_flight() {
       if packet.to == :assembler(id)
           and packet.message is :reserve(requests)
-          and requests.stamp.started < @manager_started {
+          and requests.stamp.started < arrivals.manager_started {
         for group, _ in requests.groups { @taken_back.add((id, group)) }
       }
     }
@@ -525,14 +542,7 @@ fn GroupAudit.note_event(edit self, run: Simulation, event: Event) {
   }
 }
 
-fn GroupAudit.note_packet(edit self, run: Simulation, packet: Packet) {
-  :advert(from, advert) = packet.message else return
-  if not is_cut_on_arrival(run, packet) {
-    @adverts.push(Arrival { from, stamp: advert.stamp, at: packet.arrival })
-  }
-}
-
-fn GroupAudit.note_placements(edit self, run: Simulation) {
+fn GroupAudit.note_placements(edit self, run: Simulation, arrivals: Arrivals) {
   node = run.manager else return
   for group, placement in node.placements {
     if edit @tickets.get(placement.ticket) is some(known) {
@@ -546,17 +556,14 @@ fn GroupAudit.note_placements(edit self, run: Simulation) {
 
     @tickets[placement.ticket] = Booking { group, end: node.round.end }
     for id in 0..run.assemblers.size {
-      if @is_silent(run, id) { @taken_back.add((id, group)) }
+      if is_silent(run, arrivals, id) { @taken_back.add((id, group)) }
     }
   }
 }
 
-// An advert that's a repeat or has been overtaken doesn't end a silence.
-fn GroupAudit.is_silent(self, run: Simulation, id: Int) -> Bool {
-  newest = @adverts
-    .filter(advert => advert.from == id and @manager_started <= advert.at < run.now)
-    .max_by(advert => (advert.stamp, run.now - advert.at))
-  run.now - (newest?.at else @manager_started) > run.setup.policy().timeout
+// An advert that arrives at this very time may not have been delivered yet, so it doesn't count.
+fn is_silent(run: Simulation, arrivals: Arrivals, id: AssemblerId) -> Bool {
+  run.now - arrivals.unheard_since(:assembler(id), run.now - 1us) > run.setup.policy().timeout
 }
 
 fn GroupAudit.check_reservations(edit self, run: Simulation) {
@@ -576,72 +583,36 @@ fn GroupAudit.check_reservations(edit self, run: Simulation) {
 }
 
 // Checks the panels that are left out, against the statuses that really reached the manager.
-data WaitAudit {
-  manager_started: Duration = 0s,
-  statuses: List<Arrival> = [],
-  left_out: Set<PanelId> = Set(),
-  ever_left_out: Set<PanelId> = Set(),
-}
+data WaitAudit { left_out: Set<PanelId> = Set(), ever_left_out: Set<PanelId> = Set() }
 
-fn WaitAudit.unheard_for(self, run: Simulation, id: Int) -> Duration {
-  newest = @statuses
-    .filter(status => status.from == id and @manager_started <= status.at <= run.now)
-    .max_by(status => (status.stamp, run.now - status.at))
-  run.now - (newest?.at else @manager_started)
-}
-
-fn WaitAudit.check_event(edit self, run: Simulation, event: Event) {
+fn WaitAudit.check_event(edit self, run: Simulation, arrivals: Arrivals, event: Event) {
   match event {
     :left_out(id) => {
       expect run.now.round_down(run.setup.heartbeat) == run.now
       expect run.setup.panel_wait is some(wait)
-        and @unheard_for(run, id) > max(wait, run.setup.timeout)
+        and run.now - arrivals.unheard_since(:panel(id), run.now) > max(wait, run.setup.timeout)
       expect not @left_out.has(id) and @left_out.size + 1 < run.setup.panels
       @left_out.add(id)
       @ever_left_out.add(id)
     }
     :heard_again(id) => {
-      expect @left_out.has(id) and @unheard_for(run, id) == 0s
+      expect @left_out.has(id) and arrivals.unheard_since(:panel(id), run.now) == run.now
       @left_out.swap_remove(id)
     }
     :pause_requested(:silent(id) | :filling(id, _)) =>
       expect not @left_out.has(id) or run.storage.round.number > 0
-    :fault_ended(:crash(:manager)) => {
-      @manager_started = run.now
-      @left_out.clear()
-    }
+    :fault_ended(:crash(:manager)) => @left_out.clear()
     else => {}
   }
 }
 
 // The assemblers are told to leave out just the panels that the log says.
-fn WaitAudit.check_packet(edit self, run: Simulation, packet: Packet) {
+fn WaitAudit.check_packet(self, packet: Packet) {
   match packet.message {
     :reserve(requests) => expect requests.left_out.value == @left_out
     :roll_call(_, left_out) => expect left_out.value == @left_out
-    :status(from, status) => if not is_cut_on_arrival(run, packet) {
-      @statuses.push(Arrival { from, stamp: status.stamp, at: packet.arrival })
-    }
     else => {}
   }
-}
-
-// Checks a run at every step.
-fn audit_run(setup: Setup) -> Audit {
-  var run = Simulation(setup), audit = Audit { model: RetakeModel(setup) }
-  while not run.is_over() {
-    events = run.step()
-    for event in events { audit.check_event(run, event) }
-    if not events.is_empty() { audit.check_summary(run) }
-    audit.check_space(run)
-    audit.groups.note_placements(run)
-    audit.groups.check_reservations(run)
-    audit.check_buffers(run)
-    audit.pauses.check_exposures(run)
-  }
-
-  audit.check_summary(run)
-  audit
 }
 
 test "the rules hold at every step of a run with random faults" (seed: Int) {
