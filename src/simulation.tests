@@ -1,17 +1,47 @@
 import random
-import ./audit/arrivals { Arrivals }
+import ./audit/audit { audit_run }
 import ./fault { Fault }
-import ./frame_set { FrameSet }
-import ./picture { Picture, Piece }
-import ./protocol { Group, Loss, Ticket }
+import ./picture { Piece }
 import ./retake_model { RetakeModel }
-import ./run_log { Summary }
 import ./runs/random_setups {
   blocked_setup, endless_faults_setup, eve_of_retakes, random_block, random_setup, random_silence,
   trouble_free_setup, troubled_retakes, with_deaths, with_outages, with_restarts, with_retakes,
 }
 import ./runs/run_helpers { complete_frames, end_time, events_of, finishes, with_faults }
 import ./setup { Buffers }
+
+// What the audits in audit/ may read of a run.
+pub data RunView {
+  now: Duration,
+  setup: read Setup,
+  network: read Network,
+  instrument: read Instrument,
+  storage: read Storage,
+  manager: read Manager?,
+  panels: [Panel?],
+  assemblers: [Assembler?],
+}
+
+pub fn view_of(run: Simulation) -> RunView {
+  RunView {
+    now: run.now,
+    setup: run.setup,
+    network: run.network,
+    instrument: run.instrument,
+    storage: run.storage,
+    manager: run.manager,
+    panels: run.panels,
+    assemblers: run.assemblers,
+  }
+}
+
+pub fn RunView.is_trouble_free(self) -> Bool { @setup.faults.is_empty() and @setup.loss == 0.0 }
+
+pub fn RunView.is_blind(self, id: PanelId) -> Bool {
+  @setup.faults.any(fault => fault.trouble == :blind(id) and fault.is_active(@now))
+}
+
+pub fn true_pixels(frame: Frame, id: PanelId) -> u64 { diffraction(frame, id) }
 
 test "a quiet run completes every frame, including those of a short last group" {
   expect complete_frames(events_of(Setup { frames: 43 })) == "0-42"
@@ -240,379 +270,6 @@ test "assemblers that lost messages have slowed are given time to finish a pictu
   assemblers = Buffers { sizes: [8, 8] }
   setup = Setup { frames: 1, panels: 12, assemblers, loss: 95.0, give_up: 300s, seed: each(1..5) }
   expect complete_frames(events_of(Setup { ..setup, timeout: 21ms })) == "0"
-}
-
-// Watches a whole run from outside, and checks the rules in NOTES.md after every step.
-data Audit {
-  model: RetakeModel,
-  packets_seen: Int = 0,
-  reservations: Set<(Node, Int)> = Set(),  // each assembler and group that space was ever held for
-  lost: Map<(Int, Int), Loss> = Map(),     // by panel and frame
-  unawaited: Set<(Int, Int)> = Set(),      // the same, for pieces that weren't lost, nor stored
-  routed: Set<(Int, Int)> = Set(),         // by assembler and frame
-  pictures: Map<Int, Picture> = Map(),
-  summary: Summary = Summary(),
-  arrivals: Arrivals = Arrivals(),
-  pauses: PauseAudit = PauseAudit {},
-  groups: GroupAudit = GroupAudit {},
-  waits: WaitAudit = WaitAudit {},
-}
-
-// Checks a run at every step.
-fn audit_run(setup: Setup) -> Audit {
-  var run = Simulation(setup), audit = Audit { model: RetakeModel(setup) }
-  while not run.is_over() {
-    events = run.step()
-    audit.check_step(run, events)
-    if not events.is_empty() { audit.check_summary(run) }
-  }
-
-  audit.check_summary(run)
-  audit
-}
-
-fn Audit.check_step(edit self, run: Simulation, events: [Event]) {
-  for event in events { @check_event(run, event) }
-  @check_space(run)
-  @check_new_packets(run)
-  @check_buffers(run)
-  @groups.note_placements(run, @arrivals)
-  @groups.check_reservations(run)
-  @pauses.check_exposures(run)
-}
-
-fn is_reliable(setup: Setup) -> Bool { setup.faults.is_empty() and setup.loss == 0.0 }
-
-fn Audit.check_event(edit self, run: Simulation, event: Event) {
-  @summary.record(run.now, event)
-  @model.check_event(event)
-  @arrivals.note_event(event, run.now)
-  @pauses.check_event(run, event)
-  @groups.note_event(run, @arrivals, event)
-  @waits.check_event(run, @arrivals, event)
-  match event {
-    :lost(id, frame, loss) => {
-      expect not @lost.has((id, frame))
-      @lost[(id, frame)] = loss
-      expect match loss {
-        :overflow => run.panels[id]?.buffer.size == run.setup.panel_buffer
-        :readout => run.suffers(:blind(id))
-        :crash => run.panels[id] is none
-        :left_out => false
-      }
-    }
-    :routed(frames, id) => for frame in frames.without(FrameSet()) { @routed.add((id, frame)) }
-    :picture_stored(id, picture) => {
-      expect @routed.has((id, picture.frame))
-      @check_picture(run, picture)
-    }
-    :recalled(_, _, :silent | :stuck) => expect not is_reliable(run.setup)
-    else => {}
-  }
-}
-
-fn Audit.check_picture(edit self, run: Simulation, picture: Picture) {
-  frame = picture.frame
-  expect frame < run.instrument.exposed and not @pictures.has(frame)
-  @pictures[frame] = picture
-  expect picture.tiles.size == run.setup.panels
-  expect picture.is_complete() == not picture.tiles.has(:missing)
-  for id, tile in picture.tiles {
-    if tile == :missing and not @lost.has((id, frame)) {
-      expect @waits.ever_left_out.has(id)
-      @unawaited.add((id, frame))
-    }
-
-    expect tile == :filled(Piece { frame, panel: id, pixels: diffraction(frame, id) })
-      or tile == :missing
-  }
-}
-
-fn Audit.check_space(edit self, run: Simulation) {
-  for id, slot in run.assemblers {
-    node = slot else continue
-    expect node.pictures.size
-      <= node.reserved.size * run.setup.group
-      <= run.setup.assemblers.sizes[id]
-    for group, _ in node.reserved { @reservations.add((Node.assembler(id), Int(group))) }
-  }
-}
-
-// Looks once at each packet that's sent. A piece may go only where space has been reserved for it.
-fn Audit.check_new_packets(edit self, run: Simulation) {
-  if run.network.packet_count == @packets_seen { return }
-  for packet in run.network.in_flight() {
-    if packet.number < @packets_seen { continue }
-    @arrivals.note_packet(packet, run.setup.faults)
-    @waits.check_packet(packet)
-    if packet.message is :piece(piece) {
-      expect @reservations.has((packet.to, piece.frame / run.setup.group))
-    }
-  }
-
-  @packets_seen = run.network.packet_count
-}
-
-fn Audit.check_buffers(self, run: Simulation) {
-  for frame in 0..run.instrument.exposed {
-    if @pictures.has(frame) { continue }
-    for id, slot in run.panels {
-      expect (slot is some(node) and node.buffer.has(frame)) or @lost.has((id, frame))
-    }
-  }
-}
-
-// Words rising numbers as "frames 0-2, 5", without the program's help.
-fn worded(frames: [Int]) -> Text {
-  var text = if frames.size == 1 { "frame " } else { "frames " }
-  for at, frame in frames {
-    if at == 0 {
-      text.add("{frame}")
-    } else if frames[at - 1] != frame - 1 {
-      text.add(", {frame}")
-    } else if frames.get(at + 1) != frame + 1 {
-      text.add("-{frame}")
-    }
-  }
-
-  text
-}
-
-fn counted(frames: [Int]) -> Text {
-  if frames.is_empty() { "0" } else { "{frames.size} ({worded(frames)})" }
-}
-
-fn exposed_frames(run: Simulation) -> List<Int> {
-  List.filled_by(run.instrument.exposed, frame => frame)
-}
-
-fn Audit.picture_lines(self, run: Simulation) -> List<Text> {
-  frames = exposed_frames(run)
-  complete = frames.filter(frame => @pictures.get(frame)?.tiles.has(:missing) == false)
-  incomplete = frames.filter(frame => @pictures.get(frame)?.tiles.has(:missing) == true)
-  ["Complete pictures: {counted(complete)}", "Incomplete pictures: {counted(incomplete)}"]
-}
-
-fn Audit.unfinished_lines(self, run: Simulation) -> List<Text> {
-  if @model.is_all_stored() { return [] }
-  unfinished = exposed_frames(run).filter(frame => not @pictures.has(frame))
-  var lines: List<Text> = ["Unfinished pictures: {counted(unfinished)}"]
-  for id in 0..run.setup.panels {
-    // This doesn't look in the buffer. A piece that's neither stored nor lost has to be listed.
-    held = unfinished.filter(frame => not @lost.has((id, frame)))
-    if not held.is_empty() { lines.push("  panel{id} still holds {worded(held)}") }
-  }
-
-  lines + ["Exposures not taken: {@model.exposures.size - run.instrument.exposed}"]
-}
-
-fn Audit.cause(self, id: Int, frame: Int) -> Loss? {
-  if @unawaited.has((id, frame)) { Loss.left_out } else { @lost.get((id, frame)) }
-}
-
-fn Audit.missing_lines(self, run: Simulation) -> List<Text> {
-  var lines = List<Text>(), total = 0
-  for id in 0..run.setup.panels {
-    lacking =
-      exposed_frames(run).filter(frame => @pictures.get(frame)?.tiles[id] is not some(:filled(_)))
-    for loss in Loss.all {
-      frames = lacking.filter(frame => @cause(id, frame) == loss)
-      total += frames.size
-      if not frames.is_empty() { lines.push("  panel{id}, {loss.reason}: {worded(frames)}") }
-    }
-  }
-
-  ["Missing pieces: {total}"] + lines
-}
-
-fn Audit.retake_lines(self, run: Simulation) -> List<Text> {
-  if run.setup.retakes == 0 { return [] }
-  retakes = @model.retakes()
-  expect retakes.size == max(run.instrument.exposed - run.setup.frames, 0)
-  var lines: List<Text> = ["Retakes: {retakes.size}"]
-  for round in 1..=@model.rounds {
-    taken = retakes.filter(each => each.round == round)
-    if taken.is_empty() { continue }
-    (originals, frames) = (taken.map(each => each.original), taken.map(each => each.frame))
-    lines.push("  round {round}: {worded(originals)} as {worded(frames)}")
-  }
-
-  recovered = retakes.filter(each => each.is_complete == true).map(each => each.original).sorted()
-  lines + ["Recovered: {counted(recovered)}", "Still lacking: {counted(@model.lacking())}"]
-}
-
-// If the run ended now, its summary would account for every picture, piece, pause and retake.
-fn Audit.check_summary(self, run: Simulation) {
-  expected = @picture_lines(run) + @unfinished_lines(run) + @missing_lines(run)
-  expect @summary.lines(run.ending())[1..] == expected + @pauses.lines() + @retake_lines(run)
-}
-
-// Checks the pauses in the log against what the panels really hold and the instrument really does.
-data PauseAudit {
-  finished: List<Text> = [],       // the summary's line for each request that has been withdrawn
-  open: (Duration, Text)? = none,  // when and why the current request was made
-  has_stopped: Bool = false,
-  exposed: Int = 0,
-  full_since: Map<Int, Duration> = Map(),  // has the panels that are at --pause-at or above
-}
-
-fn is_full(setup: Setup, held: Int) -> Bool { held * 100 >= setup.panel_buffer * setup.pause_at }
-
-fn seconds(time: Duration) -> Text { "{time.float_seconds().to_fixed(6)}s" }
-
-fn PauseAudit.check_event(edit self, run: Simulation, event: Event) {
-  match event {
-    :pause_requested(:filling(id, held)) => {
-      expect is_full(run.setup, held)
-      if @open is none {
-        @open = (run.now, "panel{id} holds {held.with_noun("piece", "pieces")}")
-      }
-    }
-    :pause_requested(:silent(id)) => {
-      expect not is_reliable(run.setup)
-      if @open is none { @open = (run.now, "panel{id} has gone silent") }
-    }
-    :run_requested => if @open.take() is some((from, reason)) {
-      @finished.push("  {seconds(from)} to {seconds(run.now)}: {reason}")
-    }
-    :paused(frame) => {
-      expect @open is not none or not @finished.is_empty()
-      expect frame == @exposed and not @has_stopped
-      @has_stopped = true
-    }
-    :resumed(frame) => {
-      expect frame == @exposed and @has_stopped and not @finished.is_empty()
-      @has_stopped = false
-    }
-    else => {}
-  }
-}
-
-// Nothing is exposed during a pause, or once a full panel has had time to stop the instrument.
-fn PauseAudit.check_exposures(edit self, run: Simulation) {
-  if run.instrument.exposed != @exposed {
-    @exposed += 1
-    expect run.instrument.exposed == @exposed and not @has_stopped
-    reaction = (run.setup.delay + run.setup.jitter) * 2 + run.setup.pause_lag
-    expect not is_reliable(run.setup) or @full_since.all((_, since) => run.now < since + reaction)
-  }
-
-  for id, slot in run.panels {
-    if is_full(run.setup, slot?.buffer.size else 0) {
-      _ = @full_since.get_or_insert(id, run.now)
-    } else {
-      @full_since.swap_remove(id)
-    }
-  }
-}
-
-fn PauseAudit.lines(self) -> List<Text> {
-  var lines = copy @finished
-  if @open is some((from, reason)) { lines.push("  {seconds(from)} to the end: {reason}") }
-  ["Pauses requested: {lines.size}"] + lines
-}
-
-// A request for space, and the end of the last round that it was used for. It's replaced if its
-// group finishes, and is then placed anew for retakes.
-data Booking { group: Group, end: Int, is_replaced: Bool = false }
-
-// Checks that an assembler gives up an unfinished group only if it was taken back, or was placed
-// elsewhere while the manager couldn't hear that assembler. A manager's restart is no reason.
-data GroupAudit {
-  tickets: Map<Ticket, Booking> = Map(),       // every request for space so far
-  taken_back: Set<(Int, Group)> = Set(),       // by assembler
-  held: Map<Int, Map<Group, Ticket>> = Map(),  // each one's reservations after the last step
-}
-
-fn GroupAudit.note_event(edit self, run: Simulation, arrivals: Arrivals, event: Event) {
-  match event {
-    :recalled(frames, id, _) => for frame in frames.without(FrameSet()) {
-      @taken_back.add((id, Group(frame / run.setup.group)))
-    }
-    // An assembler that restarts can't tell that a request comes from a manager that's been
-    // replaced.
-    :fault_began(:crash(:assembler(id))) => for packet in run.network.in_flight() {
-      if packet.to == :assembler(id)
-          and packet.message is :reserve(requests)
-          and requests.stamp.started < arrivals.manager_started {
-        for group, _ in requests.groups { @taken_back.add((id, group)) }
-      }
-    }
-    else => {}
-  }
-}
-
-fn GroupAudit.note_placements(edit self, run: Simulation, arrivals: Arrivals) {
-  node = run.manager else return
-  for group, placement in node.placements {
-    if edit @tickets.get(placement.ticket) is some(known) {
-      known.end = node.round.end
-      continue
-    }
-
-    for _, edit earlier in @tickets {
-      if earlier.group == group and earlier.end < node.round.end { earlier.is_replaced = true }
-    }
-
-    @tickets[placement.ticket] = Booking { group, end: node.round.end }
-    for id in 0..run.assemblers.size {
-      if is_silent(run, arrivals, id) { @taken_back.add((id, group)) }
-    }
-  }
-}
-
-// An advert that arrives at this very time may not have been delivered yet, so it doesn't count.
-fn is_silent(run: Simulation, arrivals: Arrivals, id: AssemblerId) -> Bool {
-  run.now - arrivals.unheard_since(:assembler(id), run.now - 1us) > run.setup.policy().timeout
-}
-
-fn GroupAudit.check_reservations(edit self, run: Simulation) {
-  for id, slot in run.assemblers {
-    before = @held.swap_remove(id) else Map()
-    node = slot else continue
-    for group, ticket in before {
-      if node.reserved.has(group) or @taken_back.has((id, group)) { continue }
-      if @tickets[ticket].is_replaced { continue }
-      first = Int(group) * run.setup.group
-      expect run.storage.stored.first_absent(first)
-        >= min(first + run.setup.group, @tickets[ticket].end)
-    }
-
-    @held[id] = node.reserved
-  }
-}
-
-// Checks the panels that are left out, against the statuses that really reached the manager.
-data WaitAudit { left_out: Set<PanelId> = Set(), ever_left_out: Set<PanelId> = Set() }
-
-fn WaitAudit.check_event(edit self, run: Simulation, arrivals: Arrivals, event: Event) {
-  match event {
-    :left_out(id) => {
-      expect run.now.round_down(run.setup.heartbeat) == run.now
-      expect run.setup.panel_wait is some(wait)
-        and run.now - arrivals.unheard_since(:panel(id), run.now) > max(wait, run.setup.timeout)
-      expect not @left_out.has(id) and @left_out.size + 1 < run.setup.panels
-      @left_out.add(id)
-      @ever_left_out.add(id)
-    }
-    :heard_again(id) => {
-      expect @left_out.has(id) and arrivals.unheard_since(:panel(id), run.now) == run.now
-      @left_out.swap_remove(id)
-    }
-    :pause_requested(:silent(id) | :filling(id, _)) =>
-      expect not @left_out.has(id) or run.storage.round.number > 0
-    :fault_ended(:crash(:manager)) => @left_out.clear()
-    else => {}
-  }
-}
-
-// The assemblers are told to leave out just the panels that the log says.
-fn WaitAudit.check_packet(self, packet: Packet) {
-  match packet.message {
-    :reserve(requests) => expect requests.left_out.value == @left_out
-    :roll_call(_, left_out) => expect left_out.value == @left_out
-    else => {}
-  }
 }
 
 test "the rules hold at every step of a run with random faults" (seed: Int) {
