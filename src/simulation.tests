@@ -1,3 +1,4 @@
+// Examples of whole runs. The random ones are in runs/.
 import ./audit/audit { audit_run }
 import ./fault { Fault }
 import ./runs/random_setups { random_setup, troubled_retakes, with_restarts }
@@ -37,6 +38,8 @@ pub fn RunView.is_blind(self, id: PanelId) -> Bool {
 
 pub fn true_pixels(frame: Frame, id: PanelId) -> u64 { diffraction(frame, id) }
 
+// Runs with no faults
+
 test "a quiet run completes every frame, including those of a short last group" {
   expect complete_frames(events_of(Setup { frames: 43 })) == "0-42"
 }
@@ -64,6 +67,8 @@ test "pauses let slow assemblers keep up without losing a piece" {
   expect complete_frames(events) == "0-99"
 }
 
+// Each kind of fault
+
 test "no piece is lost to an outage that ends" {
   outage =
     each("crash:assembler1", "crash:manager", "cut:storage", "stall:assembler0", "cut:panel2")
@@ -85,35 +90,7 @@ test "a panel stays down until the last of two overlapping crashes ends" {
   expect complete_frames(events_of(setup)) == "5-99"
 }
 
-// Jitter is far longer than the delay here, so one message can be slower than a whole roll call.
-test "an overtaken confirmation doesn't make a restarted manager displace a kept group" {
-  set_time_limit(120s)
-  var setup = Setup {
-    frames: 12,
-    rate: 1000.0,
-    group: 1,
-    panels: 1,
-    assemblers: Buffers { sizes: [1, 1] },
-    assembly_rate: 1000.0,
-    lookahead: 3,
-    heartbeat: 100ms,
-    timeout: 1s,
-    delay: 0s,
-    jitter: 150ms,
-    faults: [Fault { trouble: :crash(:manager), from: 399_998us, until: 399_999us }],
-  }
-
-  for seed in 0..2000 {
-    setup.seed = seed
-    expect not events_of(setup).any(event => event is :recalled(_, _, _))
-  }
-}
-
-test "a restarted manager ends the pause that it had asked for" {
-  events = events_of(with_faults(["cut:storage@0s..1s", "crash:manager@500ms..600ms"]))
-  expect events.count(event => event is :resumed(_)) == 1
-  expect complete_frames(events) == "0-99"
-}
+// Judging the assemblers
 
 test "no piece is lost when an assembler fails for good" {
   outage = each("crash:", "cut:", "stall:", "cut:panel0/", "cut:storage/", "cut:manager/")
@@ -163,6 +140,8 @@ test "assemblers that were all stuck for a long time keep up again once they wor
 
   expect run.storage.stored.count() == 1000
 }
+
+// Timeouts on a slow or lossy network
 
 test "jitter that's longer than the timeout gets no assembler blamed" {
   setup = Setup { frames: 8, heartbeat: 5ms, timeout: 15ms, delay: 200ms, jitter: 40ms }
@@ -221,6 +200,38 @@ test "assemblers that lost messages have slowed are given time to finish a pictu
   expect complete_frames(events_of(Setup { ..setup, timeout: 21ms })) == "0"
 }
 
+// Restarts of the manager
+
+test "a restarted manager ends the pause that it had asked for" {
+  events = events_of(with_faults(["cut:storage@0s..1s", "crash:manager@500ms..600ms"]))
+  expect events.count(event => event is :resumed(_)) == 1
+  expect complete_frames(events) == "0-99"
+}
+
+// Jitter is far longer than the delay here, so one message can be slower than a whole roll call.
+test "an overtaken confirmation doesn't make a restarted manager displace a kept group" {
+  set_time_limit(120s)
+  var setup = Setup {
+    frames: 12,
+    rate: 1000.0,
+    group: 1,
+    panels: 1,
+    assemblers: Buffers { sizes: [1, 1] },
+    assembly_rate: 1000.0,
+    lookahead: 3,
+    heartbeat: 100ms,
+    timeout: 1s,
+    delay: 0s,
+    jitter: 150ms,
+    faults: [Fault { trouble: :crash(:manager), from: 399_998us, until: 399_999us }],
+  }
+
+  for seed in 0..2000 {
+    setup.seed = seed
+    expect not events_of(setup).any(event => event is :recalled(_, _, _))
+  }
+}
+
 test "a group may leave a silent assembler, despite a lost request or an overtaken advert" {
   setup = with_restarts(random_setup(each(244, 5046)))
   expect audit_run(setup).model.is_finished()
@@ -230,16 +241,18 @@ test "a short group's new reservation wins, though a restarted manager first kep
   expect audit_run(troubled_retakes(155)).model.is_finished()
 }
 
+// Silent panels
+
+test "a dead panel doesn't excuse a stalled assembler for ever" {
+  expect finishes(with_faults(["crash:panel1@0s", "stall:assembler0@0s"], Setup { panel_wait: 1s }))
+}
+
 // The last picture is stored at 1s, by when panel0 has been down for 600ms.
 test "a panel that's down holds a round back, even if the manager has only just restarted" {
   base = Setup { frames: 2, retakes: 1, assembly_rate: 2.0, pause_lag: 1h, seed: each(0..10) }
   var faults: List<Str> = ["blind:panel1@0s..50ms", "crash:panel0@400ms..2s"]
   if each(false, true) { faults.push("crash:manager@900ms..1010ms") }
   expect complete_frames(events_of(with_faults(faults, base))) == "2-3"
-}
-
-test "a dead panel doesn't excuse a stalled assembler for ever" {
-  expect finishes(with_faults(["crash:panel1@0s", "stall:assembler0@0s"], Setup { panel_wait: 1s }))
 }
 
 test "no retake is wasted on a dead panel, even by a restarted manager that can't hear storage" {
