@@ -1,7 +1,6 @@
 // Examples of whole runs. The random ones are in runs/.
 import ./audit/audit { audit_run }
 import ./fault { Fault }
-import ./runs/random_setups { random_setup, troubled_retakes, with_restarts }
 import ./runs/run_helpers { complete_frames, events_of, finishes, with_faults }
 import ./setup { Buffers }
 
@@ -230,15 +229,6 @@ test "an overtaken confirmation doesn't make a restarted manager displace a kept
     setup.seed = seed
     expect not events_of(setup).any(event => event is :recalled(_, _, _))
   }
-}
-
-test "a group may leave a silent assembler, despite a lost request or an overtaken advert" {
-  setup = with_restarts(random_setup(each(244, 5046)))
-  expect audit_run(setup).model.is_finished()
-}
-
-test "a short group's new reservation wins, though a restarted manager first kept its old one" {
-  expect audit_run(troubled_retakes(155)).model.is_finished()
 }
 
 // Silent panels

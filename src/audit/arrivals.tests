@@ -36,3 +36,8 @@ pub fn Arrivals.unheard_since(self, node: Node, until: Duration) -> Duration {
     .max_by(arrival => (arrival.stamp, until - arrival.at))
   newest?.at else @manager_started
 }
+
+// Whether anything from the node arrived between these times, even if it wasn't news.
+pub fn Arrivals.has_any_between(self, node: Node, from: Duration, until: Duration) -> Bool {
+  @all.any(arrival => arrival.from == node and from <= arrival.at < until)
+}

@@ -9,10 +9,18 @@ import ./arrivals { Arrivals }
 // group finishes, and is then placed anew for retakes.
 pub data Booking { group: Group, end: Int, is_replaced: Bool = false }
 
+// A request for space for a group, made while some assembler was silent.
+pub data Move { ticket: Ticket, at: Duration }
+
+// An unfinished group that an assembler gave up with no recall, and what allowed that.
+pub data Departure { assembler: AssemblerId, moves: List<Move>, is_replaced: Bool }
+
 pub data GroupAudit {
-  tickets: Map<Ticket, Booking> = Map(),       // every request for space so far
-  taken_back: Set<(Int, Group)> = Set(),       // by assembler
-  held: Map<Int, Map<Group, Ticket>> = Map(),  // each one's reservations after the last step
+  tickets: Map<Ticket, Booking> = Map(),         // every request for space so far
+  taken_back: Set<(Int, Group)> = Set(),         // by assembler
+  moves: Map<(Int, Group), List<Move>> = Map(),  // by the assembler that was silent
+  held: Map<Int, Map<Group, Ticket>> = Map(),    // each one's reservations after the last step
+  departures: List<Departure> = [],
 }
 
 pub fn GroupAudit.note_event(edit self, run: RunView, arrivals: Arrivals, event: Event) {
@@ -47,7 +55,8 @@ pub fn GroupAudit.note_placements(edit self, run: RunView, arrivals: Arrivals) {
 
     @tickets[placement.ticket] = Booking { group, end: node.round.end }
     for id in 0..run.assemblers.size {
-      if is_silent(run, arrivals, id) { @taken_back.add((id, group)) }
+      if not is_silent(run, arrivals, id) { continue }
+      @moves.get_or_insert((id, group), []).push(Move { ticket: placement.ticket, at: run.now })
     }
   }
 }
@@ -63,10 +72,14 @@ pub fn GroupAudit.check_reservations(edit self, run: RunView) {
     node = slot else continue
     for group, ticket in before {
       if node.reserved.has(group) or @taken_back.has((id, group)) { continue }
-      if @tickets[ticket].is_replaced { continue }
+      booking = @tickets[ticket]
       first = Int(group) * run.setup.group
-      expect run.storage.stored.first_absent(first)
-        >= min(first + run.setup.group, @tickets[ticket].end)
+      end = min(first + run.setup.group, booking.end)
+      if run.storage.stored.first_absent(first) >= end { continue }
+
+      moves = @moves.get((id, group)) else []
+      expect booking.is_replaced or not moves.is_empty()
+      @departures.push(Departure { assembler: id, moves, is_replaced: booking.is_replaced })
     }
 
     @held[id] = node.reserved
