@@ -12,6 +12,8 @@ const policy = Policy {
   patience: 250ms,
 }
 
+const restart = 1s
+
 // A manager, and all that it has done. The tests play the other nodes.
 data Bench {
   manager: Manager,
@@ -20,20 +22,73 @@ data Bench {
   out: Outbox = Outbox {},
 }
 
-// Starts with two assemblers of these sizes. A group is four frames.
-fn Bench.new(spaces: [Size; 2], stored: [Frame] = []) -> Bench {
-  var bench = Bench { manager: Manager(small_layout, policy, 0s) }
+// There are two assemblers, and a group is four frames. The manager first hears an advert for each
+// of `spaces`, and then hears from storage if `stored` is given.
+fn Bench.new(
+  frames: Size = small_layout.frames,
+  panels: Count = small_layout.panels,
+  panel_wait: Duration? = none,
+  started: Duration = 0s,
+  delay: Duration = 0s,
+  spaces: [Size] = [],
+  stored: List<Frame>? = none,
+) -> Bench {
+  layout = Layout { ..small_layout, frames, panels }
+  manager = Manager(layout, Policy { ..policy, panel_wait, delay }, started)
+  var bench = Bench { manager, now: started }
   for id, space in spaces {
     bench.hear(:advert(id, Advert { stamp: bench.stamp.next(), space, reserved: Map() }))
   }
 
-  bench.hear(confirmation(stored))
+  if stored is some(confirmed) { bench.hear(confirmation(confirmed)) }
   bench
 }
+
+// Playing the other nodes
 
 fn Bench.hear(edit self, message: Message) { @manager.receive(message, @now, edit @out) }
 
 fn Bench.heartbeat(edit self) { @manager.heartbeat(@now, edit @out) }
+
+// The assembler reserves all that it was last asked to.
+fn Bench.grant(edit self, id: AssemblerId, space: Size) {
+  @hear(:advert(id, Advert { stamp: @stamp.next(), space, reserved: @requests(id) }))
+}
+
+// The assembler answers the roll call. It has these groups, each with its ticket's count.
+fn Bench.answer(edit self, id: AssemblerId, space: Size, groups: [(Int, Int)]) {
+  reserved = Map.of(groups, ((group, count)) => (Group(group), Stamp { count }))
+  @hear(:advert(id, Advert { stamp: @stamp.next(), space, reserved, manager_started: restart }))
+}
+
+fn Bench.report(edit self, id: PanelId, held: Size, exposed: Size = 8) {
+  @hear(:status(id, Status { stamp: @stamp.next(), exposed, held }))
+}
+
+// Lets time pass, in which storage and the panels are heard.
+fn Bench.wait(edit self, time: Duration) {
+  @now += time
+  @hear(confirmation([]))
+  for id in 0..2 { @report(id, 0) }
+}
+
+// A heartbeat at this time, when it has kept hearing panel0.
+fn Bench.beat_with_panel_0(edit self, now: Duration, exposed: Size = 3) {
+  while @now < now {
+    @now = min(@now + policy.timeout, now)
+    @report(0, 0, exposed)
+  }
+
+  @heartbeat()
+}
+
+// Storage has all of six planned frames, whose last two make a short group. Frames 1, 2 and 4 are
+// to be retaken as frames 6 to 8.
+fn round_due() -> Message {
+  :stored(Frozen.of(FrameSet.of([0, 1, 2, 3, 4, 5])), first_round(6, [1, 2, 4]))
+}
+
+// Reading what the manager did
 
 fn Bench.requests(self, id: AssemblerId) -> Map<Group, Ticket> {
   if sent_to(@out, :assembler(id)).last() is some(:reserve(requests)) {
@@ -47,13 +102,17 @@ fn Bench.asked(self, id: AssemblerId) -> List<Int> {
   @requests(id).map((group, _) => Int(group)).sorted()
 }
 
-// The assembler reserves all that it was last asked to.
-fn Bench.grant(edit self, id: AssemblerId, space: Size) {
-  @hear(:advert(id, Advert { stamp: @stamp.next(), space, reserved: @requests(id) }))
+fn Bench.has_sent_requests(self, id: AssemblerId) -> Bool {
+  sent_to(@out, :assembler(id)).any(message => message is :reserve(_))
 }
 
-fn Bench.report(edit self, id: PanelId, held: Size, exposed: Size = 8) {
-  @hear(:status(id, Status { stamp: @stamp.next(), exposed, held }))
+// The panels that each assembler was last told to leave out.
+fn Bench.told(self) -> List<List<PanelId>> {
+  List.filled_by(2, id => match sent_to(@out, :assembler(id)).last() {
+    some(:reserve(requests)) => requests.left_out.keys()
+    some(:roll_call(_, left_out)) => left_out.keys()
+    else => panic("it was told nothing")
+  })
 }
 
 // Each group that the panels were last told of, with its assembler.
@@ -63,13 +122,28 @@ fn Bench.routes(self) -> List<(Int, Int)> {
   routes.groups.map((group, placement) => (Int(group), Int(placement.assembler))).sorted()
 }
 
+// The command that has gone with each request for that round.
+fn Bench.round_requests(self) -> List<Command?> {
+  var commands = List<Command?>()
+  for message in sent_to(@out, :instrument) {
+    if message is :orders(orders) and orders.round.number == 1 { commands.push(orders.command) }
+  }
+
+  commands
+}
+
+// What it logs as it waits out panel1.
+const going_on: List<Event> = [:pause_requested(:silent(1)), :left_out(1), :run_requested]
+
+// Placing and routing
+
 test "groups are shared out as far as the lookahead" {
-  bench = Bench([40, 40])
+  bench = Bench(spaces: [40, 40], stored: [])
   expect bench.asked(0) == [0, 2] and bench.asked(1) == [1, 3]
 }
 
 test "a full assembler gets no more until it has finished a group" {
-  var bench = Bench([7, 8])
+  var bench = Bench(spaces: [7, 8], stored: [])
   expect bench.asked(0) == [1] and bench.asked(1) == [0, 2]
   bench.hear(confirmation([4, 5, 6]))
   expect bench.asked(0) == [1]
@@ -78,7 +152,7 @@ test "a full assembler gets no more until it has finished a group" {
 }
 
 test "a group is routed only once its space is granted" {
-  var bench = Bench([4, 4])
+  var bench = Bench(spaces: [4, 4], stored: [])
   bench.heartbeat()
   expect bench.routes().is_empty()
   bench.grant(1, 4)
@@ -87,7 +161,7 @@ test "a group is routed only once its space is granted" {
 }
 
 test "a route is dropped if its assembler has lost the reservation" {
-  var bench = Bench([4, 4])
+  var bench = Bench(spaces: [4, 4], stored: [])
   bench.grant(1, 4)
   bench.hear(:advert(1, Advert { stamp: Stamp { started: 1s }, space: 4, reserved: Map() }))
   bench.grant(1, 4)  // This was sent before the restart, and arrives late.
@@ -95,12 +169,14 @@ test "a route is dropped if its assembler has lost the reservation" {
 }
 
 test "a manager that starts late skips the groups that are stored" {
-  bench = Bench([4, 4], stored: [0, 1, 2, 3, 4])
+  bench = Bench(spaces: [4, 4], stored: [0, 1, 2, 3, 4])
   expect bench.asked(0) == [1] and bench.asked(1) == [2]
 }
 
+// Pacing the instrument
+
 test "one full panel pauses the instrument, until every panel has drained" {
-  var bench = Bench([4, 4])
+  var bench = Bench(spaces: [4, 4], stored: [])
   bench.report(0, 5)
   expect bench.out.events.is_empty()
   bench.report(1, 6)
@@ -113,7 +189,7 @@ test "one full panel pauses the instrument, until every panel has drained" {
 }
 
 test "a late status neither starts a pause nor ends one" {
-  var bench = Bench([4, 4])
+  var bench = Bench(spaces: [4, 4], stored: [])
   (late, newer) = each((0, 6), (6, 0))
   overtaken = Status { stamp: bench.stamp.next(), exposed: 8, held: late }
   bench.report(0, 0)
@@ -129,7 +205,7 @@ data Report { panel: Size, has_restarted: Bool, count: Size, held: Size }
   where panel < 2, count < 8, held < 8
 
 test "pauses follow each panel's newest status, in any order of arrival" (reports: List<Report>) {
-  var bench = Bench([4, 4]), command = Command.run, changes = 0
+  var bench = Bench(spaces: [4, 4], stored: []), command = Command.run, changes = 0
   for at, report in reports {
     stamp = Stamp { started: if report.has_restarted { 1s } else { 0s }, count: report.count }
     bench.hear(:status(report.panel, Status { stamp, exposed: 8, held: report.held }))
@@ -151,7 +227,7 @@ test "pauses follow each panel's newest status, in any order of arrival" (report
 }
 
 test "a silent panel pauses the instrument" {
-  var bench = Bench([4, 4])
+  var bench = Bench(spaces: [4, 4], stored: [])
   bench.report(0, 0)
   bench.now = 100ms
   bench.report(0, 0)
@@ -162,7 +238,7 @@ test "a silent panel pauses the instrument" {
 }
 
 test "a silent panel that returns gets twice as long, until a frame is stored" {
-  var bench = Bench([4, 4])
+  var bench = Bench(spaces: [4, 4], stored: [])
   bench.now = 1s
   for id in 0..2 { bench.report(id, 0) }
   bench.out = Outbox {}
@@ -175,8 +251,10 @@ test "a silent panel that returns gets twice as long, until a frame is stored" {
   expect bench.out.events == [:pause_requested(:silent(0))]
 }
 
+// Judging the assemblers
+
 test "patience grows with any node's timeout, until a frame is stored" {
-  var bench = Bench([4, 4])
+  var bench = Bench(spaces: [4, 4], stored: [])
   bench.now = 1s
   if each(true, false) { bench.grant(0, 4) } else { bench.hear(confirmation([])) }
   expect bench.manager.longest_turn() == 450ms
@@ -185,7 +263,7 @@ test "patience grows with any node's timeout, until a frame is stored" {
 }
 
 test "a stuck assembler gets twice as long the next time, until a frame is stored" {
-  var bench = Bench([4, 4])
+  var bench = Bench(spaces: [4, 4], stored: [])
   for beat in 0..=6 {
     expect bench.manager.longest_turn() == 250ms
     bench.now = beat * 50ms
@@ -202,7 +280,7 @@ test "a stuck assembler gets twice as long the next time, until a frame is store
 }
 
 test "an assembler's time doubles four times at most, and four more after a frame is stored" {
-  var bench = Bench([4, 4]), stored = List<Frame>()
+  var bench = Bench(spaces: [4, 4], stored: []), stored = List<Frame>()
   for frame in 0..2 {
     var waits = List<Duration>()
     for _ in 0..1000 {
@@ -219,7 +297,7 @@ test "an assembler's time doubles four times at most, and four more after a fram
 }
 
 test "a silent assembler's unfinished frames displace a newer group" {
-  var bench = Bench([4, 4], stored: [0])
+  var bench = Bench(spaces: [4, 4], stored: [0])
   bench.now = 101ms
   bench.grant(1, 4)
   bench.heartbeat()
@@ -230,7 +308,7 @@ test "a silent assembler's unfinished frames displace a newer group" {
 }
 
 test "a grant from before a recall doesn't answer a new request" {
-  var bench = Bench([4, 4])
+  var bench = Bench(spaces: [4, 4], stored: [])
   first_requests = bench.requests(1)
   bench.now = 101ms
   bench.grant(0, 4)
@@ -240,34 +318,10 @@ test "a grant from before a recall doesn't answer a new request" {
   expect bench.asked(1) == [1] and bench.routes() == [(0, 0)]
 }
 
-const restart = 1s
-
-// A manager that has just restarted, and has heard only from storage.
-fn Bench.restarted(stored: [Frame] = []) -> Bench {
-  var bench = Bench { manager: Manager(small_layout, policy, restart), now: restart }
-  bench.hear(confirmation(stored))
-  bench
-}
-
-// The assembler answers the roll call. It has these groups, each with its ticket's count.
-fn Bench.answer(edit self, id: AssemblerId, space: Size, groups: [(Int, Int)]) {
-  reserved = Map.of(groups, ((group, count)) => (Group(group), Stamp { count }))
-  @hear(:advert(id, Advert { stamp: @stamp.next(), space, reserved, manager_started: restart }))
-}
-
-// Lets time pass, in which storage and the panels are heard.
-fn Bench.wait(edit self, time: Duration) {
-  @now += time
-  @hear(confirmation([]))
-  for id in 0..2 { @report(id, 0) }
-}
-
-fn Bench.has_sent_requests(self, id: AssemblerId) -> Bool {
-  sent_to(@out, :assembler(id)).any(message => message is :reserve(_))
-}
+// Taking over after a restart
 
 test "kept groups stay with a busy assembler, and count against its space" {
-  var bench = Bench.restarted()
+  var bench = Bench(started: restart, stored: [])
   bench.answer(0, 8, [(0, 1), (1, 2)])
   bench.answer(1, 4, [])
   expect bench.routes() == [(0, 0), (1, 0)]
@@ -278,7 +332,7 @@ test "kept groups stay with a busy assembler, and count against its space" {
 }
 
 test "the later of two reservations is the only one that's routed, whichever is heard first" {
-  var bench = Bench.restarted()
+  var bench = Bench(started: restart, stored: [])
   (later, first) = (each(0..2), each(0..2))
   for id in [first, 1 - first] {
     bench.answer(id, 4, [(0, if id == later { 2 } else { 1 })])
@@ -290,7 +344,7 @@ test "the later of two reservations is the only one that's routed, whichever is 
 }
 
 test "a reservation for a group that's wholly stored is given up" {
-  var bench = Bench.restarted(stored: [0, 1, 2, 3, 4])
+  var bench = Bench(started: restart, stored: [0, 1, 2, 3, 4])
   bench.answer(0, 8, [(0, 1), (1, 2)])
   bench.answer(1, 4, [])
   bench.heartbeat()
@@ -299,7 +353,7 @@ test "a reservation for a group that's wholly stored is given up" {
 }
 
 test "nothing is given up or placed on an advert from before the roll call" {
-  var bench = Bench.restarted()
+  var bench = Bench(started: restart, stored: [])
   for id in 0..2 { bench.grant(id, 4) }
   bench.heartbeat()
   for id in 0..2 {
@@ -308,7 +362,7 @@ test "nothing is given up or placed on an advert from before the roll call" {
 }
 
 test "an assembler that's heard late gives up only the groups that are placed elsewhere" {
-  var bench = Bench.restarted()
+  var bench = Bench(started: restart, stored: [])
   bench.wait(100ms)
   bench.answer(0, 4, [])
   bench.heartbeat()
@@ -321,7 +375,7 @@ test "an assembler that's heard late gives up only the groups that are placed el
 }
 
 test "the later reservation wins even if it's heard after the timeout" {
-  var bench = Bench.restarted()
+  var bench = Bench(started: restart, stored: [])
   bench.wait(101ms)
   bench.answer(0, 4, [(0, 1)])
   expect bench.routes() == [(0, 0)]
@@ -330,7 +384,7 @@ test "the later reservation wins even if it's heard after the timeout" {
 }
 
 test "a kept group makes way for an older one, and doesn't return with the next advert" {
-  var bench = Bench.restarted()
+  var bench = Bench(started: restart, stored: [])
   for _ in 0..2 {
     bench.answer(0, 4, [(1, 1)])
     bench.answer(1, 4, [(2, 2)])
@@ -342,7 +396,7 @@ test "a kept group makes way for an older one, and doesn't return with the next 
 }
 
 test "a kept group is taken back from an assembler that goes silent or stores nothing" {
-  var bench = Bench.restarted()
+  var bench = Bench(started: restart, stored: [])
   recall = each(Recall.silent, Recall.stuck)
   for beat in 0..=6 {
     if beat == 0 or recall == :stuck { bench.answer(0, 8, [(0, 1), (1, 2)]) }
@@ -355,28 +409,10 @@ test "a kept group is taken back from an assembler that goes silent or stores no
   expect bench.asked(0).is_empty()
 }
 
-// Of six planned frames, the last two make a short group.
-fn Bench.short(started: Duration) -> Bench {
-  Bench { manager: Manager(Layout { ..small_layout, frames: 6 }, policy, started), now: started }
-}
-
-// Storage has all six, and frames 1, 2 and 4 are to be retaken as frames 6 to 8.
-fn round_due() -> Message {
-  :stored(Frozen.of(FrameSet.of([0, 1, 2, 3, 4, 5])), first_round(6, [1, 2, 4]))
-}
-
-// The command that has gone with each request for that round.
-fn Bench.round_requests(self) -> List<Command?> {
-  var commands = List<Command?>()
-  for message in sent_to(@out, :instrument) {
-    if message is :orders(orders) and orders.round.number == 1 { commands.push(orders.command) }
-  }
-
-  commands
-}
+// Retakes
 
 test "a round is asked for at once and at each heartbeat, and is logged once" {
-  var bench = Bench.short(0s)
+  var bench = Bench(frames: 6)
   for message in [round_due(), confirmation([0]), round_due()] { bench.hear(message) }
   expect bench.round_requests() == [:run]
   bench.heartbeat()
@@ -385,7 +421,7 @@ test "a round is asked for at once and at each heartbeat, and is logged once" {
 }
 
 test "a short group that had finished is routed again once it has space for its retakes" {
-  var bench = Bench.short(0s)
+  var bench = Bench(frames: 6)
   bench.hear(confirmation([0, 1, 2, 3]))
   for id in [0, 1, 0] { bench.grant(id, 4) }
   expect bench.routes() == [(1, 0)]
@@ -397,7 +433,7 @@ test "a short group that had finished is routed again once it has space for its 
 }
 
 test "a full or silent panel puts a pause in a round's first request" {
-  var bench = Bench.short(0s)
+  var bench = Bench(frames: 6)
   (held, now, reason) = each((6, 0s, PauseReason.filling(0, 6)), (0, 101ms, PauseReason.silent(0)))
   bench.report(0, held, exposed: 6)
   bench.now = now
@@ -409,7 +445,7 @@ test "a full or silent panel puts a pause in a round's first request" {
 }
 
 test "after a restart, a round waits for each panel to be heard, and no longer" {
-  var bench = Bench.short(restart)
+  var bench = Bench(frames: 6, started: restart)
   bench.hear(round_due())
   bench.report(0, 0, exposed: 6)
   bench.heartbeat()
@@ -420,40 +456,15 @@ test "after a restart, a round waits for each panel to be heard, and no longer" 
 }
 
 test "a restarted manager pauses a round that storage has yet to tell it of" {
-  var bench = Bench.short(restart)
+  var bench = Bench(frames: 6, started: restart)
   bench.report(0, 6, exposed: 7)
   expect bench.out.events == [:pause_requested(:filling(0, 6))]
 }
 
-// A manager that waits this long for a silent panel.
-fn Bench.waiting(panel_wait: Duration, started: Duration = 0s, delay: Duration = 0s) -> Bench {
-  layout = Layout { ..small_layout, frames: 6 }
-  Bench { manager: Manager(layout, Policy { ..policy, panel_wait, delay }, started), now: started }
-}
-
-// A heartbeat at this time, when it has kept hearing panel0.
-fn Bench.beat_with_panel_0(edit self, now: Duration, exposed: Size = 3) {
-  while @now < now {
-    @now = min(@now + policy.timeout, now)
-    @report(0, 0, exposed)
-  }
-
-  @heartbeat()
-}
-
-// The panels that each assembler was last told to leave out.
-fn Bench.told(self) -> List<List<PanelId>> {
-  List.filled_by(2, id => match sent_to(@out, :assembler(id)).last() {
-    some(:reserve(requests)) => requests.left_out.keys()
-    some(:roll_call(_, left_out)) => left_out.keys()
-    else => panic("it was told nothing")
-  })
-}
-
-const going_on: List<Event> = [:pause_requested(:silent(1)), :left_out(1), :run_requested]
+// Going on without a panel
 
 test "it goes on without a panel that's unheard for longer than the wait, even if that was full" {
-  var bench = Bench.waiting(300ms)
+  var bench = Bench(frames: 6, panel_wait: 300ms)
   bench.now = 50ms
   bench.report(1, 6, exposed: 3)
   bench.beat_with_panel_0(350ms)
@@ -464,7 +475,7 @@ test "it goes on without a panel that's unheard for longer than the wait, even i
 }
 
 test "however short the wait is, it only goes on without a panel that's silent" {
-  var bench = Bench.waiting(1us)
+  var bench = Bench(frames: 6, panel_wait: 1us)
   bench.beat_with_panel_0(100ms)
   expect bench.out.events.is_empty()
   bench.now = 101ms
@@ -473,7 +484,7 @@ test "however short the wait is, it only goes on without a panel that's silent" 
 }
 
 test "it doesn't go on without the last panel, until another has been heard for a whole wait" {
-  var bench = Bench.waiting(300ms)
+  var bench = Bench(frames: 6, panel_wait: 300ms)
   bench.beat_with_panel_0(301ms)
   bench.now = 1s
   bench.heartbeat()
@@ -492,7 +503,7 @@ test "it doesn't go on without the last panel, until another has been heard for 
 }
 
 test "a panel counts again at its next new status, and the assemblers are told at once" {
-  var bench = Bench.waiting(300ms)
+  var bench = Bench(frames: 6, panel_wait: 300ms)
   overtaken = Status { stamp: bench.stamp.next(), exposed: 0, held: 0 }
   bench.report(1, 0, exposed: 3)
   bench.beat_with_panel_0(301ms)
@@ -504,7 +515,7 @@ test "a panel counts again at its next new status, and the assemblers are told a
 }
 
 test "a restarted manager counts the wait from its own start" {
-  var bench = Bench.waiting(2s, restart, delay: each(0s, 2s))
+  var bench = Bench(frames: 6, panel_wait: 2s, started: restart, delay: each(0s, 2s))
   bench.beat_with_panel_0(3s)
   expect bench.told() == [[], []]
   bench.beat_with_panel_0(3001ms)
@@ -512,7 +523,7 @@ test "a restarted manager counts the wait from its own start" {
 }
 
 test "a panel that's left out puts a pause in a round's first request" {
-  var bench = Bench.waiting(300ms)
+  var bench = Bench(frames: 6, panel_wait: 300ms)
   bench.beat_with_panel_0(301ms, exposed: 6)
   bench.hear(round_due())
   bench.beat_with_panel_0(1h, exposed: 6)
@@ -520,7 +531,7 @@ test "a panel that's left out puts a pause in a round's first request" {
 }
 
 test "a restarted manager ends no pause that may be holding a round back" {
-  var bench = Bench.waiting(300ms, restart)
+  var bench = Bench(frames: 6, panel_wait: 300ms, started: restart)
   bench.beat_with_panel_0(2s, exposed: 6)
   expect bench.out.events == [:left_out(1)] and sent_to(bench.out, :instrument).is_empty()
   bench.hear(confirmation([]))
@@ -542,9 +553,9 @@ fn PanelWait.is_silent(self) -> Bool { @unheard > @timeout }
 test "only time in which some panel isn't silent counts toward going on without one" (seed: Int) {
   var rng = random.new(seed)
   (wait, started) = ([1us, 120ms, 300ms][rng.below(3)], [0s, restart][rng.below(2)])
-  (layout, delay) = (Layout { ..small_layout, panels: 3 }, [0s, 60ms, 1200ms][rng.below(3)])
-  manager = Manager(layout, Policy { ..policy, panel_wait: wait, delay }, started)
-  var bench = Bench { manager, now: started }, stored = List<Frame>()
+  delay = [0s, 60ms, 1200ms][rng.below(3)]
+  var bench = Bench(panels: 3, panel_wait: wait, started: started, delay: delay)
+  var stored = List<Frame>()
   var panels = List.filled(3, PanelWait {}), is_up = List.filled_by(3, _ => rng.chance(0.5))
   for _ in 0..300 {
     bench.now += 20ms
@@ -553,7 +564,7 @@ test "only time in which some panel isn't silent counts toward going on without 
       panel.waited += 20ms
     }
 
-    if stored.size < layout.frames and rng.chance(0.05) {
+    if stored.size < small_layout.frames and rng.chance(0.05) {
       stored.push(stored.size)
       bench.hear(confirmation(stored))
       for edit panel in panels { panel.timeout = policy.timeout }
