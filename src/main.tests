@@ -117,7 +117,7 @@ test "a run that's given up during a pause counts the exposures not taken" with 
     """)
 }
 
-test "the README's example logs a crash, a pause, an overflow and a redirect" with scenarios {
+test "one run logs a crash, a pause, an overflow and a redirect" with scenarios {
   arguments = "--frames 8 --rate 50 --panels 2 --panel-buffer 4 --group 4 --assemblers 4,4"
     + " --pause-lag 40ms --jitter 0s --fault crash:assembler0@50ms..250ms"
   expect_run(arguments, 1, """
