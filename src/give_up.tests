@@ -2,6 +2,7 @@
 import random
 import ./audit/audit { audit_run }
 import ./fault { Fault }
+import ./protocol { Outbox, Stamp, Status }
 import ./runs/random_setups {
   blocked_setup, random_silence, trouble_free_setup, with_deaths, with_restarts,
 }
@@ -115,6 +116,16 @@ test "a run isn't given up when each panel dies during the wait for the one befo
   faults: List<Str> = ["crash:panel1@0s", "crash:panel2@1900ms", "crash:panel3@3800ms"]
   base = Setup { frames: 3, rate: 5.0, panel_wait: 2s, give_up: 100ms }
   expect finishes(with_faults(faults, base))
+}
+
+test "a run isn't given up while the manager waits out a panel, even one that only seems dead" {
+  options = Setup { panels: 2, panel_wait: 1s, give_up: 1s }
+  status = Status { stamp: Stamp {}, exposed: 0, held: 0 }
+  var node = Manager(options.layout(), options.policy(), 0s), out = Outbox {}
+  node.receive(:status(0, status), 1h, edit out)
+  expect not Watchdog(options).gives_up(node, 1h)
+  node.receive(:status(1, status), 1h, edit out)
+  expect Watchdog(options).gives_up(node, 1h)
 }
 
 test "lost statuses that put off the wait for a dead panel don't get the run given up" {
