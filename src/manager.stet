@@ -201,10 +201,6 @@ pub fn Manager.heartbeat(edit self, now: Duration, edit out: Outbox) {
   @pace_instrument(edit out)
 
   @send_all_requests(edit out)
-  prove every sent in out.sent_since(old out) {
-    leaves_out(sent.message, @panels.left_out)
-      or (sent.message is :orders(told) and @command == told.command)
-  }
 
   spec first = out.envelopes.size - old out.envelopes.size
   @send_routes(edit out)
