@@ -138,9 +138,9 @@ them.
 - Moving a group discards the pieces that its assembler had. If a panel has crashed since it sent
   one of them, that was the only copy, and the picture is stored incomplete.
 - A run that loses nearly all its messages may be given up, or need a longer `--give-up`.
-- A million frames with the default options take 5 to 10 seconds, and a retake costs about as much
+- A million frames with the default options take about 10 seconds, and a retake costs about as much
   as a planned frame. A backlog makes each frame slower, to about 2 ms at 9,000 groups. 100 frames
-  from 10,000 panels take about 35 s.
+  from 10,000 panels take under a minute.
 - Idle time is simulated too, so 100 frames at `--rate 1 --assembly-rate 1000000` take 7 s.
 
 ## What's proved
